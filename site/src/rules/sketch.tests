@@ -1,0 +1,34 @@
+import shading { direction }
+
+test "a shaky stroke becomes a straight line, with a post for each span" {
+  stroke = List.filled_by(21, k => vec2(F32(k) + 0.3, if k % 2 == 0 { 0.4 } else { -0.6 }))
+  track = track_from(stroke) else panic("it's long enough")
+  expect not track.is_ring and track.posts.size == 21
+  for number, post in track.posts { expect (post - vec2(F32(number), 0)).length() < 0.01 }
+
+  expect (track.point_at(4.3) - vec2(4.3, 0)).length() < 0.01
+  expect (track.beside(4, 1) - vec2(4, 0.3)).length() < 0.01
+}
+
+test "a stroke that comes back to its start is a ring" {
+  stroke = List.filled_by(62, k => direction(F32(k) * 0.1) * 10)
+  track = track_from(stroke) else panic("it's long enough")
+  last = track.posts.size - 1
+  expect track.is_ring and track.spans_between(1, last) == 2
+  expect 0.9 < (track.posts[0] - track.posts[last]).length() < 1.1
+  expect (track.point_at(-0.7) - track.point_at(F32(last) + 0.3)).length() < 0.01
+}
+
+test "a stroke that's too short or too long is refused" {
+  expect track_from([]) is none
+  expect track_from([vec2(3, 3), vec2(3, 3)]) is none
+  expect track_from([vec2(0, 0), vec2(8, 0)]) is none
+  expect track_from([vec2(0, 0), vec2(200, 0)]) is none
+}
+
+test "no scribble leaves a long jump between posts" (points: List<(u8, u8)>) {
+  track = track_from(points.map(((x, y)) => vec2(F32(x), F32(y)) / 8)) else return
+  for span in 0..track.span_count() {
+    expect (track.posts[span] - track.posts[(span + 1) % track.posts.size]).length() < 1.1
+  }
+}
