@@ -1,0 +1,21 @@
+// Small networks for the other tests.
+import shading { vec2 }
+import ./network { Network }
+import ./place { Place }
+import ./track { Track }
+
+pub fn rose(post: Int) -> Place { Place { line: :rose, post } }
+pub fn azure(post: Int) -> Place { Place { line: :azure, post } }
+
+// A level track, on which each post's x is its number.
+pub fn level_track(posts: Size, y: F32) -> Track {
+  Track { posts: List.filled_by(posts, post => vec2(F32(post), y)), is_ring: false }
+}
+
+// Two level lines of 60 posts, four spans apart, with nothing to join them.
+pub fn two_lines() -> Network {
+  var network = Network {}
+  network.tracks[:rose] = level_track(60, 0)
+  network.tracks[:azure] = level_track(60, 4)
+  network
+}

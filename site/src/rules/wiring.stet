@@ -1,0 +1,104 @@
+// The routes that sparks can take through a network. They're found once, whenever it changes.
+import ./network { Network, conducts }
+import ./place { Place }
+
+// A spark can make this many hops. Each span is one hop, and so is each cable.
+pub const reach = 32
+
+pub type Distance = Int where 0 <= it <= reach
+
+// `back` is the place before this one on the shortest route from the origin.
+data Hop { back: Place, distance: Distance }
+
+// Every place that a spark can get to from one origin. Following the hops back from any of them
+// leads to the origin, through nothing but conductors.
+spec fn is_fan(network: Network, origin: Place, hops: Map<Place, Hop>) -> Bool {
+  every place, hop in hops {
+    if hop.distance == 0 {
+      place == origin
+    } else {
+      conducts(network, hop.back, place)
+        and hops.get(hop.back) is some(earlier)
+        and earlier.distance == hop.distance - 1
+    }
+  }
+}
+
+spec fn are_at(hops: Map<Place, Hop>, places: [Place], distance: Int) -> Bool {
+  every place in places { hops.get(place) is some(hop) and hop.distance == distance }
+}
+
+pub spec fn is_route(network: Network, route: [Place]) -> Bool {
+  every index in 1..route.size { conducts(network, route[index - 1], route[index]) }
+}
+
+pub type Wiring { pub readonly network: Network, fans: Map<Place, Map<Place, Hop>> }
+  claim every origin, hops in @fans { is_fan(@network, origin, hops) }
+
+pub fn Wiring.new(take network: Network) -> Wiring {
+  claim identical(result.network, network)
+
+  var fans = Map<Place, Map<Place, Hop>>()
+  for origin in network.places() { fans[origin] = fan_out(network, origin) }
+  Wiring { network, fans }
+}
+
+// A breadth-first search, so each place is first found by its shortest route.
+fn fan_out(network: Network, origin: Place) -> Map<Place, Hop> {
+  claim is_fan(network, origin, result)
+
+  var hops = Map<Place, Hop>(), frontier: List<Place> = [origin]
+  hops[origin] = Hop { back: origin, distance: 0 }
+  for distance in 1..=reach {
+    invariant is_fan(network, origin, hops) and are_at(hops, frontier, distance - 1)
+
+    var next = List<Place>()
+    for back in frontier {
+      invariant is_fan(network, origin, hops)
+      invariant are_at(hops, frontier, distance - 1) and are_at(hops, next, distance)
+
+      for place in network.neighbors(back) {
+        invariant is_fan(network, origin, hops)
+        invariant are_at(hops, frontier, distance - 1) and are_at(hops, next, distance)
+
+        if hops.has(place) { continue }
+        hops[place] = Hop { back, distance }
+        next.push(place)
+      }
+    }
+
+    frontier = next
+  }
+
+  hops
+}
+
+// How many hops a spark needs, or none if it can't get there.
+pub fn Wiring.distance(self, from: Place, to: Place) -> Distance? {
+  (try (try @fans.get(from)).get(to)).distance
+}
+
+// Every place that a spark passes, with both ends.
+pub fn Wiring.route(self, from: Place, to: Place) -> List<Place>? {
+  // Wherever there's a distance, there's an unbroken route of just that length.
+  claim (result is none) == (@distance(from, to) is none)
+  claim if result is some(route) { @distance(from, to) is some(hops) and route.size == hops + 1 }
+  claim if result is some(route) {
+    route.first() == from and route.last() == to and is_route(@network, route)
+  }
+
+  distance = try @distance(from, to)
+  hops = try @fans.get(from)
+  var places = List.filled(distance + 1, to)
+  for index in reverse 0..distance {
+    invariant places.size == distance + 1 and places[distance] == to
+    invariant hops.get(places[index]) is some(hop) and hop.distance == index
+    invariant every later in index + 1..=distance {
+      conducts(@network, places[later - 1], places[later])
+    }
+
+    places[index] = (try hops.get(places[index + 1])).back
+  }
+
+  places
+}
