@@ -1,0 +1,161 @@
+// Shares out the energy of one beat. Trains that are pulling away come first, then flywheels, and
+// whatever is left scorches the ground.
+import ./ledger { Ledger, Parcel, flywheel_capacity }
+import ./place { Place }
+import ./wiring { Distance, Wiring }
+
+// A flywheel takes in or gives out this much in a beat, which is less than one train makes.
+pub const flywheel_power = 20
+
+// A flywheel's bearings turn this much into heat in a beat.
+const friction = 1
+
+// Energy that's offered or wanted at a place.
+pub data Load { place: Place, units: Size }
+
+pub data Flow { from: Place, to: Place, parcel: Parcel }
+
+pub data Outcome {
+  handed_over: List<Flow>,
+  stored: List<Flow>,
+  released: List<Flow>,
+  unclaimed: List<Load>,
+}
+
+pub spec fn total(loads: [Load]) -> Int { loads.sum(load => load.units) }
+
+pub spec fn are_connected(wiring: Wiring, flows: [Flow]) -> Bool {
+  every flow in flows { wiring.distance(flow.from, flow.to) is not none }
+}
+
+pub fn share(
+  edit ledger: Ledger,
+  wiring: Wiring,
+  flywheels: [Place],
+  braking: List<Load>,
+  pulling: List<Load>,
+) -> Outcome {
+  // All that the braking trains made goes in the ledger, and every train gets just what it needs.
+  claim ledger.recovered == old ledger.recovered + total(braking)
+  claim ledger.used + ledger.bought == old ledger.used + old ledger.bought + total(pulling)
+
+  // Energy counts as used only if a flow delivered it, and flows stay in connected sections.
+  claim ledger.used == old ledger.used + arrived(result.handed_over) + arrived(result.released)
+  claim are_connected(wiring, result.handed_over)
+  claim are_connected(wiring, result.stored) and are_connected(wiring, result.released)
+
+  var offers = copy braking, needs = copy pulling
+  var room = flywheels.map(place => at_flywheel(place, flywheel_capacity - ledger.charge(place)))
+  var reserves = flywheels.map(place => at_flywheel(place, ledger.charge(place)))
+  handed_over = send(wiring, edit offers, edit needs)
+  stored = send(wiring, edit offers, edit room)
+  released = send(wiring, edit reserves, edit needs)
+
+  enter_handed_over(edit ledger, handed_over)
+  enter_stored(edit ledger, stored)
+  enter_released(edit ledger, released)
+  enter_friction(edit ledger, flywheels)
+  ledger.scorch(offers.sum(load => load.units))
+  ledger.buy(needs.sum(load => load.units))
+  Outcome { handed_over, stored, released, unclaimed: offers.filter(offer => offer.units > 0) }
+}
+
+// Whether just this much more has been recovered and used, with nothing more bought.
+spec fn grew_by(after: Ledger, before: Ledger, recovered: Int, used: Int) -> Bool {
+  after.recovered == before.recovered + recovered
+    and after.used == before.used + used
+    and after.bought == before.bought
+}
+
+fn enter_handed_over(edit ledger: Ledger, flows: [Flow]) {
+  claim grew_by(ledger, old ledger, sent(flows), arrived(flows))
+
+  for flow in flows { ledger.hand_over(flow.parcel) }
+}
+
+fn enter_stored(edit ledger: Ledger, flows: [Flow]) {
+  claim grew_by(ledger, old ledger, sent(flows), 0)
+
+  for flow in flows { ledger.store(flow.to, flow.parcel) }
+}
+
+fn enter_released(edit ledger: Ledger, flows: [Flow]) {
+  claim grew_by(ledger, old ledger, 0, arrived(flows))
+
+  for flow in flows { ledger.release(flow.from, flow.parcel) }
+}
+
+fn enter_friction(edit ledger: Ledger, flywheels: [Place]) {
+  claim grew_by(ledger, old ledger, 0, 0)
+
+  for place in flywheels { ledger.run_down(place, friction) }
+}
+
+fn at_flywheel(place: Place, units: Size) -> Load {
+  Load { place, units: min(units, flywheel_power) }
+}
+
+spec fn sent(flows: [Flow]) -> Int { flows.sum(flow => flow.parcel.sent) }
+spec fn arrived(flows: [Flow]) -> Int { flows.sum(flow => flow.parcel.arrived) }
+
+// Moves as much as it can from givers to takers, over the shortest distances first.
+fn send(wiring: Wiring, edit givers: List<Load>, edit takers: List<Load>) -> List<Flow> {
+  claim are_connected(wiring, result)
+  claim total(givers) + sent(result) == total(old givers)
+  claim total(takers) + arrived(result) == total(old takers)
+
+  var flows = List<Flow>()
+  while nearest_pair(wiring, givers, takers) is some(pair) {
+    invariant are_connected(wiring, flows)
+    invariant total(givers) + sent(flows) == total(old givers)
+    invariant total(takers) + arrived(flows) == total(old takers)
+
+    parcel = parcel_for(givers[pair.giver].units, takers[pair.taker].units, pair.distance)
+    flows.push(Flow { from: givers[pair.giver].place, to: takers[pair.taker].place, parcel })
+    givers[pair.giver].units -= parcel.sent
+    takers[pair.taker].units -= parcel.arrived
+  }
+
+  flows
+}
+
+data Pair { giver: Size, taker: Size, distance: Distance }
+
+// The closest giver and taker that are connected, and still have something to give and to take.
+fn nearest_pair(wiring: Wiring, givers: [Load], takers: [Load]) -> Pair? {
+  claim is_connected_pair(wiring, givers, takers, result)
+
+  var nearest: Pair? = none
+  for giver, offer in givers {
+    invariant is_connected_pair(wiring, givers, takers, nearest)
+
+    for taker, need in takers {
+      invariant is_connected_pair(wiring, givers, takers, nearest)
+
+      if offer.units == 0 or need.units == 0 { continue }
+      distance = wiring.distance(offer.place, need.place) else continue
+      if nearest is some(best) and best.distance <= distance { continue }
+      nearest = Pair { giver, taker, distance }
+    }
+  }
+
+  nearest
+}
+
+spec fn is_connected_pair(wiring: Wiring, givers: [Load], takers: [Load], found: Pair?) -> Bool {
+  pair = found else return true
+  pair.giver < givers.size
+    and pair.taker < takers.size
+    and wiring.distance(givers[pair.giver].place, takers[pair.taker].place) is not none
+}
+
+// Each hop loses a hundredth of what's sent. A parcel uses up the offer or meets the need.
+fn parcel_for(offered: Size, wanted: Size, distance: Distance) -> Parcel {
+  claim result.sent <= offered and result.arrived <= wanted
+  claim result.sent == offered or result.arrived == wanted
+
+  percent_kept = 100 - distance
+  enough = (wanted * 100).ceil_div(percent_kept)
+  if enough <= offered { return Parcel { sent: enough, arrived: wanted } }
+  Parcel { sent: offered, arrived: offered * percent_kept / 100 }
+}
