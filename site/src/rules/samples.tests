@@ -2,6 +2,7 @@
 import shading { vec2 }
 import ./network { Network }
 import ./place { Place }
+import ./plan { Plan }
 import ./track { Track }
 
 pub fn rose(post: Int) -> Place { Place { line: :rose, post } }
@@ -18,4 +19,12 @@ pub fn two_lines() -> Network {
   network.tracks[:rose] = level_track(60, 0)
   network.tracks[:azure] = level_track(60, 4)
   network
+}
+
+// The same two lines, each with stops at posts 2, 15, 29, 43 and 57.
+pub fn two_line_plan() -> Plan {
+  var plan = Plan()
+  plan.add_line(level_track(60, 0))
+  plan.add_line(level_track(60, 4))
+  plan
 }

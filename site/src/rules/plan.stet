@@ -1,0 +1,165 @@
+// What a person has built, and the changes that they can make. A change that's refused does
+// nothing.
+import shading { Vec2 }
+import ./names { unused_name }
+import ./network { Cable, Contact, Network }
+import ./place { Line, Place }
+import ./track { Track }
+
+pub const max_cables = 6
+pub const max_flywheels = 3
+
+// These are all in spans.
+pub const longest_cable: F32 = 9
+const least_stop_gap = 5
+const usual_stop_gap = 13
+const room_at_ends = 2
+
+pub table Refusal   | message: Str {
+  no_lines_left     | "All six lines are in use. Erase one first."
+  no_cables_left    | "All six cables are in use. Erase one first."
+  no_flywheels_left | "All three flywheels are in use. Move one, or erase it."
+  bad_length        | "That's too short or too long for a line."
+  cable_too_long    | "A cable doesn't stretch that far."
+  cable_not_needed  | "A cable has to go to another line, or a distant part of this one."
+  stop_too_close    | "That's too close to another stop, or to the end of the line."
+  last_stops        | "A line needs at least two stops."
+  no_room           | "There's no room for that there."
+}
+
+pub data Stop { place: Place, name: Text }
+
+pub type Plan {
+  pub readonly network: Network = Network {},
+  pub readonly stops: List<Stop> = [],
+  pub readonly flywheels: List<Place> = [],
+}
+
+pub fn Plan.new() -> Plan { Plan {} }
+
+pub fn Plan.point_of(self, place: Place) -> Vec2 { @network.point_of(place) }
+
+// ## Lines
+
+// A new line comes with evenly spaced stops, and is all one section.
+pub fn Plan.add_line(edit self, take track: Track) -> ignorable Line {
+  line = Line.all.first_where(line => not @network.tracks.has(line)) else fail Refusal.no_lines_left
+  for post in usual_stops(track) { @push_stop(Place { line, post }) }
+  @network.tracks[line] = track
+  line
+}
+
+fn usual_stops(track: Track) -> List<Int> {
+  if track.is_ring {
+    count = max(track.span_count() / usual_stop_gap, 2)
+    return List.filled_by(count, stop => stop * track.span_count() / count)
+  }
+
+  length = track.span_count() - 2 * room_at_ends
+  legs = max(length / usual_stop_gap, 1)
+  List.filled_by(legs + 1, stop => room_at_ends + stop * length / legs)
+}
+
+pub fn Plan.remove_line(edit self, line: Line) {
+  @network.tracks.retain((other, _) => other != line)
+  @network.switches.retain((place, _) => place.line != line)
+  @network.cables.retain(cable => cable.from.line != line and cable.to.line != line)
+  @stops.retain(stop => stop.place.line != line)
+  @flywheels.retain(place => place.line != line)
+}
+
+// ## Stops
+
+// The posts at which a line's trains stop, in order.
+pub fn Plan.stop_posts(self, line: Line) -> List<Int> {
+  @stops.filter(stop => stop.place.line == line).map(stop => stop.place.post).sorted()
+}
+
+pub fn Plan.add_stop(edit self, place: Place) {
+  if not has_room(@network.track(place.line), @stop_posts(place.line), place.post) {
+    fail Refusal.stop_too_close
+  }
+
+  @push_stop(place)
+}
+
+// Slides a stop along its own line.
+pub fn Plan.move_stop(edit self, index: Size, post: Int) {
+  from = @stops[index].place
+  others = @stop_posts(from.line).filter(other => other != from.post)
+  if not has_room(@network.track(from.line), others, post) { fail Refusal.stop_too_close }
+  @stops[index].place.post = post
+}
+
+pub fn Plan.remove_stop(edit self, index: Size) {
+  if @stop_posts(@stops[index].place.line).size <= 2 { fail Refusal.last_stops }
+  _ = @stops.remove(index)
+}
+
+fn Plan.push_stop(edit self, place: Place) {
+  @stops.push(Stop { place, name: unused_name(@stops.map(stop => stop.name)) })
+}
+
+fn has_room(track: Track, others: [Int], post: Int) -> Bool {
+  is_inside = track.is_ring or room_at_ends <= post <= track.span_count() - room_at_ends
+  is_inside and others.all(other => track.spans_between(other, post) >= least_stop_gap)
+}
+
+// ## Switches and cables
+
+// Cuts the span that begins at this place, with a switch that starts open.
+pub fn Plan.add_switch(edit self, span: Place) {
+  track = @network.track(span.line)
+  is_crowded = @network.switches.any(
+    (other, _) => other.line == span.line and track.spans_between(other.post, span.post) < 3
+  )
+  if is_crowded or span.post >= track.span_count() { fail Refusal.no_room }
+  @network.switches[span] = :open
+}
+
+pub fn Plan.throw_switch(edit self, span: Place) {
+  if edit @network.switches.get(span) is some(contact) { contact = thrown(contact) }
+}
+
+pub fn Plan.remove_switch(edit self, span: Place) { _ = @network.switches.swap_remove(span) }
+
+pub fn Plan.add_cable(edit self, from: Place, to: Place) {
+  if @network.cables.size >= max_cables { fail Refusal.no_cables_left }
+  if (@point_of(from) - @point_of(to)).length() > longest_cable { fail Refusal.cable_too_long }
+  if from.line == to.line
+      and F32(@network.track(from.line).spans_between(from.post, to.post)) <= longest_cable {
+    fail Refusal.cable_not_needed
+  }
+
+  if @network.cables.any(cable => [cable.from, cable.to].all(end => end == from or end == to)) {
+    fail Refusal.no_room
+  }
+
+  @network.cables.push(Cable { from, to })
+}
+
+pub fn Plan.throw_cable(edit self, index: Size) {
+  @network.cables[index].contact = thrown(@network.cables[index].contact)
+}
+
+pub fn Plan.remove_cable(edit self, index: Size) { _ = @network.cables.remove(index) }
+
+table thrown(contact: Contact) -> Contact {
+  :open   => :closed
+  :closed => :open
+}
+
+// ## Flywheels
+
+pub fn Plan.add_flywheel(edit self, place: Place) {
+  if @flywheels.size >= max_flywheels { fail Refusal.no_flywheels_left }
+  if @flywheels.has(place) { fail Refusal.no_room }
+  @flywheels.push(place)
+}
+
+pub fn Plan.move_flywheel(edit self, index: Size, place: Place) {
+  if @flywheels.has(place) { fail Refusal.no_room }
+  @flywheels[index] = place
+}
+
+pub fn Plan.remove_flywheel(edit self, index: Size) { _ = @flywheels.remove(index) }
