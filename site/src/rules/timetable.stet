@@ -1,0 +1,118 @@
+// One round trip of a line, beat by beat. Every train on the line follows it, so a train's future
+// can be looked up.
+import ./place { Line, Place }
+import ./plan { Plan }
+import ./track { Track }
+
+pub const beats_per_second = 10
+pub const dwell_beats = 35
+
+// A train gains or loses one step of speed in each beat. At a speed of 1 it takes 120 beats to
+// cover a span.
+pub const top_speed = 30
+const steps_per_span = 120
+
+// Above this speed, the motors are working as hard as they can.
+const full_power_speed = 8
+
+pub type Motion =
+  | standing(beats_left: Size)
+  | pulling(speed: Size)
+  | coasting
+  | braking(speed: Size)
+
+// The energy that a train needs in this beat.
+pub fn Motion.needs(self) -> Size {
+  if self is :pulling(speed) { 5 * min(speed, full_power_speed) } else { 0 }
+}
+
+// Braking recovers four fifths of what pulling away took.
+pub fn Motion.recovers(self) -> Size {
+  if self is :braking(speed) { 4 * min(speed, full_power_speed) } else { 0 }
+}
+
+// The train goes from `along` to `along + advance`, in posts. Its `direction` is 1 toward the later
+// posts, and otherwise -1.
+pub data Beat { place: Place, along: F32, advance: F32, direction: Int, motion: Motion }
+
+pub data Timetable { line: Line, beats: List<Beat> } where beats.size > 0
+
+// Trains shuttle from end to end. A ring has two timetables instead, one for each way round.
+pub fn timetables_for(plan: Plan) -> List<Timetable> {
+  var timetables = List<Timetable>()
+  for line, track in plan.network.tracks {
+    stops = plan.stop_posts(line)
+    if track.is_ring {
+      lap = stops + [stops[0] + track.span_count()]
+      timetables.push(calling_at(line, track, lap))
+      timetables.push(calling_at(line, track, lap.reversed()))
+    } else {
+      timetables.push(calling_at(line, track, stops + stops.reversed()[1..]))
+    }
+  }
+
+  timetables
+}
+
+fn calling_at(line: Line, track: Track, calls: [Int]) -> Timetable {
+  var beats = List<Beat>()
+  for leg in 1..calls.size {
+    (from, to) = (calls[leg - 1], calls[leg])
+    moves = moves_over((to - from).abs())
+
+    // The steps are stretched a little, so that the train comes to rest exactly at the stop.
+    step_length = F32(to - from) / F32(moves.sum(move => move.speed))
+    var steps = 0
+    for move in moves {
+      along = F32(from) + F32(steps) * step_length
+      beats.push(Beat {
+        place: Place { line, post: along.round().to_int_clamped() % track.posts.size },
+        along,
+        advance: F32(move.speed) * step_length,
+        direction: if to > from { 1 } else { -1 },
+        motion: move.motion,
+      })
+
+      steps += move.speed
+    }
+  }
+
+  Timetable { line, beats }
+}
+
+data Move { motion: Motion, speed: Int }
+
+// A wait at one stop, and the run to the next. On a short run the train never reaches top speed.
+fn moves_over(spans: Int) -> List<Move> {
+  steps = spans * steps_per_span
+  var peak = top_speed
+  while peak * (peak + 1) > steps { peak -= 1 }
+
+  var moves = List<Move>()
+  for left in reverse 0..dwell_beats { moves.push(Move { motion: :standing(left), speed: 0 }) }
+  for speed in 1..=peak { moves.push(Move { motion: :pulling(speed), speed }) }
+  for _ in 0..(steps - peak * (peak + 1)) / peak {
+    moves.push(Move { motion: :coasting, speed: peak })
+  }
+
+  for speed in reverse 1..=peak { moves.push(Move { motion: :braking(speed), speed }) }
+  moves
+}
+
+// The time in this timetable at which a train is most nearly doing what `beat` says.
+pub fn Timetable.clock_nearest(self, beat: Beat) -> Size {
+  clocks = List.filled_by(@beats.size, clock => clock)
+  clocks.min_by(clock => unlikeness(@beats[clock], beat)) else panic("a timetable has beats")
+}
+
+fn unlikeness(a: Beat, b: Beat) -> (Bool, Int, Int, Bool) {
+  // On a ring, `along` may be a whole lap out, so only its fraction is compared.
+  apart = a.along - b.along
+  thousandths = ((apart - apart.round()).abs() * 1000).to_int_clamped()
+  (
+    a.direction != b.direction,
+    (a.place.post - b.place.post).abs(),
+    thousandths,
+    a.motion != b.motion,
+  )
+}
