@@ -12,14 +12,14 @@ const price_of_a_beat = 4
 // What the trains offer and need in one beat.
 pub data Traffic { braking: List<Load> = [], pulling: List<Load> = [] }
 
-// `others` is what every other train will do in the beats to come. `departure` is what this one
-// will need in each beat from when it leaves until it's up to speed. Its next stop is left out, or
-// a hold could seem to save heat just by putting that off.
+// `others` is what every other train will do in the beats to come. `journey` is what this one will
+// do once it leaves. `others` has to outlast the journey even after the longest hold, or a hold
+// could seem to save heat just by putting off the train's own braking.
 pub data Outlook {
   ledger: Ledger,
   flywheels: List<Place>,
   others: List<Traffic>,
-  departure: List<Load>,
+  journey: List<Traffic>,
 }
 
 // Only `decide` can make one of these.
@@ -54,10 +54,10 @@ spec fn is_justified(decision: Hold?, outlook: Outlook, wiring: Wiring, most_bea
 // The ledger's heat at the end of the outlook, if the train is held for this many beats.
 fn heat_after(outlook: Outlook, wiring: Wiring, held_beats: Int) -> Int {
   var ledger = copy outlook.ledger
-  for beat, traffic in outlook.others {
-    var pulling = copy traffic.pulling
-    if outlook.departure.get(beat - held_beats) is some(need) { pulling.push(need) }
-    _ = dispatch.share(edit ledger, wiring, outlook.flywheels, traffic.braking, pulling)
+  for beat, others in outlook.others {
+    own = outlook.journey.get(beat - held_beats) else Traffic {}
+    (braking, pulling) = (others.braking + own.braking, others.pulling + own.pulling)
+    _ = dispatch.share(edit ledger, wiring, outlook.flywheels, braking, pulling)
   }
 
   ledger.heat()

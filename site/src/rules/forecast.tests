@@ -10,8 +10,8 @@ fn one_approaching(place: Place, delay: Int, units: Size = 30) -> Outlook {
     }
   })
 
-  departure = List.filled(20, Load { place: rose(10), units: 40 })
-  Outlook { ledger: Ledger(), flywheels: [], others, departure }
+  journey = List.filled(20, Traffic { pulling: [Load { place: rose(10), units: 40 }] })
+  Outlook { ledger: Ledger(), flywheels: [], others, journey }
 }
 
 fn decision(outlook: Outlook, most_beats: Int) -> (Int, Int)? {
@@ -37,4 +37,14 @@ test "there's no hold for energy that a flywheel would keep anyway" {
   outlook = one_approaching(rose(12), 30, units: 20)
   expect decision(outlook, 100) is not none
   expect decision(Outlook { ..outlook, flywheels: [rose(11)] }, 100) is none
+}
+
+test "there's no hold that would waste the train's own braking at its next stop" {
+  var outlook = one_approaching(rose(20), 30)
+  outlook.journey.grow_by(20, Traffic { braking: [Load { place: azure(10), units: 30 }] })
+  for beat in 20..40 {
+    outlook.others[beat].pulling.push(Load { place: azure(12), units: 40 })
+  }
+
+  expect decision(outlook, 80) is none
 }

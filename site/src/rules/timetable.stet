@@ -116,3 +116,8 @@ fn unlikeness(a: Beat, b: Beat) -> (Bool, Int, Int, Bool) {
     a.motion != b.motion,
   )
 }
+
+// Whether a train that's doing this belongs here. Only its direction tells a ring's two apart.
+pub fn Timetable.could_have(self, beat: Beat) -> Bool {
+  beat.place.line == @line and @beats.any(own => own.direction == beat.direction)
+}

@@ -1,0 +1,59 @@
+// The trains, and the limit on how long a station may hold one.
+import ./forecast { Hold }
+import ./timetable { beats_per_second }
+
+pub type HoldLimit = Int where 0 <= it <= 8  // This is in seconds.
+
+// `clock` is the train's beat in its timetable, which has `period` beats in all. `waited` counts
+// the beats for which that clock has stood still.
+pub data Train { timetable: Size, period: Size, clock: Size, waited: Size = 0, hold: Hold? = none }
+  where clock < period
+
+fn Train.advanced(self) -> Train {
+  if @hold is some(hold) and @waited < hold.beats { return Train { ..self, waited: @waited + 1 } }
+  Train { timetable: @timetable, period: @period, clock: (@clock + 1) % @period }
+}
+
+// A shorter hold might save nothing, so one that's too long is dropped and not cut down.
+fn Train.within(self, most_beats: Int) -> Train {
+  if @hold is some(hold) and hold.beats > most_beats { Train { ..self, hold: none } } else { self }
+}
+
+pub type Fleet { pub readonly trains: List<Train>, pub readonly limit: HoldLimit }
+  claim every train in @trains {
+    if train.hold is some(hold) { hold.beats <= @limit * beats_per_second }
+  }
+
+pub fn Fleet.new(trains: [Train], limit: HoldLimit) -> Fleet {
+  claim result.limit == limit
+
+  Fleet { trains: trains.map(train => train.within(limit * beats_per_second)), limit }
+}
+
+// In one beat a train either moves on, or it's held for a saving and is still within the limit.
+pub spec fn is_fair_beat(before: Train, after: Train, limit: Int) -> Bool {
+  has_moved = after.clock == (before.clock + 1) % before.period and after.waited == 0
+  has_waited = after.clock == before.clock and after.waited == before.waited + 1
+  has_saving = before.hold is some(hold) and hold.saving > 0
+  has_moved or (has_waited and has_saving and after.waited <= limit * beats_per_second)
+}
+
+pub spec fn is_fair_to_all(before: Fleet, after: Fleet) -> Bool {
+  after.limit == before.limit
+    and after.trains.size == before.trains.size
+    and every index in 0..after.trains.size {
+      is_fair_beat(before.trains[index], after.trains[index], before.limit)
+    }
+}
+
+pub fn Fleet.advance(edit self) {
+  claim is_fair_to_all(old self, self)
+
+  @trains = @trains.map(train => train.advanced())
+}
+
+pub fn Fleet.hold(edit self, index: Size, hold: Hold) {
+  proved require hold.beats <= @limit * beats_per_second
+
+  @trains[index].hold = hold
+}
