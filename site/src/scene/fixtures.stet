@@ -1,0 +1,88 @@
+// The parts of the picture that change only when the plan does.
+import shading { Rgb, Vec2, rgb, srgb }
+import ../rules/network { Contact, Network }
+import ../rules/place { Place }
+import ../rules/plan { Plan }
+import ./shapes { Stroke, disc, stroke }
+
+pub const ink = rgb(0.004, 0.005, 0.01)
+const copper = rgb(0.8, 0.3, 0.1)
+const tints: List<u32> = [0x23507a, 0x63356e, 0x1d6157, 0x66552c, 0x3f3d8c, 0x6b3448, 0x41602f]
+
+pub fn strokes(plan: Plan) -> List<Stroke> {
+  var all = section_bands(plan.network)
+  add_rails(edit all, plan.network)
+  for cable in plan.network.cables {
+    (from, to) = (plan.point_of(cable.from), plan.point_of(cable.to))
+    all.extend([stroke(from, to, 0.22, ink), stroke(from, to, 0.09, copper)])
+    add_switch(edit all, from.mix(to, 0.5), (to - from).normalize_or_zero(), cable.contact)
+  }
+
+  for span, contact in plan.network.switches {
+    (track, along) = (plan.network.track(span.line), F32(span.post) + 0.5)
+    add_switch(edit all, track.point_at(along), track.heading_at(along), contact)
+  }
+
+  for stop in plan.stops {
+    (track, along) = (plan.network.track(stop.place.line), F32(stop.place.post))
+    (left, right) = (track.beside(along, -2), track.beside(along, 2))
+    all.extend([stroke(left, right, 0.68, ink), stroke(left, right, 0.5, rgb(1.3, 1.3, 1.3))])
+  }
+
+  all
+}
+
+// Sections that are joined share one tint.
+fn section_bands(network: Network) -> List<Stroke> {
+  var bands = List<Stroke>(), seen = Set<Place>(), sections = 0
+  for start in network.places() {
+    if seen.has(start) { continue }
+    var pending: List<Place> = [start]
+    while pending.pop() is some(place) {
+      seen.add(place)
+      for next in network.neighbors(place).filter(other => not seen.has(other)) {
+        bands.push(
+          stroke(
+            network.point_of(place),
+            network.point_of(next),
+            0.9,
+            srgb(tints[sections % tints.size]),
+          )
+        )
+        pending.push(next)
+      }
+    }
+
+    sections += 1
+  }
+
+  bands
+}
+
+fn add_rails(edit all: List<Stroke>, network: Network) {
+  for line, track in network.tracks {
+    layers: List<(F32, F32, Rgb)> = [
+      (0, 0.52, ink),
+      (-1, 0.09, srgb(line.hex)),
+      (1, 0.09, srgb(line.hex)),
+    ]
+    for (side, radius, color) in layers {
+      for half in 0..track.span_count() * 2 {
+        along = F32(half) / 2
+        all.push(stroke(track.beside(along, side), track.beside(along + 0.5, side), radius, color))
+      }
+    }
+  }
+}
+
+// A closed switch's blade is green and lies along the conductor. An open one's is red and across
+// it.
+fn add_switch(edit all: List<Stroke>, at: Vec2, heading: Vec2, contact: Contact) {
+  (blade, color) = match contact {
+    :closed => (heading * 0.42, rgb(0.1, 1.3, 0.3))
+    :open => (heading.perpendicular() * 0.42, rgb(1.6, 0.07, 0.05))
+  }
+
+  all.extend([disc(at, 1.05, ink), disc(at, 0.85, color * 0.6), disc(at, 0.74, ink)])
+  all.push(stroke(at - blade, at + blade, 0.17, color))
+}
