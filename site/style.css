@@ -7,3 +7,24 @@ main { display: flex; height: 100dvh; max-width: none; padding: 0; font-size: 14
 .map { position: relative; flex: 1; min-width: 0; min-height: 0; overflow: hidden; }
 .map canvas { position: absolute; inset: 0; width: 100%; height: 100%; touch-action: none; }
 .map .alert { position: absolute; margin: 1rem; }
+.map span { position: absolute; pointer-events: none; user-select: none; white-space: nowrap; font-size: 11px; }
+.name { translate: 1.2em -2.3em; color: #c9d2ea; text-shadow: 0 0 3px black, 0 0 3px black; }
+.hold { translate: -50% 3em; padding: 0 0.6em; border-radius: 1em; color: #201400; background: #ffd470; }
+
+aside { flex: 0 0 17rem; padding: 1.25rem; overflow: auto; background: #0d1019; }
+h1 { font-size: 1.25rem; }
+.score strong { display: block; font-size: 3.25rem; line-height: 1.1; color: #ffd470; }
+.tools { display: grid; grid-template-columns: repeat(auto-fit, minmax(5rem, 1fr)); gap: 0.4rem; }
+.tools [aria-pressed="true"] { color: #201400; background: #ffd470; }
+.hint { min-height: 3em; }
+dl { display: grid; grid-template-columns: 1fr auto; gap: 0.3rem; font-variant-numeric: tabular-nums; }
+dd { margin: 0; text-align: right; }
+.used { color: #ffd470; }
+.stored { color: #7fd8ff; }
+.heat { color: #ff7a55; }
+
+@media (orientation: portrait) {
+  main { flex-direction: column; }
+  aside { flex-basis: 55%; }
+  .name { display: none; }
+}

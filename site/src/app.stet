@@ -2,7 +2,12 @@
 import browser
 import gpu
 import graphics
+import shading { Vec2, vec2, white }
+import widgets/toasts
 import ./game
+import ./labels { Labels }
+import ./panel { Panel }
+import ./scene/shapes { Stroke, stroke }
 import ./scene/fixtures
 import ./scene/painter { camera_for }
 
@@ -41,8 +46,24 @@ task play {
 
     graphics.resize_to_display(canvas)
     @camera = camera_for(F64(canvas.width), F64(canvas.height))
-    painter.paint(canvas, @camera, game.world, strokes, [])
+    painter.paint(canvas, @camera, game.world, strokes, pointer_trail())
   }
+}
+
+// Shows the line or the cable that's being drawn.
+fn pointer_trail() -> List<Stroke> {
+  path = game.drag?.path else return []
+  match game.tool {
+    :line =>
+      List.filled_by(path.size - 1, index => stroke(path[index], path[index + 1], 0.2, white))
+    :cable => [stroke(path[0], path[path.size - 1], 0.12, white)]
+    else => []
+  }
+}
+
+fn map_point(event: PointerEvent) -> Vec2 {
+  across = vec2(F32(event.x / max(event.width, 1.0)), F32(event.y / max(event.height, 1.0)))
+  @camera.top_left + across.map(shading.saturate) * @camera.size
 }
 
 view Page() {
@@ -52,8 +73,15 @@ view Page() {
         role="img"
         aria-label="A metro map at dusk. Sparks run from braking trains to those that are pulling away."
         on.mount={@screen = element}
+        on.pointerdown={if event.button == 0 { game.press(map_point(event)) }}
+        on.pointermove={game.move(map_point(event))}
+        on.pointerup={game.lift()}
+        on.pointercancel={game.cancel()}
       ></canvas>
+      if @has_gpu == true { <Labels camera={@camera}/> }
       if @has_gpu == false { <p class="alert">"This page needs WebGPU."</p> }
     </div>
+    <Panel/>
+    <toasts.ToastList/>
   </main>
 }

@@ -1,7 +1,66 @@
-// The one world that the page shows.
+// The one world that the page shows, and what a person is doing to it.
+import shading { Vec2 }
+import extra/undo
+import widgets/toasts
+import ./rules/fleet { HoldLimit }
+import ./rules/plan { Plan }
 import ./rules/town
+import ./tools { Tool }
 import ./world { World }
 
+// `before` is the plan as it was at the press, and `stop` is the stop that's being shifted.
+pub data Drag { path: List<Vec2>, before: Plan, stop: Size? = none }
+
 pub var world = World(town.first_plan())
+pub var tool = Tool.hand
+pub var drag: Drag? = none
+pub var history = undo.History<Plan>.new(max_steps: 100)
 
 pub fn pass(seconds: F32) { @world.pass(seconds) }
+
+pub fn choose(chosen: Tool) { @tool = chosen }
+
+pub fn set_hold_limit(limit: HoldLimit) { @world.set_hold_limit(limit) }
+
+pub fn press(point: Vec2) {
+  var begun = Drag { path: [point], before: @world.railway.plan }
+  if @tool == :hand and tools.target_at(begun.before, point) is some(:stop(index)) {
+    begun.stop = index
+  }
+
+  @drag = begun
+}
+
+pub fn move(point: Vec2) {
+  if edit @drag is some(drag) { drag.path.push(point) }
+  index = @drag?.stop else return
+  var plan = copy @world.railway.plan
+  place = town.nearest(plan, plan.stops[index].place.line, point)
+  if place == plan.stops[index].place { return }
+
+  // Where a stop has no room, it stays behind until the pointer finds some.
+  plan.move_stop(index, place.post) catch _ { return }
+  @world.replan(plan)
+}
+
+pub fn lift() {
+  ended = @drag.take() else return
+  var plan = copy @world.railway.plan
+  if ended.stop is none {
+    tools.apply(edit plan, @tool, ended.path) catch refusal { toasts.show(refusal.message) }
+  }
+
+  if plan == ended.before { return }
+  @history.record(ended.before)
+  @world.replan(plan)
+}
+
+pub fn cancel() {
+  if @drag.take() is some(ended) and ended.stop is not none { @world.replan(ended.before) }
+}
+
+pub fn take_back() {
+  cancel()
+  var plan = copy @world.railway.plan
+  if @history.undo(edit plan) { @world.replan(plan) }
+}

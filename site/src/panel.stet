@@ -1,0 +1,54 @@
+// The panel beside the map: the score, the ledger and the controls.
+import ./game
+import ./tools { Tool }
+
+// A unit is ten watt-hours, so these figures are exact.
+pub fn kilowatt_hours(units: Int) -> Text { "{units / 100}.{(units % 100).zero_pad(2)} kWh" }
+
+expect kilowatt_hours(1205) == "12.05 kWh"
+
+pub view Panel() {
+  live limit = game.world.railway.fleet.limit
+
+  <aside class="stack">
+    <h1>"One Train Brakes, Another Starts"</h1>
+    <p class="score">
+      <strong>"{game.world.percent_saved()}%"</strong>"of braking energy saved lately"
+    </p>
+    <div class="tools">
+      for tool in Tool.all {
+        <button aria-pressed={game.tool == tool} on.click={game.choose(tool)}>{tool.label}</button>
+      }
+      <button class="ghost" disabled={not game.history.can_undo()} on.click={game.take_back()}>
+        "Undo"
+      </button>
+    </div>
+    <p class="hint">{game.tool.hint}</p>
+    <label>
+      "Stations may hold a train for {@limit} s"
+      <input
+        type="range"
+        aria-label="Hold limit"
+        min="0"
+        max="8"
+        value={@limit}
+        on.input={game.set_hold_limit(value)}
+      />
+    </label>
+    <Accounts/>
+    <p class="muted">
+      "Gold sparks run to trains, and blue ones to and from flywheels. Joined sections share a tint. Red marks show where energy found no taker."
+    </p>
+  </aside>
+}
+
+view Accounts() {
+  live ledger = game.world.railway.ledger
+
+  <dl>
+    <dt>"Recovered"</dt><dd>{kilowatt_hours(@ledger.recovered)}</dd>
+    <dt class="used">"Used by trains"</dt><dd>{kilowatt_hours(@ledger.used)}</dd>
+    <dt class="stored">"In flywheels"</dt><dd>{kilowatt_hours(@ledger.stored())}</dd>
+    <dt class="heat">"Heat"</dt><dd>{kilowatt_hours(@ledger.heat())}</dd>
+  </dl>
+}

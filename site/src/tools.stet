@@ -1,0 +1,79 @@
+// What each tool does to a plan, given where the pointer went.
+import shading { Vec2 }
+import ./rules/place { Place }
+import ./rules/plan { Plan, Refusal }
+import ./rules/sketch
+import ./scene/movers { flywheel_center }
+
+pub table Tool | label: Str | hint: Str {
+  hand         | "Shift"    | "Click a red switch to join two sections. Drag a white stop to shift it."
+  line         | "Line"     | "Drag to draw a line. End where you began to make a ring."
+  stop         | "Stop"     | "Click a track to add a stop."
+  switch       | "Switch"   | "Click a track to cut it into two sections."
+  cable        | "Cable"    | "Drag from one line to another nearby, to join their power."
+  flywheel     | "Flywheel" | "Click a track to place one of three flywheels. Look for scorch marks."
+  erase        | "Erase"    | "Click anything to take it away."
+}
+
+pub type Target = stop(Size) | switch(Place) | cable(Size) | flywheel(Size)
+
+// `path` is all that the pointer passed while it was down.
+pub fn apply(edit plan: Plan, tool: Tool, path: [Vec2]) {
+  (first, last) = (path[0], path[path.size - 1])
+  match tool {
+    :hand => match target_at(plan, last) {
+      some(:switch(span)) => plan.throw_switch(span)
+      some(:cable(index)) => plan.throw_cable(index)
+      else => return
+    }
+    :line => _ = plan.add_line(sketch.track_from(path) else fail Refusal.bad_length)
+    :stop => plan.add_stop(place_at(plan, last) else return)
+    :switch => plan.add_switch(place_at(plan, last) else return)
+    :cable => plan.add_cable(place_at(plan, first) else return, place_at(plan, last) else return)
+    :flywheel => plan.add_flywheel(place_at(plan, last) else return)
+    :erase => erase(edit plan, last)
+  }
+}
+
+fn erase(edit plan: Plan, point: Vec2) {
+  match target_at(plan, point) {
+    some(:stop(index)) => plan.remove_stop(index)
+    some(:switch(span)) => plan.remove_switch(span)
+    some(:cable(index)) => plan.remove_cable(index)
+    some(:flywheel(index)) => plan.remove_flywheel(index)
+    none => plan.remove_line((place_at(plan, point) else return).line)
+  }
+}
+
+pub fn target_at(plan: Plan, point: Vec2) -> Target? {
+  var targets = List<(Target, Vec2)>()
+  for index, cable in plan.network.cables {
+    targets.push((:cable(index), plan.point_of(cable.from).mix(plan.point_of(cable.to), 0.5)))
+  }
+
+  for span, _ in plan.network.switches {
+    targets.push((:switch(span), plan.network.track(span.line).point_at(F32(span.post) + 0.5)))
+  }
+
+  for index, stop in plan.stops { targets.push((:stop(index), plan.point_of(stop.place))) }
+  for index, place in plan.flywheels {
+    targets.push((:flywheel(index), flywheel_center(plan, place)))
+  }
+
+  targets[try nearest(targets.map(target => target.1), point)].0
+}
+
+fn place_at(plan: Plan, point: Vec2) -> Place? {
+  places = plan.network.places()
+  places[try nearest(places.map(place => plan.point_of(place)), point)]
+}
+
+// The nearest of the points that are within two spans.
+fn nearest(points: [Vec2], to: Vec2) -> Size? {
+  var found: Size? = none, least: F32 = 2
+  for index, point in points {
+    if (point - to).length() < least { (found, least) = (index, (point - to).length()) }
+  }
+
+  found
+}
