@@ -15,12 +15,12 @@ fn build() -> Plan {
   draw(edit plan, [
     vec2(-18, -6), vec2(-12, -12), vec2(20, -6), vec2(12, 16), vec2(-18, 10), vec2(-18, -6),
   ])
-  for post in [22, 38, 53] { plan.add_switch(Place { line: :rose, post }) }
+  for post in [22, 41, 53] { plan.add_switch(Place { line: :rose, post }) }
   for post in [24, 54] { plan.add_switch(Place { line: :azure, post }) }
   for post in [8, 36, 65, 93] { plan.add_switch(Place { line: :lime, post }) }
   plan.add_cable(nearest(plan, :rose, vec2(-7, -2)), nearest(plan, :azure, vec2(-7, 3)))
   plan.throw_cable(0)
-  plan.add_flywheel(nearest(plan, :lime, vec2(-3, 16)))
+  plan.add_flywheel(nearest(plan, :rose, vec2(-26, -16)))
   plan
 }
 

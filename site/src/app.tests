@@ -1,0 +1,103 @@
+import test_tabs { BrowserTab, css, open_blank_tab, wait }
+import ./rules/town
+import ./scene/movers
+import ./world { World }
+
+with test_tabs
+
+// The canvas is 760 pixels by 560, so a span is ten pixels.
+fn open_town() -> BrowserTab {
+  tab = open_blank_tab()
+  tab.add_gpu()
+  tab.resize(1032, 560)
+  tab.visit("/")
+  wait(50ms)
+  tab
+}
+
+fn pixel_of(point: Vec2) -> (F64, F64) {
+  (380.0 + F64(point.x) * 10.0, 280.0 + F64(point.y) * 10.0)
+}
+
+fn shows(tab: BrowserTab, point: Vec2, is_right: fn(Int, Int, Int) -> Bool) -> Bool {
+  (x, y) = pixel_of(point)
+  color = tab.color_at(css("canvas"), x, y)
+  is_right(color.r, color.g, color.b)
+}
+
+fn use_tool(tab: BrowserTab, tool: Str, path: [Vec2]) {
+  tab.click(tool)
+  for index, point in path {
+    (x, y) = pixel_of(point)
+    tab.point_at(css("canvas"), x, y)
+    if index == 0 { tab.pointer_down() }
+  }
+
+  tab.pointer_up()
+  wait(35ms)
+}
+
+test "the first screen shows each kind of thing where the world has it" {
+  set_time_limit(120s)
+  (tab, twin) = (open_town(), World(town.first_plan()))
+  plan = twin.railway.plan
+  expect plan.stops.any(
+    stop => shows(tab, plan.point_of(stop.place), (r, g, b) => min(r, min(g, b)) > 220)
+  )
+  expect shows(tab, movers.flywheel_center(plan, plan.flywheels[0]), (r, _, b) => b > r + 60)
+  expect shows(tab, vec2(33.3, 6.3), (r, g, _) => r > g + 50)
+
+  // This spark is clear of both its trains. The page is two frames ahead of its twin.
+  spark = twin.sparks.first_where(spark => 4 < spark.hops < F32(spark.route.size - 5))
+    else panic("there are sparks")
+  head = movers.spark_point(plan, spark, spark.hops + 0.5)
+  expect shows(tab, head, (_, g, _) => g > 120)
+
+  scorch = twin.scorches.values().max_by(mark => (mark.ember * 100).to_int_clamped())
+    else panic("there's waste")
+  around = List.filled_by(12, k => scorch.at + shading.direction(F32(k)) * 1.3)
+  expect around.any(point => shows(tab, point, (r, g, b) => r > 2 * g and r > 2 * b))
+
+  beats = twin.railway.fleet.trains.map(train => twin.railway.beat_of(train))
+  beat = beats.first_where(beat => beat.place.line == :lime and beat.advance == 0)
+    else panic("one is standing")
+  car = plan.network.track(:lime).beside(beat.along, F32(beat.direction) * 2.3)
+  expect shows(tab, car, (_, g, b) => g > 190 and g > b + 50)
+}
+
+test "the tools build a line, and what goes on it" {
+  set_time_limit(120s)
+  tab = open_town()
+  use_tool(tab, "Line", [vec2(-14, 22), vec2(10, 22)])
+  use_tool(tab, "Stop", [vec2(2, 22)])
+  expect tab.count(css(".name")) == 23
+  use_tool(tab, "Shift", [vec2(2, 22), vec2(-2, 22)])
+  expect shows(tab, vec2(-2, 22), (r, g, _) => min(r, g) > 220)
+  use_tool(tab, "Switch", [vec2(3, 22)])
+  expect shows(tab, vec2(3.5, 22), (r, g, _) => r > g + 80)
+  use_tool(tab, "Shift", [vec2(3.5, 22)])
+  expect shows(tab, vec2(3.5, 22), (r, g, _) => g > r + 60)
+  use_tool(tab, "Cable", [vec2(0, 22), vec2(0, 16)])
+  expect shows(tab, vec2(0, 19), (r, g, _) => g > r + 60)
+  use_tool(tab, "Flywheel", [vec2(6, 22)])
+  expect shows(tab, vec2(6, 24.7), (r, _, b) => b > r + 80)
+  use_tool(tab, "Erase", [vec2(-7, 22)])
+  expect tab.count(css(".name")) == 20
+  tab.click("Undo")
+  expect tab.count(css(".name")) == 23
+  use_tool(tab, "Line", [vec2(0, 0)])
+  expect tab.is_visible("That's too short or too long for a line.")
+}
+
+test "the ledger on the page adds up, and a limit of nothing ends all holds" {
+  set_time_limit(120s)
+  tab = open_town()
+  tab.set_gpu_drawing(false)
+  tab.set_frame_rate(10)
+  expect test_tabs.becomes_true(30s, () => tab.count(css(".hold")) > 0)
+  tab.type("Hold limit", "0")
+  expect tab.count(css(".hold")) == 0 and tab.has_text(css("label"), "for 0 s")
+  units =
+    tab.texts(css("dd")).filter_map(text => text.replace(".", "").replace(" kWh", "").to_int())
+  expect units[0] > 0 and units[0] == units[1] + units[2] + units[3]
+}
