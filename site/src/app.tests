@@ -5,11 +5,11 @@ import ./world { World }
 
 with test_tabs
 
-// The canvas is 760 pixels by 560, so a span is ten pixels.
-fn open_town() -> BrowserTab {
+// At the usual size the canvas is 760 pixels by 560, so a span is ten pixels.
+fn open_town(width: Int = 1032, height: Int = 560) -> BrowserTab {
   tab = open_blank_tab()
   tab.add_gpu()
-  tab.resize(1032, 560)
+  tab.resize(width, height)
   tab.visit("/")
   wait(50ms)
   tab
@@ -25,10 +25,12 @@ fn shows(tab: BrowserTab, point: Vec2, is_right: fn(Int, Int, Int) -> Bool) -> B
   is_right(color.r, color.g, color.b)
 }
 
-fn use_tool(tab: BrowserTab, tool: Str, path: [Vec2]) {
+fn use_tool(tab: BrowserTab, tool: Str, path: [Vec2]) { drag_over(tab, tool, path.map(pixel_of)) }
+
+fn drag_over(tab: BrowserTab, tool: Str, pixels: [(F64, F64)]) {
   tab.click(tool)
-  for index, point in path {
-    (x, y) = pixel_of(point)
+  for index, pixel in pixels {
+    (x, y) = pixel
     tab.point_at(css("canvas"), x, y)
     if index == 0 { tab.pointer_down() }
   }
@@ -100,4 +102,45 @@ test "the ledger on the page adds up, and a limit of nothing ends all holds" {
   units =
     tab.texts(css("dd")).filter_map(text => text.replace(".", "").replace(" kWh", "").to_int())
   expect units[0] > 0 and units[0] == units[1] + units[2] + units[3]
+}
+
+// ## The view
+
+fn resize(tab: BrowserTab, width: Int, height: Int) {
+  tab.resize(width, height)
+  wait(35ms)
+}
+
+// Looks down from the top of the map, just left of each name, for the white stops of a fourth line.
+fn new_stops_in_view(tab: BrowserTab) -> List<(F64, F64)> {
+  tab.bounding_boxes(css(".name"))[20..].filter_map(name => {
+    column = List.filled_by(14, step => (name.x - 13.2, 2.0 + F64(step) * 2.0))
+    column.first_where(((x, y)) => {
+      color = tab.color_at(css("canvas"), x, y)
+      min(color.r, min(color.g, color.b)) > 220
+    })
+  })
+}
+
+test "a line that's drawn above the town on an upright phone is in reach when it's turned" {
+  set_time_limit(120s)
+  tab = open_town(width: 390, height: 800)
+  drag_over(tab, "Line", [(60.0, 30.0), (330.0, 30.0)])
+  resize(tab, 800, 390)
+  stops = new_stops_in_view(tab)
+  expect stops.size == 4
+  drag_over(tab, "Erase", [((stops[0].0 + stops[1].0) / 2.0, stops[0].1)])
+  expect tab.count(css(".name")) == 20
+}
+
+test "a line that Undo brings back is in view, though the phone has been turned" {
+  set_time_limit(120s)
+  tab = open_town(width: 390, height: 800)
+  drag_over(tab, "Line", [(60.0, 30.0), (330.0, 30.0)])
+  drag_over(tab, "Erase", [(195.0, 30.0)])
+  resize(tab, 800, 390)
+  expect tab.count(css(".name")) == 20
+  tab.click("Undo")
+  wait(35ms)
+  expect new_stops_in_view(tab).size == 4
 }
