@@ -11,7 +11,7 @@ main { display: flex; height: 100dvh; max-width: none; padding: 0; font-size: 14
 .name { translate: 1.2em -2.3em; color: #c9d2ea; text-shadow: 0 0 3px black, 0 0 3px black; }
 .hold { translate: -50% 3em; padding: 0 0.6em; border-radius: 1em; color: #201400; background: #ffd470; }
 
-aside { flex: 0 0 17rem; padding: 1.25rem; overflow: auto; background: #0d1019; }
+aside { flex: 0 0 min(17rem, 70%); padding: 1.25rem; overflow: auto; background: #0d1019; }
 h1 { font-size: 1.25rem; }
 .score strong { display: block; font-size: 3.25rem; line-height: 1.1; color: #ffd470; }
 .tools { display: grid; grid-template-columns: repeat(auto-fit, minmax(5rem, 1fr)); gap: 0.4rem; }

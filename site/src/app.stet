@@ -9,11 +9,11 @@ import ./labels { Labels }
 import ./panel { Panel }
 import ./scene/shapes { Stroke, stroke }
 import ./scene/fixtures
-import ./scene/painter { camera_for }
+import ./scene/painter { Extent, camera_for }
 
 var screen: HTMLCanvasElement? = none
 var has_gpu: Bool? = none
-var camera = camera_for(1.0, 1.0)
+var camera = camera_for(Extent.of(game.world.railway.plan), 1.0, 1.0)
 
 // A browser may take its GPU away, as after a long sleep, and then have none for a while.
 task find_gpu {
@@ -33,6 +33,7 @@ task play {
 
   var drawn_plan = copy game.world.railway.plan
   var strokes = gpu.Buffer.of(fixtures.strokes(drawn_plan))
+  var extent = Extent.of(drawn_plan)
   var last_frame = await Window.next_frame()
   loop {
     // A hidden tab gets no frames, so the gap is limited.
@@ -42,10 +43,11 @@ task play {
     if drawn_plan != game.world.railway.plan {
       drawn_plan = game.world.railway.plan
       strokes = gpu.Buffer.of(fixtures.strokes(drawn_plan))
+      extent = Extent.of(drawn_plan)
     }
 
     graphics.resize_to_display(canvas)
-    @camera = camera_for(F64(canvas.width), F64(canvas.height))
+    @camera = camera_for(extent, F64(canvas.width), F64(canvas.height))
     painter.paint(canvas, @camera, game.world, strokes, pointer_trail())
   }
 }

@@ -28,6 +28,7 @@ fn shows(tab: BrowserTab, point: Vec2, is_right: fn(Int, Int, Int) -> Bool) -> B
 fn use_tool(tab: BrowserTab, tool: Str, path: [Vec2]) { drag_over(tab, tool, path.map(pixel_of)) }
 
 fn drag_over(tab: BrowserTab, tool: Str, pixels: [(F64, F64)]) {
+  tab.set_gpu_drawing(false)
   tab.click(tool)
   for index, pixel in pixels {
     (x, y) = pixel
@@ -36,6 +37,13 @@ fn drag_over(tab: BrowserTab, tool: Str, pixels: [(F64, F64)]) {
   }
 
   tab.pointer_up()
+  draw(tab)
+}
+
+// Each step takes a frame, and a test's GPU is slow. So it draws only when there's something to
+// see.
+fn draw(tab: BrowserTab) {
+  tab.set_gpu_drawing(true)
   wait(35ms)
 }
 
@@ -68,7 +76,7 @@ test "the first screen shows each kind of thing where the world has it" {
 }
 
 test "the tools build a line, and what goes on it" {
-  set_time_limit(120s)
+  set_time_limit(480s)
   tab = open_town()
   use_tool(tab, "Line", [vec2(-14, 22), vec2(10, 22)])
   use_tool(tab, "Stop", [vec2(2, 22)])
@@ -108,7 +116,7 @@ test "the ledger on the page adds up, and a limit of nothing ends all holds" {
 
 fn resize(tab: BrowserTab, width: Int, height: Int) {
   tab.resize(width, height)
-  wait(35ms)
+  draw(tab)
 }
 
 // Looks down from the top of the map, just left of each name, for the white stops of a fourth line.
@@ -141,6 +149,28 @@ test "a line that Undo brings back is in view, though the phone has been turned"
   resize(tab, 800, 390)
   expect tab.count(css(".name")) == 20
   tab.click("Undo")
-  wait(35ms)
+  draw(tab)
   expect new_stops_in_view(tab).size == 4
+}
+
+test "the view keeps still during a drag, and makes room for a line once it's let go" {
+  set_time_limit(120s)
+  tab = open_town(width: 800, height: 390)
+  tab.set_gpu_drawing(false)
+  faraday = css(".name", text: "Faraday")
+  at_first = tab.bounding_box(faraday)
+  tab.click("Line")
+  tab.point_at(css("canvas"), 100.0, 1.0)
+  tab.pointer_down()
+  tab.point_at(css("canvas"), 400.0, 1.0)
+  wait(35ms)
+  expect tab.bounding_box(faraday) == at_first
+  tab.pointer_up()
+  wait(35ms)
+  expect tab.bounding_box(faraday).y > at_first.y + 5.0
+}
+
+test "the panel leaves room for the map, even in a window that's narrower than the panel" {
+  tab = open_town(width: 260, height: 200)
+  expect tab.bounding_box(css("canvas")).width > 70.0
 }

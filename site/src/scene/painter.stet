@@ -2,11 +2,17 @@
 import browser
 import gpu
 import graphics { Frame, RenderPass }
-import shading { Camera2d, Quad, black, tanh, transparent }
+import shading { Camera2d, Quad, Vec2, black, tanh, transparent, vec2 }
+import ../rules/plan { Plan }
 import ../world { World }
 import ./city
 import ./movers { Movers }
 import ./shapes { Stroke }
+
+const town_size = vec2(76, 46)
+
+// Nothing that stands on a track or beside it reaches further than this from its own middle.
+const margin: F32 = 2.4
 
 pub fn paint(
   canvas: HTMLCanvasElement,
@@ -53,9 +59,27 @@ fn paint_solids(edit pass: RenderPass, strokes: gpu.Buffer<Stroke>, pixel_size: 
   )
 }
 
-// The whole map fits in a canvas of this size, with its origin in the middle.
-pub fn camera_for(width: F64, height: F64) -> Camera2d {
+// The part of the map that has to be in view, by its corners.
+pub type Extent { least: Vec2, most: Vec2 }
+
+// The town's ground and every track, with room for a flywheel at any place. So only drawing or
+// erasing a line changes it, and it keeps still during a drag.
+pub fn Extent.of(plan: Plan) -> Extent {
+  var extent = Extent { least: town_size * -0.5, most: town_size * 0.5 }
+  for place in plan.network.places() {
+    for point in [plan.point_of(place), movers.flywheel_center(plan, place)] {
+      extent.least = extent.least.min(point - margin)
+      extent.most = extent.most.max(point + margin)
+    }
+  }
+
+  extent
+}
+
+// All of the extent fits in a canvas of this size, with the origin as near the middle as can be.
+pub fn camera_for(extent: Extent, width: F64, height: F64) -> Camera2d {
   aspect = F32(max(width, 1.0) / max(height, 1.0))
-  size = shading.vec2(aspect, 1) * max(46, 76 / aspect)
-  Camera2d { top_left: size * -0.5, size }
+  needed = extent.most - extent.least
+  size = needed.max(vec2(needed.y * aspect, needed.x / aspect))
+  Camera2d { top_left: (size * -0.5).max(extent.most - size).min(extent.least), size }
 }

@@ -10,8 +10,8 @@ type Pixels = Int where 1 <= it <= 4000
 // The points are in 255ths of the map's width and height, so they reach its very edges.
 data Gesture { width: Pixels, height: Pixels, tool: Tool, from: (u8, u8), to: (u8, u8) }
 
-fn view_of(_plan: Plan, width: Pixels, height: Pixels) -> Camera2d {
-  camera_for(F64(width), F64(height))
+fn view_of(plan: Plan, width: Pixels, height: Pixels) -> Camera2d {
+  camera_for(Extent.of(plan), F64(width), F64(height))
 }
 
 fn point_in(camera: Camera2d, across: (u8, u8)) -> Vec2 {
