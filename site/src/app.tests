@@ -40,7 +40,7 @@ fn drag_over(tab: BrowserTab, tool: Str, pixels: [(F64, F64)]) {
   draw(tab)
 }
 
-// Each step takes a frame, and a test's GPU is slow. So it draws only when there's something to
+// Each step redraws the page, and a test's GPU is slow. So it draws only when there's something to
 // see.
 fn draw(tab: BrowserTab) {
   tab.set_gpu_drawing(true)
@@ -107,9 +107,8 @@ test "the ledger on the page adds up, and a limit of nothing ends all holds" {
   expect test_tabs.becomes_true(30s, () => tab.count(css(".hold")) > 0)
   tab.type("Hold limit", "0")
   expect tab.count(css(".hold")) == 0 and tab.has_text(css("label"), "for 0 s")
-  units =
-    tab.texts(css("dd")).filter_map(text => text.replace(".", "").replace(" kWh", "").to_int())
-  expect units[0] > 0 and units[0] == units[1] + units[2] + units[3]
+  Figures { recovered, used, stored, heat } = figures(tab)
+  expect recovered > 0 and recovered == used + stored + heat
 }
 
 // ## The view
@@ -173,4 +172,76 @@ test "the view keeps still during a drag, and makes room for a line once it's le
 test "the panel leaves room for the map, even in a window that's narrower than the panel" {
   tab = open_town(width: 260, height: 200)
   expect tab.bounding_box(css("canvas")).width > 70.0
+}
+
+// ## Moving a flywheel
+
+const by_faraday = vec2(-26, -13.3)
+const on_lime = vec2(1, 16)
+const beside_lime = vec2(1, 13.3)
+
+// A flywheel's hub is a brighter blue than the ground or the river.
+fn shows_flywheel(tab: BrowserTab, point: Vec2) -> Bool {
+  shows(tab, point, (r, _, b) => b > r + 80)
+}
+
+// The ledger's four figures, in hundredths of a kilowatt-hour.
+data Figures { recovered: Int, used: Int, stored: Int, heat: Int }
+
+fn figures(tab: BrowserTab) -> Figures {
+  units =
+    tab.texts(css("dd")).filter_map(text => text.replace(".", "").replace(" kWh", "").to_int())
+  Figures { recovered: units[0], used: units[1], stored: units[2], heat: units[3] }
+}
+
+fn drag_without_letting_go(tab: BrowserTab, path: [Vec2]) {
+  for index, point in path {
+    (x, y) = pixel_of(point)
+    tab.point_at(css("canvas"), x, y)
+    if index == 0 { tab.pointer_down() }
+  }
+}
+
+// The clock moves only in a wait, so no train adds to the ledger while the figures are compared.
+fn open_charged_town() -> BrowserTab {
+  tab = open_town()
+  tab.set_gpu_drawing(false)
+  expect figures(tab).stored > 0 and tab.count(css(".hold")) == 3
+  tab
+}
+
+test "Shift moves a flywheel, its charge becomes heat, and one Undo puts it back empty" {
+  set_time_limit(120s)
+  tab = open_charged_town()
+  before = figures(tab)
+  drag_without_letting_go(tab, [by_faraday, on_lime])
+  expect figures(tab) == before
+  tab.pointer_up()
+  expect figures(tab) == Figures { ..before, stored: 0, heat: before.heat + before.stored }
+  draw(tab)
+  expect shows_flywheel(tab, beside_lime) and not shows_flywheel(tab, by_faraday)
+
+  tab.click("Undo")
+  expect figures(tab).stored == 0 and tab.is_disabled("Undo")
+  draw(tab)
+  expect shows_flywheel(tab, by_faraday) and not shows_flywheel(tab, beside_lime)
+}
+
+test "a flywheel that's let go on another's place stays where it was, and the page says why" {
+  set_time_limit(120s)
+  tab = open_town()
+  use_tool(tab, "Flywheel", [on_lime])
+  use_tool(tab, "Shift", [by_faraday, on_lime])
+  expect tab.is_visible("There's no room for that there.")
+  expect shows_flywheel(tab, by_faraday) and shows_flywheel(tab, beside_lime)
+  tab.click("Undo")
+  expect tab.is_disabled("Undo")
+}
+
+test "a flywheel that's let go on a switch stands beside it, and doesn't throw it" {
+  set_time_limit(120s)
+  tab = open_town()
+  use_tool(tab, "Shift", [by_faraday, vec2(2.2, -2)])
+  expect shows(tab, vec2(2.3, -2), (r, g, _) => r > g + 80)
+  expect shows_flywheel(tab, vec2(1.8, 0.7)) and not shows_flywheel(tab, by_faraday)
 }
