@@ -3,6 +3,7 @@ import ./dispatch { Load, Outcome }
 import ./fleet { Fleet, HoldLimit, Train, is_fair_to_all }
 import ./forecast { Outlook, Traffic }
 import ./ledger { Ledger }
+import ./place { Place }
 import ./plan { Plan }
 import ./spacing
 import ./timetable { Beat, Timetable, beats_per_second, timetables_for, top_speed }
@@ -26,6 +27,16 @@ pub fn Railway.new(take plan: Plan, limit: HoldLimit) -> Railway {
 
 // Trains stay where they are. Their holds are dropped, since the forecasts were for the old plan.
 pub fn Railway.replan(edit self, take plan: Plan) {
+  // No energy is made or lost. All that can happen is that stored energy becomes heat.
+  claim (@ledger.recovered, @ledger.used) == old (@ledger.recovered, @ledger.used)
+  claim @ledger.stored() + @ledger.heat() == old (@ledger.stored() + @ledger.heat())
+
+  // A flywheel that's moved or erased loses all its charge, and the others keep theirs.
+  claim every place: Place {
+    is_vacated = (old @plan).flywheels.has(place) and not plan.flywheels.has(place)
+    @ledger.charge(place) == (if is_vacated { 0 } else { (old @ledger).charge(place) })
+  }
+
   for place in @plan.flywheels {
     if not plan.flywheels.has(place) { @ledger.stop_flywheel(place) }
   }

@@ -1,0 +1,69 @@
+import shading { vec2 }
+import ./rules/town
+
+// An offset is up to two spans each way.
+type Tenths = Int where -20 <= it <= 20
+
+fn offset(tenths: (Tenths, Tenths)) -> Vec2 { vec2(F32(tenths.0), F32(tenths.1)) / 10 }
+
+fn any_place(plan: Plan, number: u16) -> Place {
+  places = plan.network.places()
+  places[number % places.size]
+}
+
+// The plan after a gesture, and its refusal if it had one.
+fn after(plan: Plan, tool: Tool, path: [Vec2]) -> (Plan, Refusal?) {
+  var changed = copy plan
+  apply(edit changed, tool, path) catch refusal { return (changed, refusal) }
+  (changed, none)
+}
+
+test "dragging a flywheel to any track is just like erasing it and placing it there" {
+  var plan = town.first_plan()
+  plan.add_flywheel(Place { line: :lime, post: 78 })
+  grip = flywheel_center(plan, plan.flywheels[1])
+  (erased, _) = after(plan, :erase, [grip])
+  for place in plan.network.places() {
+    drop = plan.point_of(place) + vec2(0.1, 0.2)
+    (placed, refusal) = after(erased, :flywheel, [drop])
+    expected = if refusal is none { placed } else { plan }
+    expect after(plan, :hand, [grip, drop]) == (expected, refusal)
+  }
+}
+
+test "a click on any part of a flywheel changes nothing, even with an unsteady hand" (
+  number: u16,
+  aim: (Tenths, Tenths),
+  shake: (Tenths, Tenths),
+) {
+  var plan = town.first_plan()
+  plan.remove_flywheel(0)
+  plan.add_flywheel(any_place(plan, number))
+  grip = flywheel_center(plan, plan.flywheels[0]) + offset(aim)
+  if target_at(plan, grip) is not some(:flywheel(_)) { return }
+  expect after(plan, :hand, [grip]) == (plan, none)
+  expect after(plan, :hand, [grip, grip + offset(shake) / 4]) == (plan, none)
+}
+
+test "wherever a flywheel is let go, nothing else changes, and it doesn't go far from the pointer" (
+  number: u16,
+  miss: (Tenths, Tenths),
+) {
+  plan = town.first_plan()
+  drop = plan.point_of(any_place(plan, number)) + offset(miss) * 2
+  (moved, _) = after(plan, :hand, [flywheel_center(plan, plan.flywheels[0]), drop])
+  expect (moved.network, moved.stops, moved.flywheels.size) == (plan.network, plan.stops, 1)
+  expect moved == plan or (plan.point_of(moved.flywheels[0]) - drop).length() < 2
+}
+
+test "letting go on a flywheel itself is letting go on its place" {
+  var plan = town.first_plan()
+  plan.add_flywheel(Place { line: :lime, post: 78 })
+  (own, other) =
+    (flywheel_center(plan, plan.flywheels[0]), flywheel_center(plan, plan.flywheels[1]))
+
+  // This part of each is within reach of the post next to its own.
+  toward_track = vec2(0.7, -1)
+  expect after(plan, :hand, [own, other, own + toward_track]) == (plan, none)
+  expect after(plan, :hand, [own, other - toward_track]) == (plan, some(Refusal.no_room))
+}
