@@ -9,7 +9,9 @@ import ./labels { Labels }
 import ./panel { Panel }
 import ./scene/shapes { Stroke, stroke }
 import ./scene/fixtures
+import ./scene/movers
 import ./scene/painter { Extent, camera_for }
+import ./tools
 
 var screen: HTMLCanvasElement? = none
 var has_gpu: Bool? = none
@@ -52,13 +54,17 @@ task play {
   }
 }
 
-// Shows the line or the cable that's being drawn.
+// Shows the line or the cable that's being drawn, or the flywheel that's being dragged.
 fn pointer_trail() -> List<Stroke> {
-  path = game.drag?.path else return []
+  drag = game.drag else return []
+  (plan, path) = (drag.before, drag.path)
+  (first, last) = (path[0], path[path.size - 1])
   match game.tool {
+    :hand if tools.target_at(plan, first) is some(:flywheel(_)) =>
+      movers.dragged_flywheel(plan, last, tools.landing(plan, first, last))
     :line =>
       List.filled_by(path.size - 1, index => stroke(path[index], path[index + 1], 0.2, white))
-    :cable => [stroke(path[0], path[path.size - 1], 0.12, white)]
+    :cable => [stroke(first, last, 0.12, white)]
     else => []
   }
 }

@@ -245,3 +245,46 @@ test "a flywheel that's let go on a switch stands beside it, and doesn't throw i
   expect shows(tab, vec2(2.3, -2), (r, g, _) => r > g + 80)
   expect shows_flywheel(tab, vec2(1.8, 0.7)) and not shows_flywheel(tab, by_faraday)
 }
+
+test "a flywheel's drag shows where it would land, and the view keeps still" {
+  set_time_limit(120s)
+  tab = open_charged_town()
+  expect tab.has_text(css(".hint"), "or a flywheel to any track")
+  names = tab.bounding_boxes(css(".name"))
+  outline = beside_lime + vec2(0, -1.35)
+  expect not shows(tab, outline, (r, _, _) => r > 180)
+  drag_without_letting_go(tab, [by_faraday, on_lime])
+  draw(tab)
+  expect shows(tab, outline, (r, _, _) => r > 180) and shows_flywheel(tab, by_faraday)
+  expect tab.bounding_boxes(css(".name")) == names
+}
+
+fn expect_nothing_changed(tab: BrowserTab, before: Figures) {
+  expect figures(tab) == before and tab.count(css(".hold")) == 3
+  expect tab.is_disabled("Undo") and tab.count(css(".toast")) == 0
+}
+
+test "a flywheel that's clicked, put back, dropped in the park or interrupted changes nothing" {
+  set_time_limit(120s)
+  tab = open_charged_town()
+  before = figures(tab)
+  (own_place, on_rose, park) = (vec2(-26, -16), vec2(-22, -16), vec2(-26.5, -8))
+  paths: List<List<Vec2>> = [
+    [by_faraday],
+    [by_faraday, on_lime, own_place],
+    [by_faraday, on_rose, by_faraday, park],
+  ]
+  for path in paths {
+    drag_without_letting_go(tab, path)
+    tab.pointer_up()
+    expect_nothing_changed(tab, before)
+  }
+
+  (from, to) = (pixel_of(by_faraday), pixel_of(on_lime))
+  tab.finger_down(css("canvas"), from.0, from.1)
+  tab.finger_move(css("canvas"), to.0, to.1)
+  tab.cancel_touch()
+  expect_nothing_changed(tab, before)
+  draw(tab)
+  expect shows_flywheel(tab, by_faraday)
+}

@@ -6,7 +6,7 @@ import ./rules/sketch
 import ./scene/movers { flywheel_center }
 
 pub table Tool | label: Str | hint: Str {
-  hand         | "Shift"    | "Click a red switch to join two sections. Drag a white stop to shift it."
+  hand         | "Shift"    | "Click a red switch to join two sections. Drag a white stop to shift it, or a flywheel to any track."
   line         | "Line"     | "Drag to draw a line. End where you began to make a ring."
   stop         | "Stop"     | "Click a track to add a stop."
   switch       | "Switch"   | "Click a track to cut it into two sections."
@@ -15,15 +15,20 @@ pub table Tool | label: Str | hint: Str {
   erase        | "Erase"    | "Click anything to take it away."
 }
 
+// A pointer that's let go within this many spans of its press has only clicked.
+const unsteadiness: F32 = 1
+
 pub type Target = stop(Size) | switch(Place) | cable(Size) | flywheel(Size)
 
 // `path` is all that the pointer passed while it was down.
 pub fn apply(edit plan: Plan, tool: Tool, path: [Vec2]) {
   (first, last) = (path[0], path[path.size - 1])
   match tool {
-    :hand => match target_at(plan, last) {
-      some(:switch(span)) => plan.throw_switch(span)
-      some(:cable(index)) => plan.throw_cable(index)
+    :hand => match (target_at(plan, first), target_at(plan, last)) {
+      (some(:flywheel(index)), _) =>
+        plan.move_flywheel(index, landing(plan, first, last) else return)
+      (_, some(:switch(span))) => plan.throw_switch(span)
+      (_, some(:cable(index))) => plan.throw_cable(index)
       else => return
     }
     :line => _ = plan.add_line(sketch.track_from(path) else fail Refusal.bad_length)
@@ -33,6 +38,16 @@ pub fn apply(edit plan: Plan, tool: Tool, path: [Vec2]) {
     :flywheel => plan.add_flywheel(place_at(plan, last) else return)
     :erase => erase(edit plan, last)
   }
+}
+
+// The place for a flywheel that's dragged between these points. It's where the Flywheel tool would
+// put one, except that pointing at a flywheel means that one's place.
+pub fn landing(plan: Plan, from: Vec2, to: Vec2) -> Place? {
+  if (to - from).length() < unsteadiness { return none }
+  posts = plan.network.places()
+  points = posts.map(place => plan.point_of(place))
+    + plan.flywheels.map(place => flywheel_center(plan, place))
+  (posts + plan.flywheels)[try nearest(points, to)]
 }
 
 fn erase(edit plan: Plan, point: Vec2) {

@@ -158,7 +158,7 @@ pub fn Plan.add_flywheel(edit self, place: Place) {
 }
 
 pub fn Plan.move_flywheel(edit self, index: Size, place: Place) {
-  if @flywheels.has(place) { fail Refusal.no_room }
+  if @flywheels[index] != place and @flywheels.has(place) { fail Refusal.no_room }
   @flywheels[index] = place
 }
 

@@ -1,6 +1,6 @@
 // The parts of the picture that move: trains, flywheels, sparks and embers.
 import math { tau }
-import shading { Rgb, Vec2, direction, fract, random, rgb, srgb }
+import shading { Rgb, Vec2, direction, fract, random, rgb, srgb, white }
 import ../rules/fleet { Train }
 import ../rules/ledger { flywheel_capacity }
 import ../rules/place { Place }
@@ -45,6 +45,19 @@ fn Movers.add_flywheel(edit self, world: World, place: Place) {
   @add_dial(at, 1.35, 1, ice * 0.01)
   @add_dial(at, 1.35, charge, ice * 0.3)
   @glows.push(disc(at, 5, ice * (charge * 0.5)))
+}
+
+// A flywheel that's being dragged is a ring at the pointer, and an outline where it would land.
+pub fn dragged_flywheel(plan: Plan, pointer: Vec2, landing: Place?) -> List<Stroke> {
+  var ghost = Movers {}
+  ghost.add_dial(pointer, 0.85, 1, ice * 0.3)
+  if landing is some(place) and not plan.flywheels.has(place) {
+    at = flywheel_center(plan, place)
+    ghost.solids.push(stroke(plan.point_of(place), at, 0.1, white))
+    ghost.add_dial(at, 1.35, 1, white)
+  }
+
+  ghost.solids
 }
 
 // An arc that runs clockwise from the top, for this share of a circle.
