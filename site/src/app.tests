@@ -288,3 +288,18 @@ test "a flywheel that's clicked, put back, dropped in the park or interrupted ch
   draw(tab)
   expect shows_flywheel(tab, by_faraday)
 }
+
+test "a second finger doesn't take over a drag" {
+  set_time_limit(120s)
+  tab = open_charged_town()
+  (from, switch, park) = (pixel_of(by_faraday), pixel_of(vec2(2.2, -2)), pixel_of(vec2(-26, -8)))
+  tab.finger_down(css("canvas"), from.0, from.1)
+  tab.finger_down(css("canvas"), park.0, park.1, finger: 2)
+  tab.finger_move(css("canvas"), switch.0, switch.1)
+  tab.finger_move(css("canvas"), park.0, park.1 + 10.0, finger: 2)
+  tab.finger_up(finger: 2)
+  expect tab.is_disabled("Undo")
+  tab.finger_up()
+  draw(tab)
+  expect shows_flywheel(tab, vec2(1.8, 0.7)) and shows(tab, vec2(2.3, -2), (r, g, _) => r > g + 80)
+}
