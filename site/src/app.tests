@@ -1,4 +1,4 @@
-import test_tabs { BrowserTab, css, open_blank_tab, wait }
+import test_tabs { BoundingBox, BrowserTab, css, open_blank_tab, wait }
 import ./rules/town
 import ./scene/movers
 import ./world { World }
@@ -302,4 +302,42 @@ test "a second finger doesn't take over a drag" {
   tab.finger_up()
   draw(tab)
   expect shows_flywheel(tab, vec2(1.8, 0.7)) and shows(tab, vec2(2.3, -2), (r, g, _) => r > g + 80)
+}
+
+// What a drag leaves, if a second finger comes and goes after this many of its points.
+fn after_drag(tool: Str, path: [Vec2], stray_after: Int?) -> (List<BoundingBox>, Figures, Bool) {
+  tab = open_charged_town()
+  tab.click(tool)
+  for index, point in path {
+    (x, y) = pixel_of(point)
+    if index == 0 {
+      tab.finger_down(css("canvas"), x, y)
+    } else {
+      tab.finger_move(css("canvas"), x, y)
+    }
+
+    if stray_after != index + 1 { continue }
+    tab.finger_down(css("canvas"), 700.0, 500.0, finger: 2)
+    tab.finger_move(css("canvas"), 600.0, 520.0, finger: 2)
+    tab.finger_up(finger: 2)
+  }
+
+  tab.finger_up()
+  left = (tab.bounding_boxes(css(".name")), figures(tab), tab.is_disabled("Undo"))
+  tab.close()
+  left
+}
+
+test "a drag of any kind ends the same, whenever another finger touches the map" {
+  set_time_limit(480s)
+  drags: List<(Text, List<Vec2>)> = [
+    ("Shift", [by_faraday, on_lime]),
+    ("Shift", [vec2(-32, -16), vec2(-29, -16)]),
+    ("Line", [vec2(-14, 22), vec2(10, 22)]),
+  ]
+  for (tool, path) in drags {
+    alone = after_drag(tool, path, none)
+    expect not alone.2
+    for points in 1..=path.size { expect after_drag(tool, path, points) == alone }
+  }
 }
