@@ -81,10 +81,10 @@ view Page() {
         role="img"
         aria-label="A metro map at dusk. Sparks run from braking trains to those that are pulling away."
         on.mount={@screen = element}
-        on.pointerdown={if event.button == 0 { game.press(map_point(event)) }}
-        on.pointermove={game.move(map_point(event))}
-        on.pointerup={game.lift()}
-        on.pointercancel={game.cancel()}
+        on.pointerdown={if event.button == 0 { game.press(event.id, map_point(event)) }}
+        on.pointermove={game.move(event.id, map_point(event))}
+        on.pointerup={game.lift(event.id)}
+        on.pointercancel={game.cancel(event.id)}
       ></canvas>
       if @has_gpu == true { <Labels camera={@camera}/> }
       if @has_gpu == false { <p class="alert">"This page needs WebGPU."</p> }

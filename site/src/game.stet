@@ -8,8 +8,9 @@ import ./rules/town
 import ./tools { Tool }
 import ./world { World }
 
+// A drag belongs to the `pointer` that began it, and other fingers are ignored until it ends.
 // `before` is the plan as it was at the press, and `stop` is the stop that's being shifted.
-pub data Drag { path: List<Vec2>, before: Plan, stop: Size? = none }
+pub data Drag { pointer: Int, path: List<Vec2>, before: Plan, stop: Size? = none }
 
 pub var world = World(town.first_plan())
 pub var tool = Tool.hand
@@ -22,8 +23,9 @@ pub fn choose(chosen: Tool) { @tool = chosen }
 
 pub fn set_hold_limit(limit: HoldLimit) { @world.set_hold_limit(limit) }
 
-pub fn press(point: Vec2) {
-  var begun = Drag { path: [point], before: @world.railway.plan }
+pub fn press(pointer: Int, point: Vec2) {
+  if @drag is some(drag) and drag.pointer != pointer { return }
+  var begun = Drag { pointer, path: [point], before: @world.railway.plan }
   if @tool == :hand and tools.target_at(begun.before, point) is some(:stop(index)) {
     begun.stop = index
   }
@@ -31,7 +33,8 @@ pub fn press(point: Vec2) {
   @drag = begun
 }
 
-pub fn move(point: Vec2) {
+pub fn move(pointer: Int, point: Vec2) {
+  if @drag?.pointer != pointer { return }
   if edit @drag is some(drag) { drag.path.push(point) }
   index = @drag?.stop else return
   var plan = copy @world.railway.plan
@@ -43,7 +46,8 @@ pub fn move(point: Vec2) {
   @world.replan(plan)
 }
 
-pub fn lift() {
+pub fn lift(pointer: Int) {
+  if @drag?.pointer != pointer { return }
   ended = @drag.take() else return
   var plan = copy @world.railway.plan
   if ended.stop is none {
@@ -55,12 +59,13 @@ pub fn lift() {
   @world.replan(plan)
 }
 
-pub fn cancel() {
+pub fn cancel(pointer: Int) {
+  if @drag?.pointer != pointer { return }
   if @drag.take() is some(ended) and ended.stop is not none { @world.replan(ended.before) }
 }
 
 pub fn take_back() {
-  cancel()
+  if @drag?.pointer is some(pointer) { cancel(pointer) }
   var plan = copy @world.railway.plan
   if @history.undo(edit plan) { @world.replan(plan) }
 }
