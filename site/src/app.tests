@@ -341,3 +341,23 @@ test "a drag of any kind ends the same, whenever another finger touches the map"
     for points in 1..=path.size { expect after_drag(tool, path, points) == alone }
   }
 }
+
+// ## Labels
+
+fn is_inside(label: BoundingBox, map: BoundingBox) -> Bool {
+  // The browser lays things out in 64ths of a pixel.
+  slack = 1.0 / 64.0
+  label.x >= map.x - slack
+    and label.y >= map.y - slack
+    and label.x + label.width <= map.x + map.width + slack
+    and label.y + label.height <= map.y + map.height + slack
+}
+
+test "on a phone, the labels at the map's edges are whole" {
+  set_time_limit(120s)
+  tab = open_town(width: 390, height: 800)
+  hold = css(".hold", text: "Held 3 s to save 3.35 kWh")
+  expect is_inside(tab.bounding_box(hold), tab.bounding_box(css(".map")))
+  resize(tab, 800, 390)
+  expect is_inside(tab.bounding_box(css(".name", text: "Lamplight")), tab.bounding_box(css(".map")))
+}
