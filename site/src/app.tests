@@ -1,6 +1,9 @@
 import test_tabs { BoundingBox, BrowserTab, css, open_blank_tab, wait }
+import ./rules/plan { Plan }
 import ./rules/town
 import ./scene/movers
+import ./scene/painter
+import ./tools
 import ./world { World }
 
 with test_tabs
@@ -360,4 +363,54 @@ test "on a phone, the labels at the map's edges are whole" {
   expect is_inside(tab.bounding_box(hold), tab.bounding_box(css(".map")))
   resize(tab, 800, 390)
   expect is_inside(tab.bounding_box(css(".name", text: "Lamplight")), tab.bounding_box(css(".map")))
+}
+
+// Where a point of this plan is on the page.
+fn pixel_in(map: BoundingBox, plan: Plan, point: Vec2) -> (F64, F64) {
+  seen = painter.camera_for(painter.Extent.of(plan), map.width, map.height)
+  across = ((point - seen.top_left) / seen.size).to_f64()
+  (across.x * map.width, across.y * map.height)
+}
+
+// Whether a label comes within about two of its own lines of a pixel.
+fn is_beside(label: BoundingBox, pixel: (F64, F64)) -> Bool {
+  label.overlaps(BoundingBox { x: pixel.0 - 35.0, y: pixel.1 - 35.0, width: 70.0, height: 70.0 })
+}
+
+test "in a window of any shape, every label is wholly inside the map and beside its stop" {
+  set_time_limit(480s)
+  tab = open_town()
+  var plan = town.first_plan()
+
+  // These two lines run round the map's edges, so there are stops in its corners.
+  for side in [F32(1), F32(-1)] {
+    path = [vec2(-36, -26) * side, vec2(36, -26) * side, vec2(36, 22) * side]
+    drag_over(tab, "Line", path.map(point => pixel_in(tab.bounding_box(css(".map")), plan, point)))
+    tools.apply(edit plan, :line, path)
+  }
+
+  tab.set_gpu_drawing(false)
+  tab.set_frame_rate(10)
+  windows = [(390, 800), (800, 390), (320, 480), (260, 200), (700, 699), (1800, 300), (200, 1200)]
+  for (width, height) in windows {
+    tab.resize(width, height)
+    wait(1s)
+    expect test_tabs.becomes_true(30s, () => tab.count(css(".hold")) > 0)
+    map = tab.bounding_box(css(".map"))
+    stops = plan.stops.map(stop => pixel_in(map, plan, plan.point_of(stop.place)))
+    for hold in tab.bounding_boxes(css(".hold")) {
+      expect is_inside(hold, map) and stops.any(stop => is_beside(hold, stop))
+    }
+
+    // An upright window shows no names.
+    if width > height {
+      names = tab.bounding_boxes(css(".name"))
+      expect names.size == stops.size
+      for index, name in names {
+        expect is_inside(name, map) and is_beside(name, stops[index])
+      }
+    }
+
+    expect not tab.overflows_horizontally(css(".map span"))
+  }
 }
