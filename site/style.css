@@ -4,12 +4,20 @@
 html, body { margin: 0; height: 100%; overflow: hidden; background: #0d1019; }
 main { display: flex; height: 100dvh; max-width: none; padding: 0; font-size: 14px; }
 
-.map { position: relative; flex: 1; min-width: 0; min-height: 0; overflow: hidden; }
+.map { position: relative; flex: 1; min-width: 0; min-height: 0; overflow: hidden; container-type: size; }
 .map canvas { position: absolute; inset: 0; width: 100%; height: 100%; touch-action: none; }
 .map .alert { position: absolute; margin: 1rem; }
-.map span { position: absolute; pointer-events: none; user-select: none; white-space: nowrap; font-size: 11px; }
-.name { translate: 1.2em -2.3em; color: #c9d2ea; text-shadow: 0 0 3px black, 0 0 3px black; }
-.hold { translate: -50% 3em; padding: 0 0.6em; border-radius: 1em; color: #201400; background: #ffd470; }
+
+/* A label is --dx and --dy from the point that it names, but stops at the map's edges. In a
+   translate, 100% is the label's own size, and 100cqw by 100cqh is the map's. */
+.map span {
+  position: absolute; top: 0; left: 0; pointer-events: none; user-select: none; font-size: 11px;
+  translate:
+    clamp(0px, var(--x) * 1cqw + var(--dx), 100cqw - 100%)
+    clamp(0px, var(--y) * 1cqh + var(--dy), 100cqh - 100%);
+}
+.name { --dx: 1.2em; --dy: -2.3em; color: #c9d2ea; text-shadow: 0 0 3px black, 0 0 3px black; }
+.hold { --dx: -50%; --dy: 3em; padding: 0 0.6em; border-radius: 1em; color: #201400; background: #ffd470; }
 
 aside { flex: 0 0 min(17rem, 70%); padding: 1.25rem; overflow: auto; background: #0d1019; }
 h1 { font-size: 1.25rem; }

@@ -20,8 +20,9 @@ pub view Labels(camera: Camera2d) {
   }
 }
 
+// The style sheet puts it beside this point, and keeps it inside the map.
 view Label(camera: Camera2d, at: Vec2, children: view(), ...span) {
   live percent = ((at - camera.top_left) / camera.size * 100).to_f64()
 
-  <span style.left="{@percent.x}%" style.top="{@percent.y}%" ...>children()</span>
+  <span style.--x={@percent.x} style.--y={@percent.y} ...>children()</span>
 }
