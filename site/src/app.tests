@@ -414,3 +414,25 @@ test "in a window of any shape, every label is wholly inside the map and beside 
     expect not tab.overflows_horizontally(css(".map span"))
   }
 }
+
+// ## Tints
+
+// How far apart the bands by Faraday and by Watt Wharf are, in their most different channel. The glow
+// of a train or a spark adds a little to it.
+fn tint_gap(tab: BrowserTab) -> Int {
+  (faraday, wharf) = (pixel_of(vec2(-34.7, -16)), pixel_of(vec2(-18.7, -2)))
+  a = tab.color_at(css("canvas"), faraday.0, faraday.1)
+  b = tab.color_at(css("canvas"), wharf.0, wharf.1)
+  max((a.r - b.r).abs(), max((a.g - b.g).abs(), (a.b - b.b).abs()))
+}
+
+test "Faraday and Watt Wharf share a tint only while a closed cable joins them" {
+  set_time_limit(120s)
+  tab = open_town()
+  expect tint_gap(tab) > 50
+  (copper_row, watt_wharf) = (vec2(-19, -13), vec2(-17.6, -5.8))
+  use_tool(tab, "Cable", [copper_row, watt_wharf])
+  expect tint_gap(tab) < 25
+  use_tool(tab, "Shift", [copper_row.mix(watt_wharf, 0.5)])
+  expect tint_gap(tab) > 50
+}
