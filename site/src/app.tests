@@ -417,8 +417,8 @@ test "in a window of any shape, every label is wholly inside the map and beside 
 
 // ## Tints
 
-// How far apart the bands by Faraday and by Watt Wharf are, in their most different channel. The glow
-// of a train or a spark adds a little to it.
+// How far apart the bands by Faraday and by Watt Wharf are, in their most different channel. The
+// glow of a train or a spark adds a little to it.
 fn tint_gap(tab: BrowserTab) -> Int {
   (faraday, wharf) = (pixel_of(vec2(-34.7, -16)), pixel_of(vec2(-18.7, -2)))
   a = tab.color_at(css("canvas"), faraday.0, faraday.1)

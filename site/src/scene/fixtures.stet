@@ -4,10 +4,10 @@ import ../rules/network { Contact, Network }
 import ../rules/place { Place }
 import ../rules/plan { Plan }
 import ./shapes { Stroke, disc, stroke }
+import ./tinting
 
 pub const ink = rgb(0.004, 0.005, 0.01)
 const copper = rgb(0.8, 0.3, 0.1)
-const tints: List<u32> = [0x23507a, 0x63356e, 0x1d6157, 0x66552c, 0x3f3d8c, 0x6b3448, 0x41602f]
 
 pub fn strokes(plan: Plan) -> List<Stroke> {
   var all = section_bands(plan.network)
@@ -32,28 +32,14 @@ pub fn strokes(plan: Plan) -> List<Stroke> {
   all
 }
 
-// Sections that are joined share one tint.
+// Each span and closed cable is drawn once, in its section's tint.
 fn section_bands(network: Network) -> List<Stroke> {
-  var bands = List<Stroke>(), seen = Set<Place>(), sections = 0
-  for start in network.places() {
-    if seen.has(start) { continue }
-    var pending: List<Place> = [start]
-    while pending.pop() is some(place) {
-      seen.add(place)
-      for next in network.neighbors(place).filter(other => not seen.has(other)) {
-        bands.push(
-          stroke(
-            network.point_of(place),
-            network.point_of(next),
-            0.9,
-            srgb(tints[sections % tints.size]),
-          )
-        )
-        pending.push(next)
-      }
+  var bands = List<Stroke>(), seen = Set<Place>()
+  for place, tint in tinting.tints_of(network) {
+    seen.add(place)
+    for next in network.neighbors(place).filter(other => not seen.has(other)) {
+      bands.push(stroke(network.point_of(place), network.point_of(next), 0.9, srgb(tint.hex)))
     }
-
-    sections += 1
   }
 
   bands

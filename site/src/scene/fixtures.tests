@@ -3,6 +3,7 @@ import shading { vec2 }
 import vectors
 import ../rules/sketch
 import ../rules/town
+import ./tinting { Tint }
 
 // How different two colors look, by their distance in Oklab. About 0.02 is just noticeable.
 fn difference(a: Rgb, b: Rgb) -> F64 {
@@ -20,9 +21,9 @@ fn oklab(color: Rgb) -> (F64, F64, F64) {
 const plainly_different = 0.12
 
 test "any two tints are plainly different" {
-  for later, tint in tints {
-    for other in tints[..later] {
-      expect difference(srgb(tint), srgb(other)) > plainly_different
+  for later, tint in Tint.all {
+    for other in Tint.all[..later] {
+      expect difference(srgb(tint.hex), srgb(other.hex)) > plainly_different
     }
   }
 }
