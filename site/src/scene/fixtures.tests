@@ -3,6 +3,7 @@ import shading { vec2 }
 import vectors
 import ../rules/sketch
 import ../rules/town
+import ../rules/track { Track, max_posts }
 import ./tinting { Tint }
 
 // How different two colors look, by their distance in Oklab. About 0.02 is just noticeable.
@@ -131,3 +132,18 @@ test "the town's tints are honest, however its switches are thrown" (thrown: [Bo
 
   expect_honest_tints(plan.network)
 }
+
+// Six of the longest lines, with a switch wherever one fits.
+fn largest_plan() -> Plan {
+  var plan = Plan()
+  for number in 0..6 {
+    way = shading.direction(F32(number) * 0.52)
+    posts = List.filled_by(max_posts, post => way * F32(post - 80) + F32(number) * 1.3)
+    line = plan.add_line(Track { posts, is_ring: false })
+    for post in 1..max_posts - 1 by 3 { plan.add_switch(Place { line, post }) }
+  }
+
+  plan
+}
+
+test "the largest map's tints are honest" { expect_honest_tints(largest_plan().network) }
