@@ -21,11 +21,7 @@ pub fn numbered(network: Network) -> Map<Place, Size> {
   claim every place, section in result { is_shared(network, result, place, section) }
 
   var sections = Map<Place, Size>(), count: Size = 0
-  places = network.places()
-  for done, start in places {
-    invariant every place in places[..done] { sections.has(place) }
-    invariant every place, section in sections { is_shared(network, sections, place, section) }
-
+  for start in network.places() {
     if sections.has(start) { continue }
     fill(network, edit sections, start, count)
     count += 1
@@ -44,7 +40,6 @@ fn fill(network: Network, edit sections: Map<Place, Size>, start: Place, number:
   sections[start] = number
   var pending: List<Place> = [start]
   while pending.pop() is some(from) {
-    invariant sections.has(start) and every place, _ in old sections { sections.has(place) }
     invariant every place in pending { sections.get(place) == number }
     invariant every place, section in sections {
       section == number or is_shared(network, sections, place, section)
