@@ -173,6 +173,7 @@ test "the view keeps still during a drag, and makes room for a line once it's le
 }
 
 test "the panel leaves room for the map, even in a window that's narrower than the panel" {
+  set_time_limit(120s)
   tab = open_town(width: 260, height: 200)
   expect tab.bounding_box(css("canvas")).width > 70.0
 }

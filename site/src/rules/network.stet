@@ -65,6 +65,10 @@ fn Network.post_before(self, place: Place) -> Place? {
 }
 
 pub fn Network.places(self) -> List<Place> {
+  claim every line, track in @tracks {
+    every post in 0..track.posts.size { result.has(Place { line, post }) }
+  }
+
   var places = List<Place>()
   for line, track in @tracks {
     for post in 0..track.posts.size { places.push(Place { line, post }) }
