@@ -37,7 +37,12 @@ pub fn Railway.replan(edit self, take plan: Plan) {
     @ledger.charge(place) == (if is_vacated { 0 } else { (old @ledger).charge(place) })
   }
 
-  for place in @plan.flywheels {
+  for done, place in @plan.flywheels {
+    invariant every other: Place {
+      is_stopped = @plan.flywheels[..done].has(other) and not plan.flywheels.has(other)
+      @ledger.charge(other) == (if is_stopped { 0 } else { (old @ledger).charge(other) })
+    }
+
     if not plan.flywheels.has(place) { @ledger.stop_flywheel(place) }
   }
 
