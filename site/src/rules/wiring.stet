@@ -24,6 +24,20 @@ spec fn is_fan(network: Network, origin: Place, hops: Map<Place, Hop>) -> Bool {
   }
 }
 
+// Whether everything that's one hop from this place has been found, within this distance.
+spec fn leads_on(network: Network, hops: Map<Place, Hop>, place: Place, within: Int) -> Bool {
+  every next: Place {
+    if conducts(network, place, next) { hops.get(next) is some(hop) and hop.distance <= within }
+  }
+}
+
+// Whether the search has gone on from every place that's nearer than `depth`.
+spec fn is_searched(network: Network, origin: Place, hops: Map<Place, Hop>, depth: Int) -> Bool {
+  hops.get(origin) is some(start) and start.distance == 0 and every place, hop in hops {
+    hop.distance >= depth or leads_on(network, hops, place, hop.distance + 1)
+  }
+}
+
 spec fn are_at(hops: Map<Place, Hop>, places: [Place], distance: Int) -> Bool {
   every place in places { hops.get(place) is some(hop) and hop.distance == distance }
 }
@@ -34,6 +48,10 @@ pub spec fn is_route(network: Network, route: [Place]) -> Bool {
 
 pub type Wiring { pub readonly network: Network, fans: Map<Place, Map<Place, Hop>> }
   claim every origin, hops in @fans { is_fan(@network, origin, hops) }
+  claim every origin, hops in @fans { is_searched(@network, origin, hops, reach) }
+  claim every line, track in @network.tracks {
+    every post in 0..track.posts.size { @fans.has(Place { line, post }) }
+  }
 
 pub fn Wiring.new(take network: Network) -> Wiring {
   claim identical(result.network, network)
@@ -45,21 +63,35 @@ pub fn Wiring.new(take network: Network) -> Wiring {
 
 // A breadth-first search, so each place is first found by its shortest route.
 fn fan_out(network: Network, origin: Place) -> Map<Place, Hop> {
-  claim is_fan(network, origin, result)
+  claim is_fan(network, origin, result) and is_searched(network, origin, result, reach)
 
   var hops = Map<Place, Hop>(), frontier: List<Place> = [origin]
   hops[origin] = Hop { back: origin, distance: 0 }
-  for distance in 1..=reach {
+  for distance in 1..reach + 1 {
     invariant is_fan(network, origin, hops) and are_at(hops, frontier, distance - 1)
+    invariant is_searched(network, origin, hops, distance - 1)
+    invariant every place, hop in hops { hop.distance < distance - 1 or frontier.has(place) }
 
     var next = List<Place>()
-    for back in frontier {
-      invariant is_fan(network, origin, hops)
+    for done, back in frontier {
+      invariant is_fan(network, origin, hops) and is_searched(network, origin, hops, distance - 1)
       invariant are_at(hops, frontier, distance - 1) and are_at(hops, next, distance)
+      invariant every place, hop in hops {
+        hop.distance < distance - 1 or frontier.has(place) or next.has(place)
+      }
 
-      for place in network.neighbors(back) {
-        invariant is_fan(network, origin, hops)
+      invariant every place in frontier[..done] { leads_on(network, hops, place, distance) }
+
+      neighbors = network.neighbors(back)
+      for tried, place in neighbors {
+        invariant is_fan(network, origin, hops) and is_searched(network, origin, hops, distance - 1)
         invariant are_at(hops, frontier, distance - 1) and are_at(hops, next, distance)
+        invariant every found, hop in hops {
+          hop.distance < distance - 1 or frontier.has(found) or next.has(found)
+        }
+
+        invariant every found in frontier[..done] { leads_on(network, hops, found, distance) }
+        invariant every found in neighbors[..tried] { hops.has(found) }
 
         if hops.has(place) { continue }
         hops[place] = Hop { back, distance }
@@ -76,6 +108,17 @@ fn fan_out(network: Network, origin: Place) -> Map<Place, Hop> {
 // How many hops a spark needs, or none if it can't get there.
 pub fn Wiring.distance(self, from: Place, to: Place) -> Distance? {
   (try (try @fans.get(from)).get(to)).distance
+}
+
+// No route of up to 32 hops is missed, and none is shorter than the one that the wiring has.
+pub proof fn finds_the_shortest(wiring: Wiring, route: [Place]) {
+  require 1 <= route.size <= 33 and is_route(wiring.network, route)
+  require wiring.network.tracks.get(route[0].line) is some(track)
+    and 0 <= route[0].post < track.posts.size
+
+  claim wiring.distance(route[0], route[route.size - 1]) is some(hops) and hops < route.size
+
+  if route.size > 1 { finds_the_shortest(wiring, route[..route.size - 1]) }
 }
 
 // Every place that a spark passes, with both ends.
