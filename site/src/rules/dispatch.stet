@@ -2,6 +2,7 @@
 // whatever is left scorches the ground.
 import ./ledger { Ledger, Parcel, flywheel_capacity }
 import ./place { Place }
+import ./sharing { arrived_at, is_in_turn, is_nearest_first, sent_from, units_at }
 import ./wiring { Distance, Wiring }
 
 // A flywheel takes in or gives out this much in a beat, which is less than one train makes.
@@ -44,10 +45,70 @@ pub fn share(
   claim are_connected(wiring, result.handed_over)
   claim are_connected(wiring, result.stored) and are_connected(wiring, result.released)
 
+  // Trains come first. Flywheels then take what they can of the rest, and make up what's missing.
+  spec before = old ledger
+  claim is_nearest_first(
+    wiring,
+    result.handed_over,
+    place => units_at(braking, place),
+    place => units_at(pulling, place),
+  )
+  claim is_nearest_first(
+    wiring,
+    result.stored,
+    place => units_at(braking, place) - sent_from(result.handed_over, place),
+    place => room_at(before, flywheels, place),
+  )
+  claim is_nearest_first(
+    wiring,
+    result.released,
+    place => reserve_at(before, flywheels, place),
+    place => units_at(pulling, place) - arrived_at(result.handed_over, place),
+  )
+
+  // Only what's left then scorches, and nothing does while a train within its reach goes short.
+  claim ledger.scorched == before.scorched + total(result.unclaimed)
+  claim every place: Place {
+    units_at(result.unclaimed, place)
+      == units_at(braking, place)
+        - sent_from(result.handed_over, place)
+        - sent_from(result.stored, place)
+  }
+
+  claim every wasted in result.unclaimed {
+    every place: Place {
+      wiring.distance(wasted.place, place) is none
+        or arrived_at(result.handed_over, place) == units_at(pulling, place)
+    }
+  }
+
+  // A flywheel's charge changes only by the flows at its own place, and by its friction.
+  claim every place: Place {
+    charge =
+      before.charge(place) + arrived_at(result.stored, place) - sent_from(result.released, place)
+    ledger.charge(place) == max(charge - flywheels.count(other => other == place) * friction, 0)
+  }
+
+  // Each flow is rounded down, so a flood of tiny ones could lose far more than 1% a hop.
+  claim result.handed_over.size <= braking.size + pulling.size
+  claim result.stored.size <= braking.size + flywheels.size
+  claim result.released.size <= flywheels.size + pulling.size
+
   var offers = copy braking, needs = copy pulling
   var room = flywheels.map(place => at_flywheel(place, flywheel_capacity - ledger.charge(place)))
   var reserves = flywheels.map(place => at_flywheel(place, ledger.charge(place)))
+  prove every place: Place { units_at(room, place) == room_at(ledger, flywheels, place) }
+  prove every place: Place {
+    units_at(reserves, place) == reserve_at(ledger, flywheels, place)
+  }
+
   handed_over = send(wiring, edit offers, edit needs)
+  prove every from: Place {
+    every to: Place {
+      units_at(offers, from) == 0 or units_at(needs, to) == 0 or wiring.distance(from, to) is none
+    }
+  }
+
   stored = send(wiring, edit offers, edit room)
   released = send(wiring, edit reserves, edit needs)
 
@@ -57,36 +118,65 @@ pub fn share(
   enter_friction(edit ledger, flywheels)
   ledger.scorch(offers.sum(load => load.units))
   ledger.buy(needs.sum(load => load.units))
-  Outcome { handed_over, stored, released, unclaimed: offers.filter(offer => offer.units > 0) }
+  unclaimed = offers.filter(offer => offer.units > 0)
+  prove every wasted in unclaimed { units_at(offers, wasted.place) > 0 }
+  prove every wasted in unclaimed {
+    sent_from(handed_over, wasted.place) < units_at(braking, wasted.place)
+  }
+
+  Outcome { handed_over, stored, released, unclaimed }
 }
 
-// Whether just this much more has been recovered and used, with nothing more bought.
+// What the flywheel at a place could take in or give out in one beat, or 0 if there's none.
+spec fn room_at(ledger: Ledger, flywheels: [Place], place: Place) -> Int {
+  room = min(flywheel_capacity - ledger.charge(place), flywheel_power)
+  flywheels.sum(other => if other == place { room } else { 0 })
+}
+
+spec fn reserve_at(ledger: Ledger, flywheels: [Place], place: Place) -> Int {
+  reserve = min(ledger.charge(place), flywheel_power)
+  flywheels.sum(other => if other == place { reserve } else { 0 })
+}
+
+// Whether just this much more has been recovered and used, with nothing more bought or scorched.
 spec fn grew_by(after: Ledger, before: Ledger, recovered: Int, used: Int) -> Bool {
   after.recovered == before.recovered + recovered
     and after.used == before.used + used
     and after.bought == before.bought
+    and after.scorched == before.scorched
 }
 
 fn enter_handed_over(edit ledger: Ledger, flows: [Flow]) {
   claim grew_by(ledger, old ledger, sent(flows), arrived(flows))
+  claim every place: Place { ledger.charge(place) == (old ledger).charge(place) }
 
   for flow in flows { ledger.hand_over(flow.parcel) }
 }
 
 fn enter_stored(edit ledger: Ledger, flows: [Flow]) {
   claim grew_by(ledger, old ledger, sent(flows), 0)
+  claim every place: Place {
+    ledger.charge(place) == (old ledger).charge(place) + arrived_at(flows, place)
+  }
 
   for flow in flows { ledger.store(flow.to, flow.parcel) }
 }
 
 fn enter_released(edit ledger: Ledger, flows: [Flow]) {
   claim grew_by(ledger, old ledger, 0, arrived(flows))
+  claim every place: Place {
+    ledger.charge(place) == (old ledger).charge(place) - sent_from(flows, place)
+  }
 
   for flow in flows { ledger.release(flow.from, flow.parcel) }
 }
 
 fn enter_friction(edit ledger: Ledger, flywheels: [Place]) {
   claim grew_by(ledger, old ledger, 0, 0)
+  claim every place: Place {
+    ledger.charge(place)
+      == max((old ledger).charge(place) - flywheels.count(other => other == place) * friction, 0)
+  }
 
   for place in flywheels { ledger.run_down(place, friction) }
 }
@@ -103,9 +193,43 @@ fn send(wiring: Wiring, edit givers: List<Load>, edit takers: List<Load>) -> Lis
   claim are_connected(wiring, result)
   claim total(givers) + sent(result) == total(old givers)
   claim total(takers) + arrived(result) == total(old takers)
+  claim every place: Place {
+    units_at(givers, place) == units_at(old givers, place) - sent_from(result, place)
+  }
+
+  claim every place: Place {
+    units_at(takers, place) == units_at(old takers, place) - arrived_at(result, place)
+  }
+
+  claim is_nearest_first(
+    wiring,
+    result,
+    place => units_at(old givers, place),
+    place => units_at(old takers, place),
+  )
+  claim result.size <= old (givers.size + takers.size)
+  claim givers.size == old givers.size and takers.size == old takers.size
 
   var flows = List<Flow>()
   while nearest_pair(wiring, givers, takers) is some(pair) {
+    invariant every place: Place {
+      units_at(givers, place) == units_at(old givers, place) - sent_from(flows, place)
+    }
+
+    invariant every place: Place {
+      units_at(takers, place) == units_at(old takers, place) - arrived_at(flows, place)
+    }
+
+    invariant is_in_turn(
+      wiring,
+      flows,
+      place => units_at(old givers, place),
+      place => units_at(old takers, place),
+    )
+    invariant flows.size
+        + givers.count(load => load.units > 0)
+        + takers.count(load => load.units > 0)
+      <= old (givers.size + takers.size)
     invariant are_connected(wiring, flows)
     invariant total(givers) + sent(flows) == total(old givers)
     invariant total(takers) + arrived(flows) == total(old takers)
@@ -124,13 +248,30 @@ data Pair { giver: Size, taker: Size, distance: Distance }
 // The closest giver and taker that are connected, and still have something to give and to take.
 fn nearest_pair(wiring: Wiring, givers: [Load], takers: [Load]) -> Pair? {
   claim is_connected_pair(wiring, givers, takers, result)
+  claim every from: Place {
+    every to: Place {
+      if units_at(givers, from) > 0
+          and units_at(takers, to) > 0
+          and wiring.distance(from, to) is some(hops) {
+        result is some(pair) and pair.distance <= hops
+      }
+    }
+  }
 
   var nearest: Pair? = none
   for giver, offer in givers {
     invariant is_connected_pair(wiring, givers, takers, nearest)
+    invariant every tried in givers[..giver] {
+      every need in takers { is_no_nearer(wiring, tried, need, nearest) }
+    }
 
     for taker, need in takers {
       invariant is_connected_pair(wiring, givers, takers, nearest)
+      invariant every tried in givers[..giver] {
+        every other in takers { is_no_nearer(wiring, tried, other, nearest) }
+      }
+
+      invariant every tried in takers[..taker] { is_no_nearer(wiring, offer, tried, nearest) }
 
       if offer.units == 0 or need.units == 0 { continue }
       distance = wiring.distance(offer.place, need.place) else continue
@@ -146,13 +287,22 @@ spec fn is_connected_pair(wiring: Wiring, givers: [Load], takers: [Load], found:
   pair = found else return true
   pair.giver < givers.size
     and pair.taker < takers.size
-    and wiring.distance(givers[pair.giver].place, takers[pair.taker].place) is not none
+    and givers[pair.giver].units > 0
+    and takers[pair.taker].units > 0
+    and wiring.distance(givers[pair.giver].place, takers[pair.taker].place) == pair.distance
+}
+
+spec fn is_no_nearer(wiring: Wiring, offer: Load, need: Load, found: Pair?) -> Bool {
+  if offer.units > 0 and need.units > 0 and wiring.distance(offer.place, need.place) is some(hops) {
+    found is some(pair) and pair.distance <= hops
+  }
 }
 
 // Each hop loses a hundredth of what's sent. A parcel uses up the offer or meets the need.
 fn parcel_for(offered: Size, wanted: Size, distance: Distance) -> Parcel {
   claim result.sent <= offered and result.arrived <= wanted
   claim result.sent == offered or result.arrived == wanted
+  claim result.arrived == result.sent * (100 - distance) / 100
 
   percent_kept = 100 - distance
   enough = (wanted * 100).ceil_div(percent_kept)

@@ -1,3 +1,4 @@
+import ./network { Cable }
 import ./samples { azure, rose, two_lines }
 
 fn load(place: Place, units: Size) -> Load { Load { place, units } }
@@ -44,4 +45,75 @@ test "a full flywheel takes only what its bearings have lost" {
 
   expect ledger.stored() == flywheel_capacity - 1
   expect share(edit ledger, wiring, [wheel], [load(wheel, 32)], []).unclaimed == [load(wheel, 31)]
+}
+
+// ## A plain dispatcher, written from README.md
+
+// Spots are four spans apart, so ties are common, and some pairs are just in reach or just out.
+type Spot = Int where 0 <= it < 30
+type Units = Int where 0 <= it <= 40
+data Demand { braking: [(Spot, Units); 4], pulling: [(Spot, Units); 3] }
+
+fn place_of(spot: Spot) -> Place {
+  if spot < 15 { rose(spot * 4) } else { azure((spot - 15) * 4) }
+}
+
+// Goes through every pair, a distance at a time, and sends the least that meets the need.
+fn plain_flows(wiring: Wiring, edit givers: List<Load>, edit takers: List<Load>) -> List<Flow> {
+  var flows = List<Flow>()
+  for hops in 0..=32 {
+    for edit giver in givers {
+      for edit taker in takers {
+        if wiring.distance(giver.place, taker.place) != hops { continue }
+        var units = 0
+        while units < giver.units and units * (100 - hops) / 100 < taker.units { units += 1 }
+        if units == 0 { continue }
+        flows.push(flow(giver.place, taker.place, units, units * (100 - hops) / 100))
+        giver.units -= units
+        taker.units -= units * (100 - hops) / 100
+      }
+    }
+  }
+
+  flows
+}
+
+test "the dispatcher agrees with a plain one, beat after beat" (
+  demands: [Demand; 6],
+  switch: Spot,
+  wheels: [(Spot, Bool); 3],
+) {
+  var network = two_lines()
+  network.switches[place_of(switch)] = :open
+  network.cables.push(Cable { from: rose(28), to: azure(28) })
+  wiring = Wiring(network)
+
+  // Each flywheel begins empty, or nearly full.
+  var ledger = Ledger(), charges = Map<Place, Size>()
+  for (spot, is_full) in wheels {
+    charges[place_of(spot)] = if is_full { 1590 } else { 0 }
+  }
+
+  for place, charge in charges {
+    ledger.store(place, Parcel { sent: charge, arrived: charge })
+  }
+
+  for demand in demands {
+    var offers = demand.braking.map(((spot, units)) => load(place_of(spot), units))
+    var needs = demand.pulling.map(((spot, units)) => load(place_of(spot), units))
+    outcome = share(edit ledger, wiring, charges.keys(), offers, needs)
+
+    var room = charges.map((place, charge) => load(place, min(1600 - charge, 20)))
+    var reserves = charges.map((place, charge) => load(place, min(charge, 20)))
+    expect outcome.handed_over == plain_flows(wiring, edit offers, edit needs)
+    expect outcome.stored == plain_flows(wiring, edit offers, edit room)
+    expect outcome.released == plain_flows(wiring, edit reserves, edit needs)
+    expect outcome.unclaimed == offers.filter(offer => offer.units > 0)
+    for place, edit charge in charges {
+      gained = outcome.stored.filter(one => one.to == place).sum(one => one.parcel.arrived)
+      given = outcome.released.filter(one => one.from == place).sum(one => one.parcel.sent)
+      charge = max(charge + gained - given - 1, 0)
+      expect ledger.charge(place) == charge
+    }
+  }
 }
