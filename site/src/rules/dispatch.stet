@@ -2,14 +2,16 @@
 // whatever is left scorches the ground.
 import ./ledger { Ledger, Parcel, flywheel_capacity }
 import ./place { Place }
-import ./sharing { arrived_at, is_in_turn, is_nearest_first, sent_from, units_at }
+import ./sharing {
+  arrived_at, is_in_turn, is_nearest_first, is_shared_out, reserve_at, room_at, sent_from, units_at,
+}
 import ./wiring { Distance, Wiring }
 
 // A flywheel takes in or gives out this much in a beat, which is less than one train makes.
 pub const flywheel_power = 20
 
 // A flywheel's bearings turn this much into heat in a beat.
-const friction = 1
+pub const friction = 1
 
 // Energy that's offered or wanted at a place.
 pub data Load { place: Place, units: Size }
@@ -45,48 +47,22 @@ pub fn share(
   claim are_connected(wiring, result.handed_over)
   claim are_connected(wiring, result.stored) and are_connected(wiring, result.released)
 
-  // Trains come first. Flywheels then take what they can of the rest, and make up what's missing.
-  spec before = old ledger
-  claim is_nearest_first(
+  claim is_shared_out(
+    result,
     wiring,
-    result.handed_over,
+    flywheels,
+    old ledger,
+    ledger,
     place => units_at(braking, place),
     place => units_at(pulling, place),
   )
-  claim is_nearest_first(
-    wiring,
-    result.stored,
-    place => units_at(braking, place) - sent_from(result.handed_over, place),
-    place => room_at(before, flywheels, place),
-  )
-  claim is_nearest_first(
-    wiring,
-    result.released,
-    place => reserve_at(before, flywheels, place),
-    place => units_at(pulling, place) - arrived_at(result.handed_over, place),
-  )
 
-  // Only what's left then scorches, and nothing does while a train within its reach goes short.
-  claim ledger.scorched == before.scorched + total(result.unclaimed)
-  claim every place: Place {
-    units_at(result.unclaimed, place)
-      == units_at(braking, place)
-        - sent_from(result.handed_over, place)
-        - sent_from(result.stored, place)
-  }
-
+  // Nothing scorches while a train within its reach goes short.
   claim every wasted in result.unclaimed {
     every place: Place {
       wiring.distance(wasted.place, place) is none
         or arrived_at(result.handed_over, place) == units_at(pulling, place)
     }
-  }
-
-  // A flywheel's charge changes only by the flows at its own place, and by its friction.
-  claim every place: Place {
-    charge =
-      before.charge(place) + arrived_at(result.stored, place) - sent_from(result.released, place)
-    ledger.charge(place) == max(charge - flywheels.count(other => other == place) * friction, 0)
   }
 
   // Each flow is rounded down, so a flood of tiny ones could lose far more than 1% a hop.
@@ -125,17 +101,6 @@ pub fn share(
   }
 
   Outcome { handed_over, stored, released, unclaimed }
-}
-
-// What the flywheel at a place could take in or give out in one beat, or 0 if there's none.
-spec fn room_at(ledger: Ledger, flywheels: [Place], place: Place) -> Int {
-  room = min(flywheel_capacity - ledger.charge(place), flywheel_power)
-  flywheels.sum(other => if other == place { room } else { 0 })
-}
-
-spec fn reserve_at(ledger: Ledger, flywheels: [Place], place: Place) -> Int {
-  reserve = min(ledger.charge(place), flywheel_power)
-  flywheels.sum(other => if other == place { reserve } else { 0 })
 }
 
 // Whether just this much more has been recovered and used, with nothing more bought or scorched.

@@ -1,6 +1,6 @@
 // The trains, and the limit on how long a station may hold one.
 import ./forecast { Hold }
-import ./timetable { beats_per_second }
+import ./timetable { Timetable, beats_per_second }
 
 pub type HoldLimit = Int where 0 <= it <= 8  // This is in seconds.
 
@@ -8,6 +8,10 @@ pub type HoldLimit = Int where 0 <= it <= 8  // This is in seconds.
 // the beats for which that clock has stood still.
 pub data Train { timetable: Size, period: Size, clock: Size, waited: Size = 0, hold: Hold? = none }
   where clock < period
+
+pub spec fn runs_to(train: Train, timetables: [Timetable]) -> Bool {
+  train.timetable < timetables.size and train.period == timetables[train.timetable].beats.size
+}
 
 fn Train.advanced(self) -> Train {
   if @hold is some(hold) and @waited < hold.beats { return Train { ..self, waited: @waited + 1 } }

@@ -1,13 +1,15 @@
 // A plan with trains running on it. This is all of the world that the rules are about.
 import ./dispatch { Load, Outcome }
-import ./fleet { Fleet, HoldLimit, Train, is_fair_to_all }
+import ./fleet { Fleet, HoldLimit, Train, is_fair_to_all, runs_to }
 import ./forecast { Outlook, Traffic }
 import ./ledger { Ledger }
 import ./place { Place }
 import ./plan { Plan }
+import ./running { beat_in, is_traffic_of, needed, recovered }
+import ./sharing { is_shared_out }
 import ./spacing
 import ./timetable { Beat, Timetable, beats_per_second, timetables_for, top_speed }
-import ./wiring { Wiring }
+import ./wiring { Wiring, is_wired_for }
 
 const longest_journey = 15 * beats_per_second
 
@@ -18,8 +20,17 @@ pub type Railway {
   pub readonly ledger: Ledger,
   timetables: List<Timetable>,
 }
+  // The wiring and the timetables are always those of the plan as it stands.
+  claim is_wired_for(@wiring, @plan.network)
+  claim identical(@timetables, timetables_for(@plan))
+  claim every train in @fleet.trains { runs_to(train, @timetables) }
+  // Energy is stored only where there's a flywheel.
+  claim every place: Place { @ledger.charge(place) == 0 or @plan.flywheels.has(place) }
 
 pub fn Railway.new(take plan: Plan, limit: HoldLimit) -> Railway {
+  claim identical(result.plan, plan) and result.fleet.limit == limit
+  claim result.ledger.recovered == 0
+
   timetables = timetables_for(plan)
   fleet = Fleet(spacing.trains_for(timetables, []), limit)
   Railway { wiring: Wiring(plan.network), plan, fleet, ledger: Ledger(), timetables }
@@ -27,6 +38,8 @@ pub fn Railway.new(take plan: Plan, limit: HoldLimit) -> Railway {
 
 // Trains stay where they are. Their holds are dropped, since the forecasts were for the old plan.
 pub fn Railway.replan(edit self, take plan: Plan) {
+  claim identical(@plan, plan) and @fleet.limit == old @fleet.limit
+
   // No energy is made or lost. All that can happen is that stored energy becomes heat.
   claim (@ledger.recovered, @ledger.used) == old (@ledger.recovered, @ledger.used)
   claim @ledger.stored() + @ledger.heat() == old (@ledger.stored() + @ledger.heat())
@@ -55,19 +68,42 @@ pub fn Railway.replan(edit self, take plan: Plan) {
 
 pub fn Railway.set_hold_limit(edit self, limit: HoldLimit) {
   claim @fleet.limit == limit
+  claim identical(@plan, old @plan) and identical(@ledger, old @ledger)
 
   @fleet = Fleet(@fleet.trains, limit)
 }
 
 // What a train is doing now, or will be doing some beats from now if it gets no further hold.
 pub fn Railway.beat_of(self, train: Train, ahead: Int = 0) -> Beat {
+  claim identical(some(result), beat_in(@timetables, train, ahead))
+
   still_to_wait = if train.hold is some(hold) { hold.beats - train.waited } else { 0 }
   @timetables[train.timetable].beats[(train.clock + max(ahead - still_to_wait, 0)) % train.period]
 }
 
+// What all the trains recover in the current beat.
+pub spec fn Railway.recovering(self) -> Int { recovered(@timetables, @fleet.trains, 0, none) }
+
 // Runs one beat, and returns where its energy went.
 pub fn Railway.step(edit self) -> ignorable Outcome {
-  claim is_fair_to_all(old @fleet, @fleet)
+  claim is_fair_to_all(old @fleet, @fleet) and identical(@plan, old @plan)
+
+  // The ledger gets just what the trains recover in this beat, and each gets just what it needs.
+  spec before = old @ledger
+  claim @ledger.recovered == before.recovered + @recovering()
+  claim @ledger.used + @ledger.bought
+    == before.used + before.bought + needed(@timetables, @fleet.trains, 0, none)
+
+  // That's shared out from where the trains are, over this plan's wiring and among its flywheels.
+  claim is_shared_out(
+    result,
+    @wiring,
+    @plan.flywheels,
+    before,
+    @ledger,
+    place => recovered(@timetables, @fleet.trains, 0, place),
+    place => needed(@timetables, @fleet.trains, 0, place),
+  )
 
   @fleet.advance()
   for index in 0..@fleet.trains.size {
@@ -80,13 +116,14 @@ pub fn Railway.step(edit self) -> ignorable Outcome {
     @fleet.hold(index, hold)
   }
 
-  now = @traffic(0, none)
+  now = @traffic(@fleet.trains, 0)
   dispatch.share(edit @ledger, @wiring, @plan.flywheels, now.braking, now.pulling)
 }
 
 fn Railway.outlook(self, index: Size, most_beats: Int) -> Outlook {
-  journey = @journey(@fleet.trains[index])
-  others = List.filled_by(max(most_beats, 0) + journey.size, beat => @traffic(beat + 1, index))
+  var rest = copy @fleet.trains
+  journey = @journey(rest.remove(index))
+  others = List.filled_by(max(most_beats, 0) + journey.size, beat => @traffic(rest, beat + 1))
   Outlook { ledger: @ledger, flywheels: @plan.flywheels, others, journey }
 }
 
@@ -94,30 +131,27 @@ fn Railway.outlook(self, index: Size, most_beats: Int) -> Outlook {
 fn Railway.journey(self, train: Train) -> List<Traffic> {
   var journey = List<Traffic>()
   for ahead in 1..=longest_journey {
-    beat = @beat_of(train, ahead)
-    if beat.motion is :standing(_) { return journey }
-    var traffic = Traffic {}
-    add_load(edit traffic, beat)
-    journey.push(traffic)
+    if @beat_of(train, ahead).motion is :standing(_) { return journey }
+    journey.push(@traffic([train], ahead))
   }
 
   journey[..top_speed]
 }
 
-fn Railway.traffic(self, ahead: Int, left_out: Size?) -> Traffic {
+fn Railway.traffic(self, trains: [Train], ahead: Int) -> Traffic {
+  claim is_traffic_of(result, @timetables, trains, ahead)
+
   var traffic = Traffic {}
-  for index, train in @fleet.trains {
-    if left_out != index { add_load(edit traffic, @beat_of(train, ahead)) }
+  for done, train in trains {
+    invariant is_traffic_of(traffic, @timetables, trains[..done], ahead)
+
+    Beat { place, motion, .. } = @beat_of(train, ahead)
+    if motion is :braking(_) {
+      traffic.braking.push(Load { place, units: motion.recovers() })
+    }
+
+    if motion is :pulling(_) { traffic.pulling.push(Load { place, units: motion.needs() }) }
   }
 
   traffic
-}
-
-fn add_load(edit traffic: Traffic, beat: Beat) {
-  Beat { place, motion, .. } = beat
-  if motion is :braking(_) {
-    traffic.braking.push(Load { place, units: motion.recovers() })
-  }
-
-  if motion is :pulling(_) { traffic.pulling.push(Load { place, units: motion.needs() }) }
 }

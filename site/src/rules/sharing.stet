@@ -1,8 +1,65 @@
-// What it means to share energy out, nearest first. Only the dispatcher's claims use this, and it
-// shares no code with the dispatcher.
-import ./dispatch { Flow, Load }
+// What it means to share energy out, nearest first. Only claims use this, and it shares no code
+// with the dispatcher.
+import ./dispatch { Flow, Load, Outcome, flywheel_power, friction, total }
+import ./ledger { Ledger, flywheel_capacity }
 import ./place { Place }
 import ./wiring { Wiring }
+
+// Whether this is a right outcome for a beat in which trains offered and wanted this much at each
+// place, and the ledger was changed to match.
+pub spec fn is_shared_out(
+  outcome: Outcome,
+  wiring: Wiring,
+  flywheels: [Place],
+  before: Ledger,
+  after: Ledger,
+  offered: fn(Place) -> Int,
+  wanted: fn(Place) -> Int,
+) -> Bool {
+  Outcome { handed_over, stored, released, unclaimed } = outcome
+  feeds_trains_first = is_nearest_first(wiring, handed_over, offered, wanted)
+  stores_what_is_spare = is_nearest_first(
+    wiring,
+    stored,
+    place => offered(place) - sent_from(handed_over, place),
+    place => room_at(before, flywheels, place),
+  )
+  releases_what_is_missing = is_nearest_first(
+    wiring,
+    released,
+    place => reserve_at(before, flywheels, place),
+    place => wanted(place) - arrived_at(handed_over, place),
+  )
+  scorches_the_rest = after.scorched == before.scorched + total(unclaimed) and every place: Place {
+    units_at(unclaimed, place)
+      == offered(place) - sent_from(handed_over, place) - sent_from(stored, place)
+  }
+
+  uses_what_arrived =
+    after.used == before.used + (handed_over + released).sum(flow => flow.parcel.arrived)
+  keeps_each_charge = every place: Place {
+    charge = before.charge(place) + arrived_at(stored, place) - sent_from(released, place)
+    after.charge(place) == max(charge - flywheels.count(other => other == place) * friction, 0)
+  }
+
+  feeds_trains_first
+    and stores_what_is_spare
+    and releases_what_is_missing
+    and scorches_the_rest
+    and uses_what_arrived
+    and keeps_each_charge
+}
+
+// What the flywheel at a place could take in or give out in one beat, or 0 if there's none.
+pub spec fn room_at(ledger: Ledger, flywheels: [Place], place: Place) -> Int {
+  room = min(flywheel_capacity - ledger.charge(place), flywheel_power)
+  flywheels.sum(other => if other == place { room } else { 0 })
+}
+
+pub spec fn reserve_at(ledger: Ledger, flywheels: [Place], place: Place) -> Int {
+  reserve = min(ledger.charge(place), flywheel_power)
+  flywheels.sum(other => if other == place { reserve } else { 0 })
+}
 
 pub spec fn units_at(loads: [Load], place: Place) -> Int {
   claim result >= 0

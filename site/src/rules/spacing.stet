@@ -1,5 +1,5 @@
 // Keeps the trains of one timetable apart, so that none ever has to wait for another.
-import ./fleet { Train }
+import ./fleet { Train, runs_to }
 import ./timetable { Beat, Timetable }
 
 // These are the times between one train and the next, in beats.
@@ -20,6 +20,8 @@ pub fn slack(trains: [Train], index: Size) -> Int {
 
 // Trains for new timetables, as near as can be to where the old ones were `seen`.
 pub fn trains_for(timetables: [Timetable], seen: [Beat]) -> List<Train> {
+  claim every train in result { runs_to(train, timetables) }
+
   var trains = List<Train>()
   for number, timetable in timetables {
     for clock in clocks_for(timetable, seen.filter(beat => timetable.could_have(beat))) {

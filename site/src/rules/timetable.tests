@@ -34,3 +34,17 @@ test "a beat is nearest to itself" {
     expect timetable.clock_nearest(timetable.beats[clock]) == clock
   }
 }
+
+test "a train recovers energy just when it's slowing, and needs it just when it's speeding up" {
+  track = level_track(160, 0)
+  beats = calling_at(:rose, track, [2, 2 + each(5, 6, 7, 8, 13, 60, 155), 2]).beats
+  speeds = beats.map(beat => beat.advance.abs())
+  for clock, beat in beats {
+    before = speeds[(clock - 1).floor_mod(beats.size)]
+    after = speeds[(clock + 1) % beats.size]
+    expect (beat.motion.recovers() > 0) == (after < speeds[clock])
+    expect (beat.motion.needs() > 0) == (before < speeds[clock])
+    expect (beat.motion is :standing(_)) == (speeds[clock] == 0)
+    expect (F32(beat.place.post) - beat.along).abs() <= 0.5
+  }
+}

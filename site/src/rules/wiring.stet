@@ -1,6 +1,6 @@
 // The routes that sparks can take through a network. They're found once, whenever it changes.
 import ./network { Network, conducts }
-import ./place { Place }
+import ./place { Line, Place }
 
 // A spark can make this many hops. Each span is one hop, and so is each cable.
 pub const reach = 32
@@ -52,6 +52,17 @@ pub type Wiring { pub readonly network: Network, fans: Map<Place, Map<Place, Hop
   claim every line, track in @network.tracks {
     every post in 0..track.posts.size { @fans.has(Place { line, post }) }
   }
+
+// Whether the wiring's network has just the same posts and conductors as this one.
+pub spec fn is_wired_for(wiring: Wiring, network: Network) -> Bool {
+  has_same_posts = every line: Line {
+    wiring.network.tracks.get(line)?.posts.size == network.tracks.get(line)?.posts.size
+  }
+
+  has_same_posts and every a: Place {
+    every b: Place { conducts(wiring.network, a, b) == conducts(network, a, b) }
+  }
+}
 
 pub fn Wiring.new(take network: Network) -> Wiring {
   claim identical(result.network, network)
