@@ -1,11 +1,12 @@
 // The railway, and the sparks and scorch marks that show where its energy goes.
 import shading { Vec2 }
 import ./rules/dispatch { Flow }
-import ./rules/fleet { HoldLimit }
+import ./rules/fleet { HoldLimit, is_fair_to_all }
 import ./rules/place { Place }
 import ./rules/plan { Plan }
 import ./rules/railway { Railway }
 import ./rules/timetable { beats_per_second }
+import ./rules/wiring { is_route }
 
 const spark_hops_per_second = 24
 const remembered_beats = 30 * beats_per_second
@@ -26,24 +27,42 @@ pub type World {
   pub readonly time: F32 = 0,
   history: List<(Int, Int)> = [],
 }
+  // Every spark is on a route that's unbroken in the plan as it stands, from end to end.
+  claim every spark in @sparks {
+    spark.route.size > 1 and is_route(@railway.plan.network, spark.route)
+  }
 
 // The trains have already been running a while, so the first picture has sparks and marks in it.
 pub fn World.new(take plan: Plan) -> World {
+  claim identical(result.railway.plan, plan)
+
   var world = World { railway: Railway(plan, 3) }
   for _ in 0..60 { world.pass(0.1) }
   world
 }
 
-pub fn World.set_hold_limit(edit self, limit: HoldLimit) { @railway.set_hold_limit(limit) }
+pub fn World.set_hold_limit(edit self, limit: HoldLimit) {
+  claim @railway.fleet.limit == limit
+  claim identical(@railway.plan, old @railway.plan)
+    and identical(@railway.ledger, old @railway.ledger)
+
+  @railway.set_hold_limit(limit)
+}
 
 // A spark goes out if any part of its route has been cut.
 pub fn World.replan(edit self, plan: Plan) {
+  claim identical(@railway.plan, plan) and @railway.fleet.limit == old @railway.fleet.limit
+  claim @railway.ledger.recovered == old @railway.ledger.recovered
+  claim identical(@sparks, (old @sparks).filter(spark => is_route(plan.network, spark.route)))
+
   @sparks.retain(spark => is_unbroken(plan, spark.route))
   @scorches.retain((place, _) => plan.network.tracks.has(place.line))
   @railway.replan(plan)
 }
 
 fn is_unbroken(plan: Plan, route: [Place]) -> Bool {
+  claim result == is_route(plan.network, route)
+
   for hop in 1..route.size {
     if not plan.network.neighbors(route[hop - 1]).has(route[hop]) { return false }
   }
@@ -52,6 +71,9 @@ fn is_unbroken(plan: Plan, route: [Place]) -> Bool {
 }
 
 pub fn World.pass(edit self, seconds: F32) {
+  claim identical(@railway.plan, old @railway.plan)
+    and @railway.fleet.limit == old @railway.fleet.limit
+
   @time = shading.modulo(@time + seconds, 600)
   for edit spark in @sparks { spark.hops += seconds * spark_hops_per_second }
   @sparks.retain(spark => spark.hops < F32(spark.route.size - 1))
@@ -63,6 +85,10 @@ pub fn World.pass(edit self, seconds: F32) {
 }
 
 fn World.beat(edit self) {
+  claim @railway.ledger.recovered == old @railway.ledger.recovered + @railway.recovering()
+  claim identical(@railway.plan, old @railway.plan)
+    and is_fair_to_all(old @railway.fleet, @railway.fleet)
+
   @history.push((@railway.ledger.recovered, @railway.ledger.heat()))
   if @history.size > remembered_beats { _ = @history.remove(0) }
 
@@ -84,6 +110,8 @@ fn World.beat(edit self) {
 }
 
 fn World.add_sparks(edit self, flows: [Flow], is_for_flywheel: Bool) {
+  claim identical(@railway, old @railway)
+
   for flow in flows {
     route = @railway.wiring.route(flow.from, flow.to) else panic("every flow has a route")
     if route.size > 1 {

@@ -1,4 +1,10 @@
+import ./rules/dispatch { Outcome }
+import ./rules/edits { Edit, busy_plan, edited }
+import ./rules/network { Network }
+import ./rules/samples { azure, rose }
+import ./rules/sketch
 import ./rules/town
+import ./scene/movers
 
 test "sparks go out when a switch cuts their route, or their line is erased" {
   var world = World(town.first_plan())
@@ -25,4 +31,98 @@ test "closing the town's switches saves energy" {
   apart.pass(30)
   joined.pass(30)
   expect joined.percent_saved() > apart.percent_saved()
+}
+
+fn crosses(spark: Spark, a: Place, b: Place) -> Bool { spark.route.has(a) and spark.route.has(b) }
+
+test "sparks go out when a cable opens under them, or is erased, and come back when it's closed" {
+  var world = World(busy_plan())
+  for _ in 0..3 {
+    wait_for_spark(edit world, rose(20), azure(20))
+    others = world.sparks.filter(spark => not crosses(spark, rose(20), azure(20)))
+    world.replan(edited(busy_plan(), each(Edit.throw_cable(0), :remove_cable(0))))
+    expect world.sparks == others
+    for _ in 0..50 {
+      world.pass(0.1)
+      expect not world.sparks.any(spark => crosses(spark, rose(20), azure(20)))
+    }
+
+    world.replan(busy_plan())
+  }
+}
+
+fn wait_for_spark(edit world: World, a: Place, b: Place) {
+  for _ in 0..600 {
+    if world.sparks.any(spark => crosses(spark, a, b)) { return }
+    world.pass(0.1)
+  }
+
+  panic("no spark came")
+}
+
+// This reads the switches and cables itself, and doesn't ask the network for neighbors.
+fn can_hop(network: Network, a: Place, b: Place) -> Bool {
+  if network.cables.any(
+    cable => cable.contact == :closed
+      and ((cable.from, cable.to) == (a, b) or (cable.from, cable.to) == (b, a))
+  ) {
+    return true
+  }
+
+  track = network.tracks.get(a.line) else return false
+  if a.line != b.line or track.spans_between(a.post, b.post) != 1 { return false }
+  span = if (a.post - b.post).abs() == 1 { min(a.post, b.post) } else { max(a.post, b.post) }
+  network.switches.get(Place { ..a, post: span }) is not some(:open)
+}
+
+fn stays_connected(network: Network, spark: Spark) -> Bool {
+  List
+    .filled_by(spark.route.size - 1, hop => hop)
+    .all(hop => can_hop(network, spark.route[hop], spark.route[hop + 1]))
+}
+
+type Milliseconds = Int where 0 <= it <= 400
+data Turn { change: Edit, is_undo: Bool, then: Milliseconds }
+
+test "through any edits and Undo, sparks keep to connected sections, and only cut ones go out" (
+  turns: [Turn; 12],
+) {
+  set_time_limit(120s)
+  var world = World(busy_plan()), history = List<Plan>()
+  for turn in turns {
+    undone = if turn.is_undo { history.pop() } else { none }
+    if undone is none { history.push(world.railway.plan) }
+    plan = undone else edited(world.railway.plan, turn.change)
+    uncut = world.sparks.filter(spark => stays_connected(plan.network, spark))
+    world.replan(plan)
+    expect world.sparks == uncut
+
+    world.pass(F32(turn.then) / 1000)
+    for spark in world.sparks {
+      expect stays_connected(plan.network, spark)
+
+      // It's drawn between two places of its route, which are a span or a cable apart.
+      hop = spark.hops.floor().to_int_clamped()
+      (from, to) = (plan.point_of(spark.route[hop]), plan.point_of(spark.route[hop + 1]))
+      head = movers.spark_point(plan, spark, spark.hops)
+      expect (head - sketch.nearest_on_segment(head, from, to)).length() < 0.01
+    }
+  }
+}
+
+test "at any frame rate there are ten beats a second, and each flow between places gets a spark" {
+  frames = each(1, 4, 64)
+  var world = World(busy_plan())
+  var twin = copy world.railway
+  for _ in 0..20 {
+    for _ in 0..frames { world.pass(0.5 / F32(frames)) }
+    for _ in 0..4 { twin.step() }
+    Outcome { handed_over, stored, released, .. } = twin.step()
+    expect world.railway.ledger == twin.ledger
+
+    flows = (handed_over + stored + released).filter(flow => flow.from != flow.to)
+    newest = world.sparks[world.sparks.size - flows.size..]
+    expect newest.map(spark => (spark.route.first(), spark.route.last(), spark.units))
+      == flows.map(flow => (some(flow.from), some(flow.to), Int(flow.parcel.sent)))
+  }
 }
