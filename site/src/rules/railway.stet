@@ -7,7 +7,7 @@ import ./place { Place }
 import ./plan { Plan }
 import ./running { beat_in, is_traffic_of, needed, recovered }
 import ./sharing { is_shared_out }
-import ./spacing
+import ./spacing { Sighting }
 import ./timetable { Beat, Timetable, beats_per_second, timetables_for, top_speed }
 import ./wiring { Wiring, is_wired_for }
 
@@ -59,7 +59,7 @@ pub fn Railway.replan(edit self, take plan: Plan) {
     if not plan.flywheels.has(place) { @ledger.stop_flywheel(place) }
   }
 
-  seen = @fleet.trains.map(train => @beat_of(train))
+  seen = @fleet.trains.map(train => Sighting { beat: @beat_of(train), waited: train.waited })
   @timetables = timetables_for(plan)
   @fleet = Fleet(spacing.trains_for(@timetables, seen), @fleet.limit)
   if plan.network != @wiring.network { @wiring = Wiring(plan.network) }

@@ -18,30 +18,60 @@ pub fn slack(trains: [Train], index: Size) -> Int {
   headway - least_headway
 }
 
+// What a train was doing when the map changed, and for how many beats it had been held.
+pub data Sighting { beat: Beat, waited: Size }
+
 // Trains for new timetables, as near as can be to where the old ones were `seen`.
-pub fn trains_for(timetables: [Timetable], seen: [Beat]) -> List<Train> {
+pub fn trains_for(timetables: [Timetable], seen: [Sighting]) -> List<Train> {
   claim every train in result { runs_to(train, timetables) }
 
   var trains = List<Train>()
   for number, timetable in timetables {
-    for clock in clocks_for(timetable, seen.filter(beat => timetable.could_have(beat))) {
-      trains.push(Train { timetable: number, period: timetable.beats.size, clock })
+    for clock in clocks_for(timetable, seen) {
+      beat = timetable.beats[clock]
+      waited = if beat.motion == :standing(0) { longest_wait(at_platform(beat, seen)) } else { 0 }
+      trains.push(Train { timetable: number, period: timetable.beats.size, clock, waited })
     }
   }
 
   trains
 }
 
+fn longest_wait(seen: [Sighting]) -> Size { seen.map(was => was.waited).max() else 0 }
+
 // A line is spaced out afresh if it's new, or if its trains would now be too close together.
-fn clocks_for(timetable: Timetable, seen: [Beat]) -> List<Size> {
+fn clocks_for(timetable: Timetable, seen: [Sighting]) -> List<Size> {
   period = timetable.beats.size
-  kept = seen.map(beat => timetable.clock_nearest(beat)).sorted()
+  kept = seen
+    .filter(was => timetable.could_have(was.beat))
+    .map(was => resumed(timetable, timetable.clock_nearest(was.beat), seen))
+    .sorted()
   if not kept.is_empty() and are_apart(kept, period) { return kept }
 
   // Each line starts at its own time, or all of their first trains would pull away together.
   first = kept.first() else (Int(timetable.line) * 27)
   count = max(period / usual_headway, 1)
-  List.filled_by(count, train => (first + train * period / count) % period)
+  List.filled_by(count, train => resumed(timetable, first + train * period / count, seen))
+}
+
+// The first time from `clock` on that doesn't repeat any of a call that was seen. Without this, a
+// train that's put a hair short of its platform would stand there, and could be held, all over again.
+fn resumed(timetable: Timetable, clock: Size, seen: [Sighting]) -> Size {
+  period = timetable.beats.size
+  for later in clock..clock + period {
+    beat = timetable.beats[later % period]
+    if at_platform(beat, seen).all(was => was.beat.stage() <= beat.stage()) { return later % period }
+  }
+
+  panic("a train that's pulling away repeats nothing")
+}
+
+// The trains that were at this beat's place and facing its way. If none was, it may be one that has
+// been turned round, so it's any that were there.
+fn at_platform(beat: Beat, seen: [Sighting]) -> List<Sighting> {
+  here = seen.filter(was => was.beat.place == beat.place)
+  facing = here.filter(was => was.beat.direction == beat.direction)
+  if facing.is_empty() { here } else { facing }
 }
 
 fn are_apart(clocks: [Size], period: Size) -> Bool {

@@ -35,6 +35,13 @@ pub fn Motion.recovers(self) -> Size {
 // posts, and otherwise -1.
 pub data Beat { place: Place, along: F32, advance: F32, direction: Int, motion: Motion }
 
+// How far a train has got with its call at this post. That's 0 while it's short of the post, then
+// one more for each beat of the usual stand, and one more again once it's leaving.
+pub fn Beat.stage(self) -> Int {
+  if @motion is :standing(left) { return dwell_beats - left }
+  if (@along - @along.round()) * F32(@direction) < 0 { 0 } else { dwell_beats + 1 }
+}
+
 pub data Timetable { line: Line, beats: List<Beat> } where beats.size > 0
 
 // Trains shuttle from end to end. A ring has two timetables instead, one for each way round.
