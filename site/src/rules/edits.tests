@@ -51,7 +51,9 @@ pub fn edited(plan: Plan, change: Edit) -> Plan {
   after
 }
 
-fn pick(number: u8, count: Size) -> Size? { if count == 0 { none } else { number % count } }
+fn pick(number: u8, count: Size) -> Size? {
+  if count == 0 { none } else { number % count }
+}
 
 fn one_of<T: Copy>(number: u8, items: [T]) -> T? { items[try pick(number, items.size)] }
 

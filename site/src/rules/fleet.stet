@@ -9,8 +9,12 @@ pub type HoldLimit = Int where 0 <= it <= 8  // This is in seconds.
 pub data Train { timetable: Size, period: Size, clock: Size, waited: Size = 0, hold: Hold? = none }
   where clock < period
 
+// A train is on one of these timetables, and is held or has waited only at the very end of a stand.
 pub spec fn runs_to(train: Train, timetables: [Timetable]) -> Bool {
-  train.timetable < timetables.size and train.period == timetables[train.timetable].beats.size
+  Timetable { beats, .. } = timetables.get(train.timetable) else return false
+  train.period == beats.size
+    and ((train.hold is none and train.waited == 0) or beats[train.clock].motion == :standing(0))
+    and if train.hold is some(hold) { train.waited <= hold.beats }
 }
 
 fn Train.advanced(self) -> Train {

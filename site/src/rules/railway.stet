@@ -5,7 +5,9 @@ import ./forecast { Outlook, Traffic }
 import ./ledger { Ledger }
 import ./place { Place }
 import ./plan { Plan }
-import ./running { beat_in, is_traffic_of, needed, recovered }
+import ./running {
+  are_sightings_of, beat_in, carries_on, is_timed, is_traffic_of, needed, recovered,
+}
 import ./sharing { is_shared_out }
 import ./spacing { Sighting }
 import ./timetable { Beat, Timetable, beats_per_second, timetables_for, top_speed }
@@ -40,6 +42,10 @@ pub fn Railway.new(take plan: Plan, limit: HoldLimit) -> Railway {
 pub fn Railway.replan(edit self, take plan: Plan) {
   claim identical(@plan, plan) and @fleet.limit == old @fleet.limit
 
+  // Every hold is dropped, and no stand starts again or loses count of its beats.
+  claim every train in @fleet.trains { train.hold is none }
+  claim every train in @fleet.trains { carries_on(@timetables, train, old @sightings()) }
+
   // No energy is made or lost. All that can happen is that stored energy becomes heat.
   claim (@ledger.recovered, @ledger.used) == old (@ledger.recovered, @ledger.used)
   claim @ledger.stored() + @ledger.heat() == old (@ledger.stored() + @ledger.heat())
@@ -50,6 +56,7 @@ pub fn Railway.replan(edit self, take plan: Plan) {
     @ledger.charge(place) == (if is_vacated { 0 } else { (old @ledger).charge(place) })
   }
 
+  seen = @sightings()
   for done, place in @plan.flywheels {
     invariant every other: Place {
       is_stopped = @plan.flywheels[..done].has(other) and not plan.flywheels.has(other)
@@ -59,16 +66,30 @@ pub fn Railway.replan(edit self, take plan: Plan) {
     if not plan.flywheels.has(place) { @ledger.stop_flywheel(place) }
   }
 
-  seen = @fleet.trains.map(train => Sighting { beat: @beat_of(train), waited: train.waited })
   @timetables = timetables_for(plan)
   @fleet = Fleet(spacing.trains_for(@timetables, seen), @fleet.limit)
   if plan.network != @wiring.network { @wiring = Wiring(plan.network) }
   @plan = plan
 }
 
+fn Railway.sightings(self) -> List<Sighting> {
+  claim are_sightings_of(result, @timetables, @fleet.trains)
+
+  @fleet.trains.map(train => Sighting { beat: @beat_of(train), waited: train.waited })
+}
+
 pub fn Railway.set_hold_limit(edit self, limit: HoldLimit) {
   claim @fleet.limit == limit
   claim identical(@plan, old @plan) and identical(@ledger, old @ledger)
+
+  // A hold that's now too long is dropped. Nothing else about any train changes.
+  claim @fleet.trains == (old @fleet.trains).map(train => {
+    if (train.hold?.beats else 0) > limit * beats_per_second {
+      Train { ..train, hold: none }
+    } else {
+      train
+    }
+  })
 
   @fleet = Fleet(@fleet.trains, limit)
 }
@@ -87,6 +108,10 @@ pub spec fn Railway.recovering(self) -> Int { recovered(@timetables, @fleet.trai
 // Runs one beat, and returns where its energy went.
 pub fn Railway.step(edit self) -> ignorable Outcome {
   claim is_fair_to_all(old @fleet, @fleet) and identical(@plan, old @plan)
+
+  claim every index, train in @fleet.trains {
+    is_timed(@timetables, (old @fleet.trains)[index], train, @fleet.limit)
+  }
 
   // The ledger gets just what the trains recover in this beat, and each gets just what it needs.
   spec before = old @ledger

@@ -1,5 +1,6 @@
 // Keeps the trains of one timetable apart, so that none ever has to wait for another.
 import ./fleet { Train, runs_to }
+import ./running { beat_in, carries_on, takes_over_from }
 import ./timetable { Beat, Timetable }
 
 // These are the times between one train and the next, in beats.
@@ -19,28 +20,48 @@ pub fn slack(trains: [Train], index: Size) -> Int {
 }
 
 // What a train was doing when the map changed, and for how many beats it had been held.
-pub data Sighting { beat: Beat, waited: Size }
+pub data Sighting { beat: Beat, waited: Size } where waited == 0 or beat.motion == :standing(0)
 
 // Trains for new timetables, as near as can be to where the old ones were `seen`.
 pub fn trains_for(timetables: [Timetable], seen: [Sighting]) -> List<Train> {
-  claim every train in result { runs_to(train, timetables) }
+  claim every train in result { runs_to(train, timetables) and train.hold is none }
+  claim every train in result { carries_on(timetables, train, seen) }
 
   var trains = List<Train>()
   for number, timetable in timetables {
+    invariant every train in trains { carries_on(timetables, train, seen) }
+
     for clock in clocks_for(timetable, seen) {
-      beat = timetable.beats[clock]
-      waited = if beat.motion == :standing(0) { longest_wait(at_platform(beat, seen)) } else { 0 }
-      trains.push(Train { timetable: number, period: timetable.beats.size, clock, waited })
+      invariant every train in trains { carries_on(timetables, train, seen) }
+
+      waited = waited_by(timetable.beats[clock], seen)
+      train = Train { timetable: number, period: timetable.beats.size, clock, waited }
+      prove identical(beat_in(timetables, train, 0), some(timetable.beats[clock]))
+      prove carries_on(timetables, train, seen)
+      trains.push(train)
     }
   }
 
   trains
 }
 
-fn longest_wait(seen: [Sighting]) -> Size { seen.map(was => was.waited).max() else 0 }
+// A train that's let go by an edit keeps its count of the beats for which it was held.
+fn waited_by(beat: Beat, seen: [Sighting]) -> Size {
+  claim result == 0 or beat.motion == :standing(0)
+  claim if beat.motion == :standing(0) {
+    every was in seen {
+      if takes_over_from(beat, was, seen) { was.waited <= result }
+    }
+  }
+
+  if beat.motion != :standing(0) { return 0 }
+  at_platform(beat, seen).map(was => was.waited).max() else 0
+}
 
 // A line is spaced out afresh if it's new, or if its trains would now be too close together.
 fn clocks_for(timetable: Timetable, seen: [Sighting]) -> List<Size> {
+  claim every clock in result { repeats_nothing(timetable, clock, seen) }
+
   period = timetable.beats.size
   kept = seen
     .filter(was => timetable.could_have(was.beat))
@@ -55,15 +76,27 @@ fn clocks_for(timetable: Timetable, seen: [Sighting]) -> List<Size> {
 }
 
 // The first time from `clock` on that doesn't repeat any of a call that was seen. Without this, a
-// train that's put a hair short of its platform would stand there, and could be held, all over again.
+// train that's put a hair short of its platform would stand there, and could be held, all over
+// again.
 fn resumed(timetable: Timetable, clock: Size, seen: [Sighting]) -> Size {
+  claim repeats_nothing(timetable, result, seen)
+
   period = timetable.beats.size
   for later in clock..clock + period {
     beat = timetable.beats[later % period]
-    if at_platform(beat, seen).all(was => was.beat.stage() <= beat.stage()) { return later % period }
+    if at_platform(beat, seen).all(was => was.beat.stage() <= beat.stage()) {
+      return later % period
+    }
   }
 
   panic("a train that's pulling away repeats nothing")
+}
+
+spec fn repeats_nothing(timetable: Timetable, clock: Size, seen: [Sighting]) -> Bool {
+  beat = timetable.beats.get(clock) else return false
+  every was in seen {
+    if takes_over_from(beat, was, seen) { was.beat.stage() <= beat.stage() }
+  }
 }
 
 // The trains that were at this beat's place and facing its way. If none was, it may be one that has

@@ -42,7 +42,28 @@ pub fn Beat.stage(self) -> Int {
   if (@along - @along.round()) * F32(@direction) < 0 { 0 } else { dwell_beats + 1 }
 }
 
-pub data Timetable { line: Line, beats: List<Beat> } where beats.size > 0
+pub type Timetable { pub readonly line: Line, pub readonly beats: List<Beat> } where beats.size > 0
+  claim every clock, beat in @beats {
+    may_follow(beat.motion, @beats[(clock + 1) % @beats.size].motion)
+  }
+
+// A stand begins with all of its beats to go, and counts them down one by one.
+pub spec fn may_follow(motion: Motion, next: Motion) -> Bool {
+  match (motion, next) {
+    (:standing(left), :standing(next_left)) => left < dwell_beats and next_left == left - 1
+    (:standing(left), _) => left == 0
+    (_, :standing(next_left)) => next_left == dwell_beats - 1
+    else => true
+  }
+}
+
+// Whether these begin with a whole stand, end on the move, and count down every stand.
+spec fn are_whole_legs(motions: [Motion]) -> Bool {
+  motions.is_empty()
+    or (motions[0] == :standing(dwell_beats - 1)
+      and motions[motions.size - 1] is not :standing(_)
+      and every index in 1..motions.size { may_follow(motions[index - 1], motions[index]) })
+}
 
 // Trains shuttle from end to end. A ring has two timetables instead, one for each way round.
 pub fn timetables_for(plan: Plan) -> List<Timetable> {
@@ -64,13 +85,19 @@ pub fn timetables_for(plan: Plan) -> List<Timetable> {
 fn calling_at(line: Line, track: Track, calls: [Int]) -> Timetable {
   var beats = List<Beat>()
   for leg in 1..calls.size {
+    invariant are_whole_legs(beats.map(beat => beat.motion))
+
+    spec earlier = beats
     (from, to) = (calls[leg - 1], calls[leg])
     moves = moves_over((to - from).abs())
 
     // The steps are stretched a little, so that the train comes to rest exactly at the stop.
     step_length = F32(to - from) / F32(moves.sum(move => move.speed))
     var steps = 0
-    for move in moves {
+    for done, move in moves {
+      invariant beats.map(beat => beat.motion)
+        == earlier.map(beat => beat.motion) + moves[..done].map(other => other.motion)
+
       along = F32(from) + F32(steps) * step_length
       beats.push(Beat {
         place: Place { line, post: along.round().to_int_clamped() % track.posts.size },
@@ -90,7 +117,16 @@ fn calling_at(line: Line, track: Track, calls: [Int]) -> Timetable {
 data Move { motion: Motion, speed: Int }
 
 // A wait at one stop, and the run to the next. On a short run the train never reaches top speed.
-fn moves_over(spans: Int) -> List<Move> {
+fn moves_over(spans: Size) -> List<Move> {
+  claim result.size > dwell_beats
+  claim every index, move in result {
+    if index < dwell_beats {
+      move.motion == :standing(dwell_beats - 1 - index)
+    } else {
+      move.motion is not :standing(_)
+    }
+  }
+
   steps = spans * steps_per_span
   var peak = top_speed
   while peak * (peak + 1) > steps { peak -= 1 }
