@@ -70,7 +70,8 @@ pub fn share(
   claim result.stored.size <= braking.size + flywheels.size
   claim result.released.size <= flywheels.size + pulling.size
 
-  var offers = copy braking, needs = copy pulling
+  // Ties go by place, and not by how trains are listed, since a forecast lists them another way.
+  var offers = braking.sorted_by(rank), needs = pulling.sorted_by(rank)
   var room = flywheels.map(place => at_flywheel(place, flywheel_capacity - ledger.charge(place)))
   var reserves = flywheels.map(place => at_flywheel(place, ledger.charge(place)))
   prove every place: Place { units_at(room, place) == room_at(ledger, flywheels, place) }
@@ -145,6 +146,8 @@ fn enter_friction(edit ledger: Ledger, flywheels: [Place]) {
 
   for place in flywheels { ledger.run_down(place, friction) }
 }
+
+fn rank(load: Load) -> (Int, Int, Size) { (Int(load.place.line), load.place.post, load.units) }
 
 fn at_flywheel(place: Place, units: Size) -> Load {
   Load { place, units: min(units, flywheel_power) }

@@ -103,6 +103,10 @@ test "the dispatcher agrees with a plain one, beat after beat" (
     var needs = demand.pulling.map(((spot, units)) => load(place_of(spot), units))
     outcome = share(edit ledger, wiring, charges.keys(), offers, needs)
 
+    // Of trains that are equally near, the one on the earlier line or post comes first.
+    offers.sort_by(offer => (offer.place.line == :azure, offer.place.post, offer.units))
+    needs.sort_by(need => (need.place.line == :azure, need.place.post, need.units))
+
     var room = charges.map((place, charge) => load(place, min(1600 - charge, 20)))
     var reserves = charges.map((place, charge) => load(place, min(charge, 20)))
     expect outcome.handed_over == plain_flows(wiring, edit offers, edit needs)

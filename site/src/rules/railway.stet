@@ -131,6 +131,10 @@ pub fn Railway.step(edit self) -> ignorable Outcome {
   )
 
   @fleet.advance()
+  now = @traffic(@fleet.trains, 0)
+  outcome = dispatch.share(edit @ledger, @wiring, @plan.flywheels, now.braking, now.pulling)
+
+  // A forecast begins with the next beat, so it needs the flywheels as this one leaves them.
   for index in 0..@fleet.trains.size {
     invariant is_fair_to_all(old @fleet, @fleet)
 
@@ -141,8 +145,7 @@ pub fn Railway.step(edit self) -> ignorable Outcome {
     @fleet.hold(index, hold)
   }
 
-  now = @traffic(@fleet.trains, 0)
-  dispatch.share(edit @ledger, @wiring, @plan.flywheels, now.braking, now.pulling)
+  outcome
 }
 
 fn Railway.outlook(self, index: Size, most_beats: Int) -> Outlook {

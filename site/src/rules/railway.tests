@@ -1,4 +1,6 @@
+import ./edits { Edit, busy_plan, edited }
 import ./samples { azure, rose, two_line_plan }
+import ./town
 
 // The sample's timetables happen to match almost perfectly, so this spoils them by shifting stops.
 fn wasteful_plan() -> Plan {
@@ -109,4 +111,78 @@ test "a flywheel can't carry its charge to another place" {
   plan.move_flywheel(0, azure(20))
   railway.replan(plan)
   expect railway.ledger.stored() == 0 and railway.ledger.heat() == before.heat() + before.stored()
+}
+
+// ## What a hold says it saves
+
+// The heat there would be if the train that's just been given a hold waited this many beats, and
+// stations later in the list hadn't yet decided. It runs the trains by hand, with no outlook.
+fn Railway.heat_if_held(self, held: Size, beats: Int) -> Int {
+  trains = @fleet.trains
+  var ledger = copy @ledger, clocks = trains.map(train => train.clock)
+  var waits = List.filled_by(trains.size, index => {
+    train = trains[index]
+    is_decided = index < held or train.waited > 0
+    if is_decided and train.hold is some(hold) { hold.beats - train.waited } else { 0 }
+  })
+
+  waits[held] = beats
+
+  // The forecast follows it to its next stop, or for three seconds if that's over 15 seconds away.
+  own = @timetables[trains[held].timetable].beats
+  run = (own + own)[trains[held].clock + 1..].find_where(beat => beat.advance == 0)
+    else panic("it stops")
+  followed = if run < 150 { run } else { 30 }
+  for ahead in 1..=followed + min(@fleet.limit * 10, spacing.slack(trains, held)) {
+    var traffic = Traffic {}
+    for index, train in trains {
+      if waits[index] > 0 { waits[index] -= 1 } else { clocks[index] += 1 }
+      if index == held and ahead > beats + followed { continue }
+      Beat { place, motion, .. } = @timetables[train.timetable].beats[clocks[index] % train.period]
+      if motion.recovers() > 0 {
+        traffic.braking.push(Load { place, units: motion.recovers() })
+      }
+
+      if motion.needs() > 0 { traffic.pulling.push(Load { place, units: motion.needs() }) }
+    }
+
+    _ = dispatch.share(edit ledger, @wiring, @plan.flywheels, traffic.braking, traffic.pulling)
+  }
+
+  ledger.scorched + ledger.lost
+}
+
+fn Railway.expect_true_savings(edit self, beats: Int) {
+  for _ in 0..beats {
+    @step()
+    for index, train in @fleet.trains {
+      if train.waited == 0 and train.hold is some(hold) {
+        expect hold.saving == @heat_if_held(index, 0) - @heat_if_held(index, hold.beats)
+      }
+    }
+  }
+}
+
+test "in the town, each hold saves just what it says, if no other train is held after it" {
+  set_time_limit(120s)
+  var plan = town.first_plan()
+  if each(false, true) {
+    for span in plan.network.switches.keys() { plan.throw_switch(span) }
+    plan.throw_cable(0)
+  }
+
+  var railway = Railway(plan, each(3, 8))
+  railway.expect_true_savings(600)
+}
+
+test "on any map, each hold saves just what it says, if no other train is held after it" (
+  limit: HoldLimit,
+  changes: [Edit; 8],
+) {
+  set_time_limit(120s)
+  var railway = Railway(busy_plan(), limit)
+  for change in changes {
+    railway.replan(edited(railway.plan, change))
+    railway.expect_true_savings(40)
+  }
 }
