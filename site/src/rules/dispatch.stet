@@ -47,15 +47,8 @@ pub fn share(
   claim are_connected(wiring, result.handed_over)
   claim are_connected(wiring, result.stored) and are_connected(wiring, result.released)
 
-  claim is_shared_out(
-    result,
-    wiring,
-    flywheels,
-    old ledger,
-    ledger,
-    place => units_at(braking, place),
-    place => units_at(pulling, place),
-  )
+  // Trains come first, then flywheels and then heat, and the nearest first each time.
+  claim is_shared_out(result, wiring, flywheels, braking, pulling, old ledger, ledger)
 
   // Nothing scorches while a train within its reach goes short.
   claim every wasted in result.unclaimed {
@@ -72,6 +65,8 @@ pub fn share(
 
   // Ties go by place, and not by how trains are listed, since a forecast lists them another way.
   var offers = braking.sorted_by(rank), needs = pulling.sorted_by(rank)
+  prove every place: Place { units_at(offers, place) == units_at(braking, place) }
+  prove every place: Place { units_at(needs, place) == units_at(pulling, place) }
   var room = flywheels.map(place => at_flywheel(place, flywheel_capacity - ledger.charge(place)))
   var reserves = flywheels.map(place => at_flywheel(place, ledger.charge(place)))
   prove every place: Place { units_at(room, place) == room_at(ledger, flywheels, place) }

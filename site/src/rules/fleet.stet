@@ -1,5 +1,6 @@
 // The trains, and the limit on how long a station may hold one.
 import ./forecast { Hold }
+import ./running { goes_as_expected }
 import ./timetable { Timetable, beats_per_second }
 
 pub type HoldLimit = Int where 0 <= it <= 8  // This is in seconds.
@@ -18,6 +19,8 @@ pub spec fn runs_to(train: Train, timetables: [Timetable]) -> Bool {
 }
 
 fn Train.advanced(self) -> Train {
+  claim if @hold is none or @waited <= (@hold?.beats else 0) { goes_as_expected(self, result) }
+
   if @hold is some(hold) and @waited < hold.beats { return Train { ..self, waited: @waited + 1 } }
   Train { timetable: @timetable, period: @period, clock: (@clock + 1) % @period }
 }

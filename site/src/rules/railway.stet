@@ -1,12 +1,14 @@
 // A plan with trains running on it. This is all of the world that the rules are about.
 import ./dispatch { Load, Outcome }
 import ./fleet { Fleet, HoldLimit, Train, is_fair_to_all, runs_to }
-import ./forecast { Outlook, Traffic }
+import ./forecast { Hold, Outlook, Traffic }
 import ./ledger { Ledger }
 import ./place { Place }
 import ./plan { Plan }
 import ./running {
-  are_sightings_of, beat_in, carries_on, is_timed, is_traffic_of, needed, recovered,
+  are_sightings_of, beat_in, carries_on, goes_as_expected, have_same_traffic, is_forecast_for,
+  is_future_of, is_journey_of, is_outlook_of, is_timed, is_traffic_of, needed, recovered, runs_for,
+  undecided,
 }
 import ./sharing { is_shared_out }
 import ./spacing { Sighting }
@@ -38,7 +40,8 @@ pub fn Railway.new(take plan: Plan, limit: HoldLimit) -> Railway {
   Railway { wiring: Wiring(plan.network), plan, fleet, ledger: Ledger(), timetables }
 }
 
-// Trains stay where they are. Their holds are dropped, since the forecasts were for the old plan.
+// Trains stay as near as they can to where they are. Their holds are dropped, since the forecasts
+// were for the old plan.
 pub fn Railway.replan(edit self, take plan: Plan) {
   claim identical(@plan, plan) and @fleet.limit == old @fleet.limit
 
@@ -109,8 +112,23 @@ pub spec fn Railway.recovering(self) -> Int { recovered(@timetables, @fleet.trai
 pub fn Railway.step(edit self) -> ignorable Outcome {
   claim is_fair_to_all(old @fleet, @fleet) and identical(@plan, old @plan)
 
+  // No stand outlasts the usual one by more than the limit, counting from the train's arrival.
   claim every index, train in @fleet.trains {
     is_timed(@timetables, (old @fleet.trains)[index], train, @fleet.limit)
+  }
+
+  // A train has either the hold that it had before, or one that was forecast for it just now.
+  claim every index, train in @fleet.trains {
+    if train.waited > 0 {
+      train.hold == (old @fleet.trains)[index].hold
+    } else {
+      @is_forecast(index, @fleet.trains.map(undecided))
+    }
+  }
+
+  // But for new holds, each train does just what any forecast expected of it.
+  claim every index, train in @fleet.trains {
+    goes_as_expected((old @fleet.trains)[index], undecided(train))
   }
 
   // The ledger gets just what the trains recover in this beat, and each gets just what it needs.
@@ -120,35 +138,86 @@ pub fn Railway.step(edit self) -> ignorable Outcome {
     == before.used + before.bought + needed(@timetables, @fleet.trains, 0, none)
 
   // That's shared out from where the trains are, over this plan's wiring and among its flywheels.
-  claim is_shared_out(
-    result,
-    @wiring,
-    @plan.flywheels,
-    before,
-    @ledger,
-    place => recovered(@timetables, @fleet.trains, 0, place),
-    place => needed(@timetables, @fleet.trains, 0, place),
-  )
+  claim any now: Traffic {
+    is_traffic_of(now, @timetables, @fleet.trains, 0)
+      and is_shared_out(result, @wiring, @plan.flywheels, now.braking, now.pulling, before, @ledger)
+  }
 
   @fleet.advance()
   now = @traffic(@fleet.trains, 0)
   outcome = dispatch.share(edit @ledger, @wiring, @plan.flywheels, now.braking, now.pulling)
 
   // A forecast begins with the next beat, so it needs the flywheels as this one leaves them.
-  for index in 0..@fleet.trains.size {
-    invariant is_fair_to_all(old @fleet, @fleet)
-
-    train = @fleet.trains[index]
-    if train.waited > 0 or @beat_of(train).motion != :standing(0) { continue }
-    most_beats = min(@fleet.limit * beats_per_second, spacing.slack(@fleet.trains, index))
-    hold = forecast.decide(@outlook(index, most_beats), @wiring, most_beats) else continue
-    @fleet.hold(index, hold)
-  }
-
+  @decide_holds()
+  prove is_traffic_of(now, @timetables, @fleet.trains, 0)
   outcome
 }
 
+// Each train that has just come to the end of its stand is considered once, in turn.
+fn Railway.decide_holds(edit self) {
+  proved require every train in @fleet.trains { train.waited > 0 or train.hold is none }
+  spec before = old @fleet.trains
+  claim identical(self, Railway { ..old self, fleet: @fleet }) and @fleet.limit == old @fleet.limit
+  claim @fleet.trains.map(undecided) == before
+  claim every index in 0..before.size { @is_forecast(index, before) }
+  claim have_same_traffic(@timetables, @fleet.trains, before)
+
+  for index in 0..@fleet.trains.size {
+    invariant @fleet.limit == old @fleet.limit and @fleet.trains.map(undecided) == before
+    invariant @fleet.trains[index..] == before[index..]
+    invariant every other in 0..index { @is_forecast(other, before) }
+    invariant have_same_traffic(@timetables, @fleet.trains, before)
+
+    train = @fleet.trains[index]
+    if train.waited > 0 or @beat_of(train).motion != :standing(0) { continue }
+    spec earlier = @fleet.trains
+    prove earlier.without(index) == earlier[..index] + before[index + 1..]
+    @fleet.hold(index, @best_hold(index) else continue)
+    prove every other in 0..=index { @fleet.trains[..other] == earlier[..other] }
+  }
+}
+
+// Whether a train's hold, if it's new in this beat, was forecast for that train at this moment. The
+// trains after it in the list were still as they were `before` any of this beat's holds.
+spec fn Railway.is_forecast(self, index: Size, before: [Train]) -> Bool {
+  train = @fleet.trains.get(index) else return false
+  if train.waited == 0 and train.hold is some(hold) {
+    index < before.size
+      and is_forecast_for(
+        hold,
+        before[index],
+        @fleet.trains[..index] + before[index + 1..],
+        @timetables,
+        @wiring,
+        @plan.flywheels,
+        @ledger,
+      )
+  }
+}
+
+fn Railway.best_hold(self, index: Size) -> Hold? {
+  claim if result is some(hold) {
+    hold.beats <= @fleet.limit * beats_per_second
+      and is_forecast_for(
+        hold,
+        @fleet.trains[index],
+        @fleet.trains.without(index),
+        @timetables,
+        @wiring,
+        @plan.flywheels,
+        @ledger,
+      )
+  }
+
+  most_beats = min(@fleet.limit * beats_per_second, spacing.slack(@fleet.trains, index))
+  forecast.decide(@outlook(index, most_beats), @wiring, most_beats)
+}
+
 fn Railway.outlook(self, index: Size, most_beats: Int) -> Outlook {
+  claim identical(result.ledger, @ledger) and result.flywheels == @plan.flywheels
+  claim is_outlook_of(result, @timetables, @fleet.trains[index], @fleet.trains.without(index))
+  claim result.others.size - result.journey.size >= most_beats
+
   var rest = copy @fleet.trains
   journey = @journey(rest.remove(index))
   others = List.filled_by(max(most_beats, 0) + journey.size, beat => @traffic(rest, beat + 1))
@@ -157,8 +226,13 @@ fn Railway.outlook(self, index: Size, most_beats: Int) -> Outlook {
 
 // A train's run to its next stop. If that's too far off to forecast, it's only the pulling away.
 fn Railway.journey(self, train: Train) -> List<Traffic> {
+  claim is_journey_of(result, @timetables, train)
+
   var journey = List<Traffic>()
-  for ahead in 1..=longest_journey {
+  for ahead in 1..longest_journey + 1 {
+    invariant journey.size == ahead - 1 and runs_for(@timetables, train, journey.size)
+    invariant is_future_of(journey, @timetables, [train])
+
     if @beat_of(train, ahead).motion is :standing(_) { return journey }
     journey.push(@traffic([train], ahead))
   }

@@ -1,19 +1,28 @@
 // What trains do, read straight from their timetables. Only claims use this.
-import ./fleet { Train }
-import ./forecast { Traffic }
-import ./place { Place }
 import ./dispatch { total }
+import ./fleet { Train }
+import ./forecast { Hold, Outlook, Traffic, is_justified }
+import ./ledger { Ledger }
+import ./place { Place }
 import ./sharing { units_at }
 import ./spacing { Sighting }
 import ./timetable { Beat, Timetable, beats_per_second, dwell_beats }
+import ./wiring { Wiring }
 
-// A train's beat, some beats from now, if it waits out any hold that it has and gets no other.
-pub spec fn beat_in(timetables: [Timetable], train: Train, ahead: Int) -> Beat? {
-  beats = (try timetables.get(train.timetable)).beats
+// A train's clock, some beats from now, if it waits out any hold that it has and gets no other.
+spec fn clock_in(train: Train, ahead: Int) -> Int {
   held_for = if train.hold is some(hold) { hold.beats - train.waited } else { 0 }
-  beats.get(
-    (if ahead <= held_for { train.clock } else { train.clock + ahead - held_for }) % train.period
-  )
+  (if ahead <= held_for { train.clock } else { train.clock + ahead - held_for }) % train.period
+}
+
+pub spec fn beat_in(timetables: [Timetable], train: Train, ahead: Int) -> Beat? {
+  (try timetables.get(train.timetable)).beats.get(clock_in(train, ahead))
+}
+
+// Whether a train's future, after one beat, is the rest of the future that it had before.
+pub spec fn goes_as_expected(before: Train, after: Train) -> Bool {
+  after.timetable == before.timetable
+    and every ahead: Size { clock_in(after, ahead) == clock_in(before, ahead + 1) }
 }
 
 // What these trains recover in one beat, either at one place or at all of them.
@@ -52,6 +61,71 @@ pub spec fn is_traffic_of(
     }
 }
 
+pub spec fn have_same_traffic(timetables: [Timetable], trains: [Train], others: [Train]) -> Bool {
+  every place: Place? {
+    recovered(timetables, trains, 0, place) == recovered(timetables, others, 0, place)
+      and needed(timetables, trains, 0, place) == needed(timetables, others, 0, place)
+  }
+}
+
+// ## Outlooks
+
+// A train as it was before this beat's holds were decided.
+pub spec fn undecided(train: Train) -> Train {
+  if train.waited == 0 { Train { ..train, hold: none } } else { train }
+}
+
+// Whether an outlook for this train among the rest, from this ledger on, justifies the hold.
+pub spec fn is_forecast_for(
+  hold: Hold,
+  train: Train,
+  rest: [Train],
+  timetables: [Timetable],
+  wiring: Wiring,
+  flywheels: [Place],
+  ledger: Ledger,
+) -> Bool {
+  opaque
+
+  any outlook: Outlook {
+    identical(outlook.ledger, ledger)
+      and outlook.flywheels == flywheels
+      and is_outlook_of(outlook, timetables, train, rest)
+      and is_justified(hold, outlook, wiring, outlook.others.size - outlook.journey.size)
+  }
+}
+
+pub spec fn is_outlook_of(
+  outlook: Outlook,
+  timetables: [Timetable],
+  train: Train,
+  rest: [Train],
+) -> Bool {
+  is_journey_of(outlook.journey, timetables, train)
+    and is_future_of(outlook.others, timetables, rest)
+}
+
+// Whether this is what these trains do in each beat, from the next one on.
+pub spec fn is_future_of(future: [Traffic], timetables: [Timetable], trains: [Train]) -> Bool {
+  every beat, traffic in future { is_traffic_of(traffic, timetables, trains, beat + 1) }
+}
+
+// A journey is the whole run to the next stop, or 3 seconds of a run that takes 15 or more.
+pub spec fn is_journey_of(journey: [Traffic], timetables: [Timetable], train: Train) -> Bool {
+  is_whole_run =
+    runs_for(timetables, train, journey.size) and is_standing(timetables, train, journey.size + 1)
+  is_start_of_long_run = journey.size == 30 and runs_for(timetables, train, 150)
+  is_future_of(journey, timetables, [train]) and (is_whole_run or is_start_of_long_run)
+}
+
+pub spec fn runs_for(timetables: [Timetable], train: Train, beats: Int) -> Bool {
+  every ahead in 1..=beats { not is_standing(timetables, train, ahead) }
+}
+
+spec fn is_standing(timetables: [Timetable], train: Train, ahead: Int) -> Bool {
+  beat_in(timetables, train, ahead)?.motion is some(:standing(_))
+}
+
 // ## Stands
 
 // For how many beats a train has stood at its platform, or 0 if it's moving.
@@ -66,7 +140,7 @@ pub spec fn stood(timetables: [Timetable], train: Train) -> Int {
 // In one beat, `stood` goes up by just one for a train that stands, so it times the whole stand.
 // That never outlasts the usual stand by more than the limit.
 pub spec fn is_timed(timetables: [Timetable], before: Train, after: Train, limit: Int) -> Bool {
-  if beat_in(timetables, after, 0)?.motion is some(:standing(_)) {
+  if is_standing(timetables, after, 0) {
     stood(timetables, after) == stood(timetables, before) + 1
       and stood(timetables, after) <= dwell_beats + limit * beats_per_second
   }

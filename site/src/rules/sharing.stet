@@ -5,34 +5,38 @@ import ./ledger { Ledger, flywheel_capacity }
 import ./place { Place }
 import ./wiring { Wiring }
 
-// Whether this is a right outcome for a beat in which trains offered and wanted this much at each
-// place, and the ledger was changed to match.
+// Whether this is a right outcome for one beat's loads, and the ledger was changed to match.
 pub spec fn is_shared_out(
   outcome: Outcome,
   wiring: Wiring,
   flywheels: [Place],
+  braking: [Load],
+  pulling: [Load],
   before: Ledger,
   after: Ledger,
-  offered: fn(Place) -> Int,
-  wanted: fn(Place) -> Int,
 ) -> Bool {
   Outcome { handed_over, stored, released, unclaimed } = outcome
-  feeds_trains_first = is_nearest_first(wiring, handed_over, offered, wanted)
+  feeds_trains_first = is_nearest_first(
+    wiring,
+    handed_over,
+    place => units_at(braking, place),
+    place => units_at(pulling, place),
+  )
   stores_what_is_spare = is_nearest_first(
     wiring,
     stored,
-    place => offered(place) - sent_from(handed_over, place),
+    place => units_at(braking, place) - sent_from(handed_over, place),
     place => room_at(before, flywheels, place),
   )
   releases_what_is_missing = is_nearest_first(
     wiring,
     released,
     place => reserve_at(before, flywheels, place),
-    place => wanted(place) - arrived_at(handed_over, place),
+    place => units_at(pulling, place) - arrived_at(handed_over, place),
   )
   scorches_the_rest = after.scorched == before.scorched + total(unclaimed) and every place: Place {
     units_at(unclaimed, place)
-      == offered(place) - sent_from(handed_over, place) - sent_from(stored, place)
+      == units_at(braking, place) - sent_from(handed_over, place) - sent_from(stored, place)
   }
 
   uses_what_arrived =
