@@ -26,7 +26,12 @@ pub fn Ledger.new() -> Ledger { Ledger {} }
 
 pub fn Ledger.stored(self) -> Int { @charges.values().sum() }
 
-pub fn Ledger.heat(self) -> Int { @scorched + @lost }
+pub fn Ledger.heat(self) -> Int {
+  // The four figures that the page shows add up.
+  claim @recovered == @used + @stored() + result
+
+  @scorched + @lost
+}
 
 pub fn Ledger.charge(self, flywheel: Place) -> Charge { @charges.get(flywheel) else 0 }
 

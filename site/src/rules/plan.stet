@@ -34,6 +34,11 @@ pub type Plan {
   pub readonly stops: List<Stop> = [],
   pub readonly flywheels: List<Place> = [],
 }
+  // The ledger knows a flywheel by its place, so two at one place would give out one charge twice.
+  claim @flywheels.size <= 3
+  claim every later in 0..@flywheels.size {
+    every earlier in 0..later { @flywheels[earlier] != @flywheels[later] }
+  }
 
 pub fn Plan.new() -> Plan { Plan {} }
 
