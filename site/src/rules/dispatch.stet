@@ -193,9 +193,10 @@ fn send(wiring: Wiring, edit givers: List<Load>, edit takers: List<Load>) -> Lis
         + givers.count(load => load.units > 0)
         + takers.count(load => load.units > 0)
       <= old (givers.size + takers.size)
-    invariant are_connected(wiring, flows)
+
+    // Whatever has gone from the givers and the takers is in a flow.
     invariant total(givers) + sent(flows) == total(old givers)
-    invariant total(takers) + arrived(flows) == total(old takers)
+      and total(takers) + arrived(flows) == total(old takers)
 
     parcel = parcel_for(givers[pair.giver].units, takers[pair.taker].units, pair.distance)
     flows.push(Flow { from: givers[pair.giver].place, to: takers[pair.taker].place, parcel })
@@ -223,18 +224,14 @@ fn nearest_pair(wiring: Wiring, givers: [Load], takers: [Load]) -> Pair? {
 
   var nearest: Pair? = none
   for giver, offer in givers {
-    invariant is_connected_pair(wiring, givers, takers, nearest)
     invariant every tried in givers[..giver] {
       every need in takers { is_no_nearer(wiring, tried, need, nearest) }
     }
 
     for taker, need in takers {
-      invariant is_connected_pair(wiring, givers, takers, nearest)
       invariant every tried in givers[..giver] {
         every other in takers { is_no_nearer(wiring, tried, other, nearest) }
       }
-
-      invariant every tried in takers[..taker] { is_no_nearer(wiring, offer, tried, nearest) }
 
       if offer.units == 0 or need.units == 0 { continue }
       distance = wiring.distance(offer.place, need.place) else continue

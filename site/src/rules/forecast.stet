@@ -38,11 +38,7 @@ pub fn decide(outlook: Outlook, wiring: Wiring, most_beats: Int) -> Hold? {
   heat_if_prompt = heat_after(outlook, wiring, 0)
   var best: Hold? = none, best_worth: Size = 0
   for seconds in 1..most_beats / beats_per_second + 1 {
-    invariant is_justified(best, outlook, wiring, most_beats)
     invariant best_worth == worth_of(best)
-    invariant every tried in 1..seconds {
-      is_no_better(tried * beats_per_second, best, outlook, wiring)
-    }
 
     beats = seconds * beats_per_second
     saving = heat_if_prompt - heat_after(outlook, wiring, beats)

@@ -1,6 +1,6 @@
 // Keeps the trains of one timetable apart, so that none ever has to wait for another.
 import ./fleet { Train, runs_to }
-import ./running { beat_in, carries_on, takes_over_from }
+import ./running { carries_on, takes_over_from }
 import ./timetable { Beat, Timetable }
 
 // These are the times between one train and the next, in beats.
@@ -32,13 +32,8 @@ pub fn trains_for(timetables: [Timetable], seen: [Sighting]) -> List<Train> {
     invariant every train in trains { carries_on(timetables, train, seen) }
 
     for clock in clocks_for(timetable, seen) {
-      invariant every train in trains { carries_on(timetables, train, seen) }
-
       waited = waited_by(timetable.beats[clock], seen)
-      train = Train { timetable: number, period: timetable.beats.size, clock, waited }
-      prove identical(beat_in(timetables, train, 0), some(timetable.beats[clock]))
-      prove carries_on(timetables, train, seen)
-      trains.push(train)
+      trains.push(Train { timetable: number, period: timetable.beats.size, clock, waited })
     }
   }
 

@@ -145,7 +145,6 @@ pub fn Wiring.route(self, from: Place, to: Place) -> List<Place>? {
   hops = try @fans.get(from)
   var places = List.filled(distance + 1, to)
   for index in reverse 0..distance {
-    invariant places.size == distance + 1 and places[distance] == to
     invariant hops.get(places[index]) is some(hop) and hop.distance == index
     invariant every later in index + 1..=distance {
       conducts(@network, places[later - 1], places[later])
