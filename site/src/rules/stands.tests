@@ -88,6 +88,22 @@ test "a train doesn't stand again when its stop becomes the end of the line" {
   watch.run(80)
 }
 
+test "a train that's carried along with the end of its line stands no longer in all" {
+  var plan = Plan()
+  plan.add_line(level_track(24, 0))
+  var watch = Watch(plan, 0), stood = 1
+  watch.run(100)
+  watch.wait_at(rose(2), 1)
+  for post in 3..=9 {
+    plan.move_stop(0, post)
+    watch.replan(plan)
+    watch.run(5)
+    stood += watch.visits[0].stood
+  }
+
+  expect stood == 35
+}
+
 type Beats = Int where 0 <= it <= 40
 
 // `drag` and `erase` are aimed at the stops that trains are at, where they can do the most harm.
