@@ -186,3 +186,16 @@ test "on any map, each hold saves just what it says, if no other train is held a
     railway.expect_true_savings(40)
   }
 }
+
+test "a lower limit leaves no train waiting for one that it has let go" {
+  set_time_limit(120s)
+  var railway = Railway(town.first_plan(), 8)
+  railway.run(175)
+  expect railway.fleet.trains[21].hold.map(hold => (hold.beats, hold.saving)) == some((20, 283))
+
+  // The limit goes back up so that the replay lasts as long as the forecast did.
+  railway.set_hold_limit(2)
+  railway.set_hold_limit(8)
+  beats = railway.fleet.trains[21].hold?.beats else 0
+  expect beats == 0 or railway.heat_if_held(21, beats) < railway.heat_if_held(21, 0)
+}
