@@ -85,6 +85,9 @@ pub fn Railway.set_hold_limit(edit self, limit: HoldLimit) {
   claim @fleet.limit == limit
   claim identical(@plan, old @plan) and identical(@ledger, old @ledger)
 
+  // No train is left waiting on a forecast that the new limit has made untrue.
+  claim @fleet.trains == old @fleet.trains or every train in @fleet.trains { train.hold is none }
+
   // A hold that's now too long is dropped. Nothing else about any train changes.
   claim @fleet.trains == (old @fleet.trains).map(train => {
     if (train.hold?.beats else 0) > limit * beats_per_second {
