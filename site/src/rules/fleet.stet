@@ -25,20 +25,21 @@ fn Train.advanced(self) -> Train {
   Train { timetable: @timetable, period: @period, clock: (@clock + 1) % @period }
 }
 
-// A shorter hold might save nothing, so one that's too long is dropped and not cut down.
-fn Train.within(self, most_beats: Int) -> Train {
-  if @hold is some(hold) and hold.beats > most_beats { Train { ..self, hold: none } } else { self }
-}
-
 pub type Fleet { pub readonly trains: List<Train>, pub readonly limit: HoldLimit }
   claim every train in @trains {
     if train.hold is some(hold) { hold.beats <= @limit * beats_per_second }
   }
 
+// If any hold is too long, they're all dropped. A shorter one might save nothing, and the forecasts
+// for the others counted on it.
 pub fn Fleet.new(trains: [Train], limit: HoldLimit) -> Fleet {
   claim result.limit == limit
 
-  Fleet { trains: trains.map(train => train.within(limit * beats_per_second)), limit }
+  if trains.all(train => (train.hold?.beats else 0) <= limit * beats_per_second) {
+    return Fleet { trains, limit }
+  }
+
+  Fleet { trains: trains.map(train => Train { ..train, hold: none }), limit }
 }
 
 // In one beat a train either moves on, or it's held for a saving and is still within the limit.

@@ -88,14 +88,13 @@ pub fn Railway.set_hold_limit(edit self, limit: HoldLimit) {
   // No train is left waiting on a forecast that the new limit has made untrue.
   claim @fleet.trains == old @fleet.trains or every train in @fleet.trains { train.hold is none }
 
-  // A hold that's now too long is dropped. Nothing else about any train changes.
-  claim @fleet.trains == (old @fleet.trains).map(train => {
-    if (train.hold?.beats else 0) > limit * beats_per_second {
-      Train { ..train, hold: none }
-    } else {
-      train
-    }
-  })
+  // Holds are dropped only if one is too long, and nothing else about any train changes.
+  spec before = old @fleet.trains
+  claim if any train in before { (train.hold?.beats else 0) > limit * beats_per_second } {
+    @fleet.trains == before.map(train => Train { ..train, hold: none })
+  } else {
+    @fleet.trains == before
+  }
 
   @fleet = Fleet(@fleet.trains, limit)
 }
