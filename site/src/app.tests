@@ -181,6 +181,7 @@ test "the panel leaves room for the map, even in a window that's narrower than t
 
 // ## Moving a flywheel
 
+const faraday_stop = vec2(-32, -16)
 const by_faraday = vec2(-26, -13.3)
 const on_lime = vec2(1, 16)
 const beside_lime = vec2(1, 13.3)
@@ -292,6 +293,16 @@ test "a flywheel that's clicked, put back, dropped in the park or interrupted ch
   expect_nothing_changed(tab, before)
   draw(tab)
   expect shows_flywheel(tab, by_faraday)
+}
+
+test "a stop that's touched and never moved changes nothing, even if the touch is interrupted" {
+  set_time_limit(120s)
+  tab = open_charged_town()
+  before = figures(tab)
+  (x, y) = pixel_of(faraday_stop)
+  tab.finger_down(css("canvas"), x, y)
+  if each(true, false) { tab.finger_up() } else { tab.cancel_touch() }
+  expect_nothing_changed(tab, before)
 }
 
 test "a second finger doesn't take over a drag" {
