@@ -55,6 +55,9 @@ pub fn World.replan(edit self, plan: Plan) {
   claim @railway.ledger.recovered == old @railway.ledger.recovered
   claim identical(@sparks, (old @sparks).filter(spark => is_route(plan.network, spark.route)))
 
+  // If the map stays the same then so does everything else, and no held train is let go.
+  claim if plan == old @railway.plan { identical(self, old self) }
+
   @sparks.retain(spark => is_unbroken(plan, spark.route))
   @scorches.retain((place, _) => plan.network.tracks.has(place.line))
   @railway.replan(plan)
