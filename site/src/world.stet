@@ -51,13 +51,18 @@ pub fn World.set_hold_limit(edit self, limit: HoldLimit) {
 
 // A spark goes out if any part of its route has been cut.
 pub fn World.replan(edit self, plan: Plan) {
-  claim identical(@railway.plan, plan) and @railway.fleet.limit == old @railway.fleet.limit
+  claim @railway.fleet.limit == old @railway.fleet.limit
   claim @railway.ledger.recovered == old @railway.ledger.recovered
-  claim identical(@sparks, (old @sparks).filter(spark => is_route(plan.network, spark.route)))
 
   // If the map stays the same then so does everything else, and no held train is let go.
-  claim if plan == old @railway.plan { identical(self, old self) }
+  claim if plan == old @railway.plan {
+    identical(self, old self)
+  } else {
+    identical(@railway.plan, plan)
+      and identical(@sparks, (old @sparks).filter(spark => is_route(plan.network, spark.route)))
+  }
 
+  if plan == @railway.plan { return }
   @sparks.retain(spark => is_unbroken(plan, spark.route))
   @scorches.retain((place, _) => plan.network.tracks.has(place.line))
   @railway.replan(plan)
