@@ -102,6 +102,19 @@ test "trains stay where they are when a stop is shifted" {
   }
 }
 
+test "a line has all of its trains again when its erased stops are brought back" {
+  var railway = Railway(town.first_plan(), 3), plan = town.first_plan()
+  expect railway.fleet.trains.size == 22
+  for _ in 0..3 {
+    railway.run(10)
+    plan.remove_stop(0)
+    railway.replan(plan)
+  }
+
+  railway.replan(town.first_plan())
+  expect railway.fleet.trains.size == 22
+}
+
 test "a flywheel can't carry its charge to another place" {
   var plan = wasteful_plan()
   plan.add_flywheel(rose(20))
