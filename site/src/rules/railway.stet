@@ -7,8 +7,8 @@ import ./place { Place }
 import ./plan { Plan }
 import ./running {
   are_sightings_of, beat_in, carries_on, goes_as_expected, have_same_traffic, is_forecast_for,
-  is_future_of, is_journey_of, is_outlook_of, is_timed, is_traffic_of, needed, recovered, runs_for,
-  undecided,
+  is_fully_served, is_future_of, is_journey_of, is_outlook_of, is_timed, is_traffic_of, needed,
+  recovered, runs_for, undecided,
 }
 import ./sharing { is_shared_out }
 import ./spacing { Sighting }
@@ -28,6 +28,8 @@ pub type Railway {
   claim is_wired_for(@wiring, @plan.network)
   claim identical(@timetables, timetables_for(@plan))
   claim every train in @fleet.trains { runs_to(train, @timetables) }
+  // The plan alone decides how many trains there are, however it was arrived at.
+  claim is_fully_served(@timetables, @fleet.trains)
   // Energy is stored only where there's a flywheel.
   claim every place: Place { @ledger.charge(place) == 0 or @plan.flywheels.has(place) }
 

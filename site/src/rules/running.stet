@@ -68,6 +68,14 @@ pub spec fn have_same_traffic(timetables: [Timetable], trains: [Train], others: 
   }
 }
 
+// Whether each timetable has a train for every 18 whole seconds of its round trip, and at least
+// one.
+pub spec fn is_fully_served(timetables: [Timetable], trains: [Train]) -> Bool {
+  every number, timetable in timetables {
+    trains.count(train => train.timetable == number) == max(timetable.beats.size / 180, 1)
+  }
+}
+
 // ## Outlooks
 
 // A train as it was before this beat's holds were decided.
