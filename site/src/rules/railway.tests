@@ -115,6 +115,23 @@ test "a line has all of its trains again when its erased stops are brought back"
   expect railway.fleet.trains.size == 22
 }
 
+test "when a line gains or loses a train, the others stay where they are" {
+  var railway = Railway(two_line_plan(), 0), plan = two_line_plan()
+  railway.run(each(0, 70, 150))
+  before = railway.fleet.trains.map(train => railway.beat_of(train).place)
+  gained = each(1, -1)
+  if gained == 1 {
+    for post in [8, 22] { plan.add_stop(rose(post)) }
+  } else {
+    plan.remove_stop(2)
+  }
+
+  railway.replan(plan)
+  after = railway.fleet.trains.map(train => railway.beat_of(train).place)
+  expect after.size == before.size + gained
+  expect before.all(place => after.has(place)) or after.all(place => before.has(place))
+}
+
 test "a flywheel can't carry its charge to another place" {
   var plan = wasteful_plan()
   plan.add_flywheel(rose(20))

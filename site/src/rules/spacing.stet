@@ -1,6 +1,6 @@
 // Keeps the trains of one timetable apart, so that none ever has to wait for another.
 import ./fleet { Train, runs_to }
-import ./running { carries_on, takes_over_from }
+import ./running { carries_on, is_fully_served, takes_over_from }
 import ./timetable { Beat, Timetable }
 
 // These are the times between one train and the next, in beats.
@@ -26,12 +26,19 @@ pub data Sighting { beat: Beat, waited: Size } where waited == 0 or beat.motion 
 pub fn trains_for(timetables: [Timetable], seen: [Sighting]) -> List<Train> {
   claim every train in result { runs_to(train, timetables) and train.hold is none }
   claim every train in result { carries_on(timetables, train, seen) }
+  claim is_fully_served(timetables, result)
 
   var trains = List<Train>()
   for number, timetable in timetables {
     invariant every train in trains { carries_on(timetables, train, seen) }
+    invariant every train in trains { train.timetable < number }
+    invariant is_fully_served(timetables[..number], trains)
 
-    for clock in clocks_for(timetable, seen) {
+    for done, clock in clocks_for(timetable, seen) {
+      invariant every train in trains { train.timetable <= number }
+      invariant is_fully_served(timetables[..number], trains)
+      invariant trains.count(train => train.timetable == number) == done
+
       waited = waited_by(timetable.beats[clock], seen)
       trains.push(Train { timetable: number, period: timetable.beats.size, clock, waited })
     }
@@ -53,21 +60,46 @@ fn waited_by(beat: Beat, seen: [Sighting]) -> Size {
   at_platform(beat, seen).map(was => was.waited).max() else 0
 }
 
-// A line is spaced out afresh if it's new, or if its trains would now be too close together.
+// A line keeps the trains that it had, with more or fewer if its round trip now calls for that.
+// It's spaced out afresh if it's new, or if they'd be too close together.
 fn clocks_for(timetable: Timetable, seen: [Sighting]) -> List<Size> {
   claim every clock in result { repeats_nothing(timetable, clock, seen) }
+  claim result.size == max(timetable.beats.size / usual_headway, 1)
 
   period = timetable.beats.size
-  kept = seen
+  count = max(period / usual_headway, 1)
+  var kept = seen
     .filter(was => timetable.could_have(was.beat))
     .map(was => resumed(timetable, timetable.clock_nearest(was.beat), seen))
     .sorted()
-  if not kept.is_empty() and are_apart(kept, period) { return kept }
+
+  // The train that follows most closely is withdrawn, and a new one goes in the widest gap.
+  while kept.size > count {
+    closest = gaps_in(kept, period).min_by(gap => gap.beats) else panic("there are trains")
+    _ = kept.remove(closest.after)
+  }
+
+  while kept.size < count and gaps_in(kept, period).max_by(gap => gap.beats) is some(widest) {
+    kept.push(resumed(timetable, kept[widest.after] + widest.beats / 2, seen))
+    kept.sort()
+  }
+
+  if not kept.is_empty() and gaps_in(kept, period).all(gap => gap.beats >= least_headway) {
+    return kept
+  }
 
   // Each line starts at its own time, or all of their first trains would pull away together.
   first = kept.first() else (Int(timetable.line) * 27)
-  count = max(period / usual_headway, 1)
   List.filled_by(count, train => resumed(timetable, first + train * period / count, seen))
+}
+
+// The time from one of a sorted list of clocks to the next, or from the last round to the first.
+data Gap { after: Size, beats: Int }
+
+fn gaps_in(clocks: [Size], period: Size) -> List<Gap> {
+  List.filled_by(clocks.size, after => {
+    Gap { after, beats: (clocks.get(after + 1) else (clocks[0] + period)) - clocks[after] }
+  })
 }
 
 // The first time from `clock` on that doesn't repeat any of a call that was seen. Without this, a
@@ -100,14 +132,4 @@ fn at_platform(beat: Beat, seen: [Sighting]) -> List<Sighting> {
   here = seen.filter(was => was.beat.place == beat.place)
   facing = here.filter(was => was.beat.direction == beat.direction)
   if facing.is_empty() { here } else { facing }
-}
-
-fn are_apart(clocks: [Size], period: Size) -> Bool {
-  var behind = clocks[clocks.size - 1] - period
-  for clock in clocks {
-    if clock - behind < least_headway { return false }
-    behind = clock
-  }
-
-  true
 }

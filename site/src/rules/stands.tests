@@ -78,11 +78,11 @@ test "a stop that's dragged away and back doesn't make its train stand again" {
 test "a train doesn't stand again when its stop becomes the end of the line" {
   // This line is short enough to have a single train.
   var plan = Plan()
-  plan.add_line(level_track(24, 0))
+  plan.add_line(level_track(15, 0))
   var watch = Watch(plan, 0)
-  watch.replan(edited(plan, :add_stop(12)))
+  watch.replan(edited(plan, :add_stop(7)))
   expect watch.visits.size == 1
-  watch.wait_at(rose(12), each(20, 35))
+  watch.wait_at(rose(7), each(20, 35))
   watch.run(each(0, 1, 5))
   watch.replan(edited(watch.railway.plan, :remove_stop(1)))
   watch.run(80)
