@@ -1,4 +1,5 @@
 import shading { vec2 }
+import ./rules/samples { azure, level_track, rose }
 import ./rules/town
 
 // An offset is up to two spans each way.
@@ -66,4 +67,19 @@ test "letting go on a flywheel itself is letting go on its place" {
   toward_track = vec2(0.7, -1)
   expect after(plan, :hand, [own, other, own + toward_track]) == (plan, none)
   expect after(plan, :hand, [own, other - toward_track]) == (plan, some(Refusal.no_room))
+}
+
+// ## Erasing
+
+// Two level lines, this many spans apart, with stops at posts 2, 15, 29, 43 and 57.
+fn lines_apart(spans: F32) -> Plan {
+  var plan = Plan()
+  for y in [0, spans] { plan.add_line(level_track(60, y)) }
+  plan
+}
+
+test "a click on a cable near its end erases the cable, and not the line" {
+  var plan = lines_apart(8)
+  plan.add_cable(rose(8), azure(8))
+  expect after(plan, :erase, [vec2(8, 1.6)]) == (lines_apart(8), none)
 }
