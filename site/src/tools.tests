@@ -1,6 +1,7 @@
 import shading { vec2 }
 import ./rules/samples { azure, level_track, rose }
 import ./rules/town
+import ./scene/fixtures
 
 // An offset is up to two spans each way.
 type Tenths = Int where -20 <= it <= 20
@@ -82,4 +83,47 @@ test "a click on a cable near its end erases the cable, and not the line" {
   var plan = lines_apart(8)
   plan.add_cable(rose(8), azure(8))
   expect after(plan, :erase, [vec2(8, 1.6)]) == (lines_apart(8), none)
+}
+
+type Thing = stop | switch | cable | flywheel
+type Gap = Int where 2 <= it <= 9
+type Slant = Int where -4 <= it <= 4
+
+// Points along the middle of every stroke that's drawn for one plan and not for the other.
+fn drawn_only_in(plan: Plan, other: Plan) -> List<Vec2> {
+  others = fixtures.strokes(other).map(stroke => (stroke.from, stroke.to))
+  fixtures.strokes(plan)
+    .filter(
+      stroke => not others.has((stroke.from, stroke.to))
+        and not others.has((stroke.to, stroke.from))
+    )
+    .flat_map(stroke => List.filled_by(21, step => stroke.from.mix(stroke.to, F32(step) / 20)))
+}
+
+test "a click on any part of a thing erases just that, and a click on bare track erases its line" (
+  thing: Thing,
+  gap: Gap,
+  slant: Slant,
+) {
+  bare = lines_apart(F32(gap))
+  var plan = copy bare
+  _ = match thing {
+    :stop => plan.add_stop(rose(22))
+    :switch => plan.add_switch(rose(22))
+    :cable => plan.add_cable(rose(22), azure(22 + slant))
+    :flywheel => plan.add_flywheel(rose(22))
+  } catch :cable_too_long {
+    return
+  }
+
+  parts = drawn_only_in(plan, bare) + plan.flywheels.map(place => flywheel_center(plan, place))
+  for point in parts {
+    // A cable's very ends are on the tracks, and may count as either.
+    if thing == :cable and not (0.3 < point.y < F32(gap) - 0.3) { continue }
+    expect after(plan, :erase, [point]) == (bare, none)
+  }
+
+  var without_rose = copy plan
+  without_rose.remove_line(:rose)
+  expect after(plan, :erase, [vec2(each(F32(18), F32(36)), 0)]) == (without_rose, none)
 }
