@@ -51,7 +51,7 @@ pub fn landing(plan: Plan, from: Vec2, to: Vec2) -> Place? {
 }
 
 fn erase(edit plan: Plan, point: Vec2) {
-  match target_at(plan, point) {
+  match target_at(plan, point) else cable_at(plan, point) {
     some(:stop(index)) => plan.remove_stop(index)
     some(:switch(span)) => plan.remove_switch(span)
     some(:cable(index)) => plan.remove_cable(index)
@@ -76,6 +76,16 @@ pub fn target_at(plan: Plan, point: Vec2) -> Target? {
   }
 
   targets[try nearest(targets.map(target => target.1), point)].0
+}
+
+// The cable that passes nearest to a point, unless a track is nearer.
+fn cable_at(plan: Plan, point: Vec2) -> Target? {
+  posts = plan.network.places().map(place => plan.point_of(place))
+  cables = plan.network.cables.map(
+    cable => sketch.nearest_on_segment(point, plan.point_of(cable.from), plan.point_of(cable.to))
+  )
+  index = try nearest(posts + cables, point)
+  if index < posts.size { none } else { :cable(index - posts.size) }
 }
 
 fn place_at(plan: Plan, point: Vec2) -> Place? {
