@@ -320,6 +320,15 @@ test "a second finger doesn't take over a drag" {
   expect shows_flywheel(tab, vec2(1.8, 0.7)) and shows(tab, vec2(2.3, -2), (r, g, _) => r > g + 80)
 }
 
+test "choosing Erase while a flywheel is being dragged doesn't erase the line that it lands on" {
+  set_time_limit(120s)
+  tab = open_charged_town()
+  drag_without_letting_go(tab, [by_faraday, on_lime])
+  tab.press_in("Erase", "enter")
+  tab.pointer_up()
+  expect tab.count(css(".name")) == 20
+}
+
 // What a drag leaves, if a second finger comes and goes after this many of its points.
 fn after_drag(tool: Str, path: [Vec2], stray_after: Int?) -> (List<BoundingBox>, Figures, Bool) {
   tab = open_charged_town()
