@@ -59,7 +59,7 @@ fn pointer_trail() -> List<Stroke> {
   drag = game.drag else return []
   (plan, path) = (drag.before, drag.path)
   (first, last) = (path[0], path[path.size - 1])
-  match game.tool {
+  match drag.tool {
     :hand if tools.target_at(plan, first) is some(:flywheel(_)) =>
       movers.dragged_flywheel(plan, last, tools.landing(plan, first, last))
     :line =>

@@ -9,8 +9,8 @@ import ./tools { Tool }
 import ./world { World }
 
 // A drag belongs to the `pointer` that began it, and other fingers are ignored until it ends.
-// `before` is the plan as it was at the press, and `stop` is the stop that's being shifted.
-pub data Drag { pointer: Int, path: List<Vec2>, before: Plan, stop: Size? = none }
+// `tool` and `before` are as they were at the press, and `stop` is the stop that's being shifted.
+pub data Drag { pointer: Int, tool: Tool, path: List<Vec2>, before: Plan, stop: Size? = none }
 
 pub var world = World(town.first_plan())
 pub var tool = Tool.hand
@@ -24,8 +24,10 @@ pub fn choose(chosen: Tool) { @tool = chosen }
 pub fn set_hold_limit(limit: HoldLimit) { @world.set_hold_limit(limit) }
 
 pub fn press(pointer: Int, point: Vec2) {
-  if @drag is some(drag) and drag.pointer != pointer { return }
-  var begun = Drag { pointer, path: [point], before: @world.railway.plan }
+  // A browser may not report a release, as when a menu opens.
+  cancel(pointer)
+  if @drag is not none { return }
+  var begun = Drag { pointer, tool: @tool, path: [point], before: @world.railway.plan }
   if @tool == :hand and tools.target_at(begun.before, point) is some(:stop(index)) {
     begun.stop = index
   }
@@ -51,7 +53,7 @@ pub fn lift(pointer: Int) {
   ended = @drag.take() else return
   var plan = copy @world.railway.plan
   if ended.stop is none {
-    tools.apply(edit plan, @tool, ended.path) catch refusal { toasts.show(refusal.message) }
+    tools.apply(edit plan, ended.tool, ended.path) catch refusal { toasts.show(refusal.message) }
   }
 
   if plan == ended.before { return }
