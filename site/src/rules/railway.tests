@@ -1,5 +1,6 @@
 import ./edits { Edit, busy_plan, edited }
-import ./samples { azure, rose, two_line_plan }
+import ./place { Line }
+import ./samples { azure, level_track, rose, two_line_plan }
 import ./town
 
 // The sample's timetables happen to match almost perfectly, so this spoils them by shifting stops.
@@ -228,4 +229,28 @@ test "a lower limit leaves no train waiting for one that it has let go" {
   railway.set_hold_limit(8)
   beats = railway.fleet.trains[21].hold?.beats else 0
   expect beats == 0 or railway.heat_if_held(21, beats) < railway.heat_if_held(21, 0)
+}
+
+// ## Speed
+
+// Six lines of the greatest length, joined in the middle, with a flywheel on every other one.
+fn largest_plan() -> Plan {
+  var plan = Plan()
+  for number, line in Line.all {
+    plan.add_line(level_track(160, F32(number * 4)))
+    if number % 2 == 0 { plan.add_flywheel(Place { line, post: 70 }) }
+    if number > 0 {
+      plan.add_cable(Place { line: Line.all[number - 1], post: 80 }, Place { line, post: 80 })
+    }
+  }
+
+  plan
+}
+
+// A test isn't optimized, so it runs at about the speed of the page in a browser.
+test "half a minute on the largest map, at the longest limit, takes less than half a minute" {
+  set_time_limit(30s)
+  var railway = Railway(largest_plan(), 8)
+  railway.run(300)
+  expect railway.fleet.trains.size == 84 and railway.held_count() > 0
 }
