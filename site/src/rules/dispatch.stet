@@ -1,5 +1,6 @@
 // Shares out the energy of one beat. Trains that are pulling away come first, then flywheels, and
 // whatever is left scorches the ground.
+import cost
 import ./ledger { Ledger, Parcel, flywheel_capacity }
 import ./place { Place }
 import ./sharing {
@@ -172,6 +173,9 @@ fn send(wiring: Wiring, edit givers: List<Load>, edit takers: List<Load>) -> Lis
   )
   claim result.size <= old (givers.size + takers.size)
   claim givers.size == old givers.size and takers.size == old takers.size
+
+  // A forecast calls this thousands of times, so its work may grow no faster than the pairs do.
+  claim cost.steps() <= 1100 * old ((givers.size + 1) * (takers.size + 1))
 
   var flows = List<Flow>()
   while nearest_pair(wiring, givers, takers) is some(pair) {
