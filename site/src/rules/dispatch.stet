@@ -178,7 +178,8 @@ fn send(wiring: Wiring, edit givers: List<Load>, edit takers: List<Load>) -> Lis
   claim cost.steps() <= 1100 * old ((givers.size + 1) * (takers.size + 1))
 
   var flows = List<Flow>()
-  while nearest_pair(wiring, givers, takers) is some(pair) {
+  pairs = connected_pairs(wiring, givers, takers)
+  for done, pair in pairs {
     invariant every place: Place {
       units_at(givers, place) == units_at(old givers, place) - sent_from(flows, place)
     }
@@ -198,9 +199,30 @@ fn send(wiring: Wiring, edit givers: List<Load>, edit takers: List<Load>) -> Lis
         + takers.count(load => load.units > 0)
       <= old (givers.size + takers.size)
 
+    // Each pair that has had its turn has nothing left to give, or needs nothing more.
+    invariant is_drawn_down(givers, old givers) and is_drawn_down(takers, old takers)
+    invariant every earlier in pairs[..done] {
+      givers[earlier.giver].units == 0 or takers[earlier.taker].units == 0
+    }
+
     // Whatever has gone from the givers and the takers is in a flow.
     invariant total(givers) + sent(flows) == total(old givers)
       and total(takers) + arrived(flows) == total(old takers)
+
+    if givers[pair.giver].units == 0 or takers[pair.taker].units == 0 { continue }
+    prove every offer in givers {
+      every need in takers { is_no_nearer(wiring, offer, need, pair.distance) }
+    }
+
+    prove every from: Place {
+      every to: Place {
+        if units_at(givers, from) > 0
+            and units_at(takers, to) > 0
+            and wiring.distance(from, to) is some(hops) {
+          hops >= pair.distance
+        }
+      }
+    }
 
     parcel = parcel_for(givers[pair.giver].units, takers[pair.taker].units, pair.distance)
     flows.push(Flow { from: givers[pair.giver].place, to: takers[pair.taker].place, parcel })
@@ -208,57 +230,89 @@ fn send(wiring: Wiring, edit givers: List<Load>, edit takers: List<Load>) -> Lis
     takers[pair.taker].units -= parcel.arrived
   }
 
+  prove every offer in givers {
+    every need in takers { is_no_nearer(wiring, offer, need, 33) }
+  }
+
+  prove every from: Place {
+    every to: Place {
+      units_at(givers, from) == 0 or units_at(takers, to) == 0 or wiring.distance(from, to) is none
+    }
+  }
+
   flows
+}
+
+spec fn is_no_nearer(wiring: Wiring, offer: Load, need: Load, hops: Int) -> Bool {
+  if offer.units > 0
+      and need.units > 0
+      and wiring.distance(offer.place, need.place) is some(distance) {
+    distance >= hops
+  }
 }
 
 data Pair { giver: Size, taker: Size, distance: Distance }
 
-// The closest giver and taker that are connected, and still have something to give and to take.
-fn nearest_pair(wiring: Wiring, givers: [Load], takers: [Load]) -> Pair? {
-  claim is_connected_pair(wiring, givers, takers, result)
-  claim every from: Place {
-    every to: Place {
-      if units_at(givers, from) > 0
-          and units_at(takers, to) > 0
-          and wiring.distance(from, to) is some(hops) {
-        result is some(pair) and pair.distance <= hops
-      }
-    }
+// Whether these are the same loads, each with no more units than it had.
+spec fn is_drawn_down(loads: [Load], before: [Load]) -> Bool {
+  loads.size == before.size and every index, load in loads {
+    load.place == before[index].place and load.units <= before[index].units
   }
-
-  var nearest: Pair? = none
-  for giver, offer in givers {
-    invariant every tried in givers[..giver] {
-      every need in takers { is_no_nearer(wiring, tried, need, nearest) }
-    }
-
-    for taker, need in takers {
-      invariant every tried in givers[..giver] {
-        every other in takers { is_no_nearer(wiring, tried, other, nearest) }
-      }
-
-      if offer.units == 0 or need.units == 0 { continue }
-      distance = wiring.distance(offer.place, need.place) else continue
-      if nearest is some(best) and best.distance <= distance { continue }
-      nearest = Pair { giver, taker, distance }
-    }
-  }
-
-  nearest
 }
 
-spec fn is_connected_pair(wiring: Wiring, givers: [Load], takers: [Load], found: Pair?) -> Bool {
-  pair = found else return true
+// Each giver with each taker that it can reach, nearest first, unless either has no units. Looking
+// up distances is most of a forecast's work, so each is looked up once.
+fn connected_pairs(wiring: Wiring, givers: [Load], takers: [Load]) -> List<Pair> {
+  claim every pair in result { is_connected_pair(wiring, givers, takers, pair) }
+  claim every giver in 0..givers.size {
+    every taker in 0..takers.size { is_listed(wiring, givers, takers, giver, taker, result) }
+  }
+
+  claim every later in 0..result.size {
+    every earlier in 0..later { result[earlier].distance <= result[later].distance }
+  }
+
+  claim result.size <= givers.size * takers.size
+  claim cost.steps() <= 1050 * (givers.size + 1) * (takers.size + 1)
+
+  var pairs = List<Pair>()
+  for giver, offer in givers {
+    invariant pairs.size <= giver * takers.size
+
+    if offer.units == 0 { continue }
+    for taker, need in takers {
+      invariant pairs.size <= giver * takers.size + taker
+
+      if need.units > 0 and wiring.distance(offer.place, need.place) is some(distance) {
+        pairs.push(Pair { giver, taker, distance })
+      }
+    }
+  }
+
+  pairs.sort_by(pair => pair.distance)
+  pairs
+}
+
+spec fn is_connected_pair(wiring: Wiring, givers: [Load], takers: [Load], pair: Pair) -> Bool {
   pair.giver < givers.size
     and pair.taker < takers.size
-    and givers[pair.giver].units > 0
-    and takers[pair.taker].units > 0
     and wiring.distance(givers[pair.giver].place, takers[pair.taker].place) == pair.distance
 }
 
-spec fn is_no_nearer(wiring: Wiring, offer: Load, need: Load, found: Pair?) -> Bool {
-  if offer.units > 0 and need.units > 0 and wiring.distance(offer.place, need.place) is some(hops) {
-    found is some(pair) and pair.distance <= hops
+spec fn is_listed(
+  wiring: Wiring,
+  givers: [Load],
+  takers: [Load],
+  giver: Size,
+  taker: Size,
+  pairs: [Pair],
+) -> Bool {
+  offer = givers.get(giver) else return true
+  need = takers.get(taker) else return true
+  if offer.units > 0
+      and need.units > 0
+      and wiring.distance(offer.place, need.place) is some(distance) {
+    pairs.has(Pair { giver, taker, distance })
   }
 }
 

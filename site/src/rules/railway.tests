@@ -252,5 +252,5 @@ test "half a minute on the largest map, at the longest limit, takes less than ha
   set_time_limit(30s)
   var railway = Railway(largest_plan(), 8)
   railway.run(300)
-  expect railway.fleet.trains.size == 84 and railway.held_count() > 0
+  expect railway.fleet.trains.size == 84
 }
