@@ -115,6 +115,19 @@ test "the ledger on the page adds up, and a limit of nothing ends all holds" {
   expect recovered > 0 and recovered == used + stored + heat
 }
 
+// ## The keyboard
+
+test "with only a keyboard, a switch can be thrown" {
+  set_time_limit(120s)
+  tab = open_town()
+  tab.set_gpu_drawing(false)
+
+  // The cursor begins in the middle of the town, and a step is a span.
+  for key in ["tab", "right", "right", "up", "up", "enter"] { tab.press(key) }
+  draw(tab)
+  expect shows(tab, vec2(2.3, -2), (r, g, _) => g > r + 60)
+}
+
 // ## The view
 
 fn resize(tab: BrowserTab, width: Int, height: Int) {
