@@ -128,6 +128,53 @@ test "with only a keyboard, a switch can be thrown" {
   expect shows(tab, vec2(2.3, -2), (r, g, _) => g > r + 60)
 }
 
+// Takes the cursor to a point, five spans at a time where it can.
+fn steer(tab: BrowserTab, edit cursor: Vec2, to: Vec2) {
+  run = to - cursor
+  for (spans, back, on) in [(run.x, "left", "right"), (run.y, "up", "down")] {
+    (count, key) = (spans.abs().round().to_int_clamped(), if spans < 0 { back } else { on })
+    for _ in 0..count / 5 { tab.press("shift+{key}") }
+    for _ in 0..count % 5 { tab.press(key) }
+  }
+
+  cursor = to
+}
+
+// What use_tool does with a pointer, this does with keys.
+fn use_keys(tab: BrowserTab, edit cursor: Vec2, tool: Str, path: [Vec2]) {
+  tab.set_gpu_drawing(false)
+  tab.press_in(tool, "enter")
+  tab.focus(css("canvas"))
+  for index, point in path {
+    steer(tab, edit cursor, point)
+    if index == 0 and path.size > 1 { tab.press("space") }
+  }
+
+  tab.press("enter")
+  draw(tab)
+}
+
+test "every tool does with keys what it does with a pointer" {
+  set_time_limit(480s)
+  tab = open_town()
+  var cursor = vec2(0, 0)
+  use_keys(tab, edit cursor, "Line", [vec2(-14, 22), vec2(10, 22)])
+  use_keys(tab, edit cursor, "Stop", [vec2(2, 22)])
+  expect tab.count(css(".name")) == 23
+  use_keys(tab, edit cursor, "Shift", [vec2(2, 22), vec2(-2, 22)])
+  expect shows(tab, vec2(-2, 22), (r, g, _) => min(r, g) > 220)
+  use_keys(tab, edit cursor, "Switch", [vec2(3, 22)])
+  expect shows(tab, vec2(3.5, 22), (r, g, _) => r > g + 80)
+  use_keys(tab, edit cursor, "Cable", [vec2(0, 22), vec2(0, 16)])
+  expect shows(tab, vec2(0, 19), (r, g, _) => g > r + 60)
+  use_keys(tab, edit cursor, "Flywheel", [vec2(6, 22)])
+  expect shows_flywheel(tab, vec2(6, 24.7))
+  use_keys(tab, edit cursor, "Shift", [vec2(6, 25), on_lime])
+  expect shows_flywheel(tab, beside_lime)
+  use_keys(tab, edit cursor, "Erase", [vec2(-7, 22)])
+  expect tab.count(css(".name")) == 20
+}
+
 // ## The view
 
 fn resize(tab: BrowserTab, width: Int, height: Int) {
