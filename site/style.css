@@ -5,7 +5,7 @@ html, body { margin: 0; height: 100%; overflow: hidden; background: #0d1019; }
 main { display: flex; height: 100dvh; max-width: none; padding: 0; font-size: 14px; }
 
 .map { position: relative; flex: 1; min-width: 0; min-height: 0; overflow: hidden; container-type: size; }
-.map canvas { position: absolute; inset: 0; width: 100%; height: 100%; touch-action: none; }
+.map canvas { position: absolute; inset: 0; width: 100%; height: 100%; touch-action: none; outline-offset: -3px; }
 .map .alert { position: absolute; margin: 1rem; }
 
 /* A label is --dx and --dy from the point that it names, but stops at the map's edges. In a

@@ -4,6 +4,7 @@ import gpu
 import graphics
 import shading { Vec2, vec2, white }
 import widgets/toasts
+import ./cursor
 import ./game
 import ./labels { Labels }
 import ./panel { Panel }
@@ -50,7 +51,8 @@ task play {
 
     graphics.resize_to_display(canvas)
     @camera = camera_for(extent, F64(canvas.width), F64(canvas.height))
-    painter.paint(canvas, @camera, game.world, strokes, pointer_trail())
+    ring = if cursor.is_shown { movers.cursor_ring(cursor.at) } else { [] }
+    painter.paint(canvas, @camera, game.world, strokes, pointer_trail() + ring)
   }
 }
 
@@ -78,10 +80,18 @@ view Page() {
   <main class="dark">
     <div class="map">
       <canvas
-        role="img"
+        role="application"
+        tabindex="0"
+        aria-describedby="keys"
         aria-label="A metro map at dusk. Sparks run from braking trains to those that are pulling away."
         on.mount={@screen = element}
-        on.pointerdown={if event.button == 0 { game.press(event.id, map_point(event)) }}
+        on.keydown={cursor.hear(event, @camera)}
+        on.keyup={if event.key == "Tab" { cursor.show() }}
+        on.blur={cursor.put_away()}
+        on.pointerdown={
+          cursor.put_away()
+          if event.button == 0 { game.press(event.id, map_point(event)) }
+        }
         on.pointermove={game.move(event.id, map_point(event))}
         on.pointerup={game.lift(event.id)}
         on.pointercancel={game.cancel(event.id)}

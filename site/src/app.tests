@@ -175,6 +175,33 @@ test "every tool does with keys what it does with a pointer" {
   expect tab.count(css(".name")) == 20
 }
 
+test "the cursor shows only for the keyboard, and Escape, Tab or a click takes back its drag" {
+  set_time_limit(240s)
+  tab = open_town()
+  ring = vec2(0, 2)
+  expect not shows(tab, ring, (r, _, _) => r > 180)
+  tab.press("tab")
+  draw(tab)
+  expect shows(tab, ring, (r, _, _) => r > 180)
+
+  tab.set_gpu_drawing(false)
+  (dynamo, at_first) = (css(".name", text: "Dynamo"), tab.bounding_boxes(css(".name")))
+  var cursor = vec2(0, 0)
+  steer(tab, edit cursor, vec2(6, -2))
+  tab.press("space")
+  steer(tab, edit cursor, vec2(9, -2))
+  expect not at_first.has(tab.bounding_box(dynamo))
+  match each("escape", "tab", "click") {
+    "click" => {
+      drag_without_letting_go(tab, [vec2(-26.5, -8)])
+      tab.pointer_up()
+    }
+    key => tab.press(key)
+  }
+
+  expect tab.bounding_boxes(css(".name")) == at_first and tab.is_disabled("Undo")
+}
+
 // ## The view
 
 fn resize(tab: BrowserTab, width: Int, height: Int) {

@@ -39,6 +39,9 @@ pub view Panel() {
     <p class="muted">
       "Gold sparks run to trains, and blue ones to and from flywheels. Joined sections share a tint. Red marks show where energy found no taker."
     </p>
+    <p id="keys" class="muted">
+      "On the map, the arrow keys move a ring, faster with the Shift key. Enter clicks, Space begins or ends a drag, and Escape takes it back."
+    </p>
   </aside>
 }
 

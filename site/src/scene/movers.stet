@@ -60,6 +60,13 @@ pub fn dragged_flywheel(plan: Plan, pointer: Vec2, landing: Place?) -> List<Stro
   ghost.solids
 }
 
+// The keyboard's cursor is a ring as wide as a pointer's reach.
+pub fn cursor_ring(at: Vec2) -> List<Stroke> {
+  var ring = Movers {}
+  ring.add_dial(at, 2, 1, white)
+  ring.solids
+}
+
 // An arc that runs clockwise from the top, for this share of a circle.
 fn Movers.add_dial(edit self, at: Vec2, radius: F32, share: F32, color: Rgb) {
   for piece in 0..(share * 36).ceil().to_int_clamped(0, 36) {
