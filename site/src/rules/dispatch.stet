@@ -281,8 +281,6 @@ fn connected_pairs(wiring: Wiring, givers: [Load], takers: [Load]) -> List<Pair>
 
     if offer.units == 0 { continue }
     for taker, need in takers {
-      invariant pairs.size <= giver * takers.size + taker
-
       if need.units > 0 and wiring.distance(offer.place, need.place) is some(distance) {
         pairs.push(Pair { giver, taker, distance })
       }

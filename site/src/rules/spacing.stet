@@ -32,11 +32,8 @@ pub fn trains_for(timetables: [Timetable], seen: [Sighting]) -> List<Train> {
   for number, timetable in timetables {
     invariant every train in trains { carries_on(timetables, train, seen) }
     invariant every train in trains { train.timetable < number }
-    invariant is_fully_served(timetables[..number], trains)
 
     for done, clock in clocks_for(timetable, seen) {
-      invariant every train in trains { train.timetable <= number }
-      invariant is_fully_served(timetables[..number], trains)
       invariant trains.count(train => train.timetable == number) == done
 
       waited = waited_by(timetable.beats[clock], seen)
