@@ -127,3 +127,13 @@ test "a click on any part of a thing erases just that, and a click on bare track
   without_rose.remove_line(:rose)
   expect after(plan, :erase, [vec2(each(F32(18), F32(36)), 0)]) == (without_rose, none)
 }
+
+// ## Things on top of each other
+
+test "where two cables cross at their middles, a click throws the switch that shows" {
+  var plan = lines_apart(4)
+  plan.add_cable(rose(20), azure(24))
+  plan.add_cable(rose(24), azure(20))
+  (thrown, _) = after(plan, :hand, [vec2(22, 2)])
+  expect thrown.network.cables.map(cable => cable.contact) == [:closed, :open]
+}
