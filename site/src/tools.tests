@@ -137,3 +137,34 @@ test "where two cables cross at their middles, a click throws the switch that sh
   (thrown, _) = after(plan, :hand, [vec2(22, 2)])
   expect thrown.network.cables.map(cable => cable.contact) == [:closed, :open]
 }
+
+type Hair = Int where -5 <= it <= 5
+
+test "of two things at one point, or a hair apart, Erase takes the one that's drawn on top" (
+  thing: Thing?,
+  hair: Hair,
+  aim: (Tenths, Tenths),
+) {
+  // The third line is for cables to go to.
+  var under = lines_apart(F32(hair) / 1000)
+  under.add_line(level_track(60, 8))
+  var both = copy under
+  for place in [rose(22), azure(22)] {
+    under = both
+    match thing {
+      some(:stop) => both.add_stop(place)
+      some(:switch) => both.add_switch(place)
+      some(:cable) => both.add_cable(place, Place { line: :lime, post: 22 })
+      some(:flywheel) => both.add_flywheel(place)
+      none => under.remove_line(:azure)
+    }
+  }
+
+  middle = match thing {
+    some(:cable) => vec2(22, 4)
+    some(:flywheel) => flywheel_center(both, azure(22))
+    else => vec2(22, 0)
+  }
+
+  expect after(both, :erase, [middle + offset(aim) / 4]) == (under, none)
+}
