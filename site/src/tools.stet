@@ -18,6 +18,9 @@ pub table Tool | label: Str | hint: Str {
 // A pointer that's let go within this many spans of its press has only clicked.
 const unsteadiness: F32 = 1
 
+// Distances that differ by less than this many spans count as the same.
+const too_fine_to_see: F32 = 0.01
+
 pub type Target = stop(Size) | switch(Place) | cable(Size) | flywheel(Size)
 
 // `path` is all that the pointer passed while it was down.
@@ -93,12 +96,10 @@ fn place_at(plan: Plan, point: Vec2) -> Place? {
   places[try nearest(places.map(place => plan.point_of(place)), point)]
 }
 
-// The nearest of the points that are within two spans.
+// The nearest of the points that are within two spans. They're listed in the order that they're
+// drawn, so of those that are equally near, the last is the one that shows.
 fn nearest(points: [Vec2], to: Vec2) -> Size? {
-  var found: Size? = none, least: F32 = 2
-  for index, point in points {
-    if (point - to).length() < least { (found, least) = (index, (point - to).length()) }
-  }
-
-  found
+  distances = points.map(point => (point - to).length())
+  least = try distances.filter(distance => distance < 2).min()
+  distances.find_last_where(distance => distance < min(least + too_fine_to_see, 2))
 }
