@@ -454,6 +454,91 @@ test "a drag of any kind ends the same, whenever another finger touches the map"
   }
 }
 
+// ## Interrupted drags
+
+// A press that comes while the pointer is still down, as when a menu has swallowed its release.
+fn press_again(tab: BrowserTab) {
+  tab.press_in("Shift", "enter")
+  tab.fire_event(css("canvas"), "pointerdown")
+  tab.pointer_up()
+}
+
+test "a drag whose end the page never hears of leaves nothing that Undo can't take back" {
+  set_time_limit(120s)
+  tab = open_charged_town()
+  at_first = tab.bounding_boxes(css(".name"))
+  drag_without_letting_go(tab, [faraday_stop, vec2(-29, -16)])
+  expect tab.bounding_boxes(css(".name")) != at_first
+  press_again(tab)
+  expect tab.bounding_boxes(css(".name")) == at_first
+}
+
+table Gesture    | tool: Str  | from: Vec2     | to: Vec2 {
+  shift_stop     | "Shift"    | faraday_stop   | vec2(-29, -16)
+  shift_flywheel | "Shift"    | by_faraday     | on_lime
+  throw_switch   | "Shift"    | vec2(2.2, -2)  | vec2(2.2, -2)
+  draw_line      | "Line"     | vec2(-14, 22)  | vec2(10, 22)
+  add_stop       | "Stop"     | on_lime        | on_lime
+  add_switch     | "Switch"   | on_lime        | on_lime
+  lay_cable      | "Cable"    | vec2(-19, -13) | vec2(-17.6, -5.8)
+  add_flywheel   | "Flywheel" | on_lime        | on_lime
+  erase_line     | "Erase"    | on_lime        | on_lime
+}
+
+type Interruption = other_tool(Text) | other_finger | canceled | release_lost
+
+// Where the stops are after a gesture, and whether it made a step of Undo, which is then undone.
+fn try_out(
+  tab: BrowserTab,
+  gesture: Gesture,
+  interruption: Interruption?,
+) -> (List<BoundingBox>, Bool) {
+  tab.press_in(gesture.tool, "enter")
+  (from, to) = (pixel_of(gesture.from), pixel_of(gesture.to))
+  if interruption == some(Interruption.release_lost) {
+    drag_without_letting_go(tab, [gesture.from, gesture.to])
+  } else {
+    tab.finger_down(css("canvas"), from.0, from.1)
+    tab.finger_move(css("canvas"), to.0, to.1)
+  }
+
+  match interruption {
+    some(:other_tool(label)) => {
+      tab.press_in(label, "enter")
+      tab.finger_up()
+    }
+    some(:other_finger) => {
+      tab.finger_down(css("canvas"), 700.0, 500.0, finger: 2)
+      tab.finger_up(finger: 2)
+      tab.finger_up()
+    }
+    some(:canceled) => tab.cancel_touch()
+    some(:release_lost) => press_again(tab)
+    none => tab.finger_up()
+  }
+
+  left = (tab.bounding_boxes(css(".name")), tab.is_enabled("Undo"))
+  if left.1 { tab.press_in("Undo", "enter") }
+  expect tab.is_disabled("Undo") and tab.count(css(".toast")) == 0
+  left
+}
+
+test "whatever happens during a drag, it ends as it would have or leaves nothing behind" {
+  set_time_limit(480s)
+  tab = open_charged_town()
+  untouched = (tab.bounding_boxes(css(".name")), false)
+  for gesture in Gesture.all {
+    alone = try_out(tab, gesture, none)
+    expect alone.1 and try_out(tab, gesture, :other_finger) == alone
+    for tool in tools.Tool.all {
+      expect try_out(tab, gesture, :other_tool(tool.label)) == alone
+    }
+
+    expect try_out(tab, gesture, :canceled) == untouched
+    expect try_out(tab, gesture, :release_lost) == untouched
+  }
+}
+
 // ## Labels
 
 fn is_inside(label: BoundingBox, map: BoundingBox) -> Bool {
