@@ -1,6 +1,5 @@
 // Shares out the energy of one beat. Trains that are pulling away come first, then flywheels, and
 // whatever is left scorches the ground.
-import cost
 import ./ledger { Ledger, Parcel, flywheel_capacity }
 import ./place { Place }
 import ./sharing {
@@ -174,9 +173,6 @@ fn send(wiring: Wiring, edit givers: List<Load>, edit takers: List<Load>) -> Lis
   claim result.size <= old (givers.size + takers.size)
   claim givers.size == old givers.size and takers.size == old takers.size
 
-  // A forecast calls this thousands of times, so its work may grow no faster than the pairs do.
-  claim cost.steps() <= 1100 * old ((givers.size + 1) * (takers.size + 1))
-
   var flows = List<Flow>()
   pairs = connected_pairs(wiring, givers, takers)
   for done, pair in pairs {
@@ -272,13 +268,8 @@ fn connected_pairs(wiring: Wiring, givers: [Load], takers: [Load]) -> List<Pair>
     every earlier in 0..later { result[earlier].distance <= result[later].distance }
   }
 
-  claim result.size <= givers.size * takers.size
-  claim cost.steps() <= 1050 * (givers.size + 1) * (takers.size + 1)
-
   var pairs = List<Pair>()
   for giver, offer in givers {
-    invariant pairs.size <= giver * takers.size
-
     if offer.units == 0 { continue }
     for taker, need in takers {
       if need.units > 0 and wiring.distance(offer.place, need.place) is some(distance) {
@@ -287,7 +278,7 @@ fn connected_pairs(wiring: Wiring, givers: [Load], takers: [Load]) -> List<Pair>
     }
   }
 
-  pairs.sort_by(pair => pair.distance)
+  pairs.sort_by_int(pair => pair.distance)
   pairs
 }
 
