@@ -231,6 +231,45 @@ test "a lower limit leaves no train waiting for one that it has let go" {
   expect beats == 0 or railway.heat_if_held(21, beats) < railway.heat_if_held(21, 0)
 }
 
+// ## The town's first ten minutes
+
+// The holds that were given in this beat, each with its stop's name, its beats and its saving.
+fn Railway.new_holds(self) -> List<(Text, Int, Int)> {
+  @fleet.trains.filter(train => train.waited == 0).filter_map(train => {
+    hold = try train.hold
+    stop = @plan.stops.first_where(stop => stop.place == @beat_of(train).place)
+      else panic("a train is held only at a stop")
+    (stop.name, hold.beats, hold.saving)
+  })
+}
+
+test "with a limit of 8 s, the town gives none of the holds that a next departure would spoil" {
+  var railway = Railway(town.first_plan(), 8)
+  railway.run(1)
+  expect railway.new_holds().is_empty()
+  railway.run(29)
+  expect railway.new_holds() == [("Amber Quay", 30, 406)]
+  railway.run(145)
+  expect not railway.new_holds().has(("Watt Wharf", 20, 283))
+}
+
+// What's recovered and what's heat, and how many holds there are and of how many seconds in all.
+fn ten_minutes_in_town(limit: HoldLimit) -> (Int, Int, Int, Int) {
+  var railway = Railway(town.first_plan(), limit), holds = List<(Text, Int, Int)>()
+  for _ in 0..6000 {
+    railway.step()
+    holds += railway.new_holds()
+  }
+
+  (railway.ledger.recovered, railway.ledger.heat(), holds.size, holds.sum(hold => hold.1) / 10)
+}
+
+test "ten minutes in the town come to the owner's figures" {
+  set_time_limit(120s)
+  expect ten_minutes_in_town(3) == (875712, 368656, 332, 605)
+  expect ten_minutes_in_town(8) == (873996, 322842, 164, 612)
+}
+
 // ## Speed
 
 // Six lines of the greatest length, joined in the middle, with a flywheel on every other one.
