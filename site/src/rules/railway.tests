@@ -146,9 +146,13 @@ test "a flywheel can't carry its charge to another place" {
 
 // ## What a hold says it saves
 
-// The heat there would be if the train that's just been given a hold waited this many beats, and
+fn Railway.longest_hold(self, held: Size) -> Int {
+  min(@fleet.limit * 10, spacing.slack(@fleet.trains, held))
+}
+
+// The heat there would be if the train that's just ended its stand waited this many beats, and
 // stations later in the list hadn't yet decided. It runs the trains by hand, with no outlook.
-fn Railway.heat_if_held(self, held: Size, beats: Int) -> Int {
+fn Railway.heat_if_held(self, held: Size, beats: Int, runs_on: Bool) -> Int {
   trains = @fleet.trains
   var ledger = copy @ledger, clocks = trains.map(train => train.clock)
   var waits = List.filled_by(trains.size, index => {
@@ -159,16 +163,17 @@ fn Railway.heat_if_held(self, held: Size, beats: Int) -> Int {
 
   waits[held] = beats
 
-  // The forecast follows it to its next stop, or for three seconds if that's over 15 seconds away.
+  // Unless it runs on, it's followed to its next stop, or for three seconds if that's over 15
+  // seconds away.
   own = @timetables[trains[held].timetable].beats
   run = (own + own)[trains[held].clock + 1..].find_where(beat => beat.advance == 0)
     else panic("it stops")
   followed = if run < 150 { run } else { 30 }
-  for ahead in 1..=followed + min(@fleet.limit * 10, spacing.slack(trains, held)) {
+  for ahead in 1..=followed + @longest_hold(held) {
     var traffic = Traffic {}
     for index, train in trains {
       if waits[index] > 0 { waits[index] -= 1 } else { clocks[index] += 1 }
-      if index == held and ahead > beats + followed { continue }
+      if index == held and not runs_on and ahead > beats + followed { continue }
       Beat { place, motion, .. } = @timetables[train.timetable].beats[clocks[index] % train.period]
       if motion.recovers() > 0 {
         traffic.braking.push(Load { place, units: motion.recovers() })
@@ -183,18 +188,44 @@ fn Railway.heat_if_held(self, held: Size, beats: Int) -> Int {
   ledger.scorched + ledger.lost
 }
 
+// What a hold saves if the train goes no further than its next stop, and if it runs on.
+fn Railway.savings(self, held: Size, beats: Int) -> List<Int> {
+  [false, true].map(
+    runs_on => @heat_if_held(held, 0, runs_on) - @heat_if_held(held, beats, runs_on)
+  )
+}
+
+// Each hold that's allowed, with the smaller of its savings. Of those that are worth most at 40
+// units a second, this is the shortest.
+fn Railway.due_hold(self, held: Size) -> (Int, Int)? {
+  holds = List.filled_by(max(@longest_hold(held) / 10, 0), index => {
+    beats = (index + 1) * 10
+    saved = @savings(held, beats)
+    (beats, min(saved[0], saved[1]))
+  })
+
+  holds
+    .filter(((beats, saving)) => saving > beats * 4)
+    .min_by(((beats, saving)) => (beats * 4 - saving, beats))
+}
+
 fn Railway.expect_true_savings(edit self, beats: Int) {
   for _ in 0..beats {
     @step()
     for index, train in @fleet.trains {
-      if train.waited == 0 and train.hold is some(hold) {
-        expect hold.saving == @heat_if_held(index, 0) - @heat_if_held(index, hold.beats)
+      if train.waited > 0 or @beat_of(train).motion != :standing(0) { continue }
+
+      // Whether or not the train runs on, a label promises something, and no more than is saved.
+      if train.hold is some(hold) {
+        expect @savings(index, hold.beats).all(saved => 0 < hold.saving <= saved)
       }
+
+      expect train.hold.map(hold => (hold.beats, hold.saving)) == @due_hold(index)
     }
   }
 }
 
-test "in the town, each hold saves just what it says, if no other train is held after it" {
+test "in the town, each hold is the best, and saves what it says if no other is given after it" {
   set_time_limit(120s)
   var plan = town.first_plan()
   if each(false, true) {
@@ -206,7 +237,7 @@ test "in the town, each hold saves just what it says, if no other train is held 
   railway.expect_true_savings(600)
 }
 
-test "on any map, each hold saves just what it says, if no other train is held after it" (
+test "on any map, each hold is the best, and saves what it says if no other is given after it" (
   limit: HoldLimit,
   changes: [Edit; 8],
 ) {
@@ -228,7 +259,7 @@ test "a lower limit leaves no train waiting for one that it has let go" {
   railway.set_hold_limit(2)
   railway.set_hold_limit(8)
   beats = railway.fleet.trains[21].hold?.beats else 0
-  expect beats == 0 or railway.heat_if_held(21, beats) < railway.heat_if_held(21, 0)
+  expect beats == 0 or railway.savings(21, beats)[0] > 0
 }
 
 // ## The town's first ten minutes
