@@ -223,9 +223,11 @@ fn Railway.outlook(self, index: Size, most_beats: Int) -> Outlook {
   claim result.others.size - result.journey.size >= most_beats
 
   var rest = copy @fleet.trains
-  journey = @journey(rest.remove(index))
+  train = rest.remove(index)
+  journey = @journey(train)
   others = List.filled_by(max(most_beats, 0) + journey.size, beat => @traffic(rest, beat + 1))
-  Outlook { ledger: @ledger, flywheels: @plan.flywheels, others, journey }
+  timetable = List.filled_by(others.size, beat => @traffic([train], beat + 1))
+  Outlook { ledger: @ledger, flywheels: @plan.flywheels, others, journey, timetable }
 }
 
 // A train's run to its next stop. If that's too far off to forecast, it's only the pulling away.

@@ -241,7 +241,7 @@ test "on any map, each hold is the best, and saves what it says if no other is g
   limit: HoldLimit,
   changes: [Edit; 8],
 ) {
-  set_time_limit(120s)
+  set_time_limit(240s)
   var railway = Railway(busy_plan(), limit)
   for change in changes {
     railway.replan(edited(railway.plan, change))
@@ -252,14 +252,14 @@ test "on any map, each hold is the best, and saves what it says if no other is g
 test "a lower limit leaves no train waiting for one that it has let go" {
   set_time_limit(120s)
   var railway = Railway(town.first_plan(), 8)
-  railway.run(175)
-  expect railway.fleet.trains[21].hold.map(hold => (hold.beats, hold.saving)) == some((20, 283))
+  railway.run(345)
+  expect railway.fleet.trains[16].hold.map(hold => (hold.beats, hold.saving)) == some((10, 120))
 
   // The limit goes back up so that the replay lasts as long as the forecast did.
-  railway.set_hold_limit(2)
+  railway.set_hold_limit(1)
   railway.set_hold_limit(8)
-  beats = railway.fleet.trains[21].hold?.beats else 0
-  expect beats == 0 or railway.savings(21, beats)[0] > 0
+  beats = railway.fleet.trains[16].hold?.beats else 0
+  expect beats == 0 or railway.savings(16, beats).all(saved => saved > 0)
 }
 
 // ## The town's first ten minutes

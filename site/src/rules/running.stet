@@ -111,6 +111,8 @@ pub spec fn is_outlook_of(
 ) -> Bool {
   is_journey_of(outlook.journey, timetables, train)
     and is_future_of(outlook.others, timetables, rest)
+    and is_future_of(outlook.timetable, timetables, [train])
+    and outlook.timetable.size == outlook.others.size
 }
 
 // Whether this is what these trains do in each beat, from the next one on.
