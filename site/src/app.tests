@@ -115,6 +115,43 @@ test "the ledger on the page adds up, and a limit of nothing ends all holds" {
   expect recovered > 0 and recovered == used + stored + heat
 }
 
+fn click_at(tab: BrowserTab, point: Vec2) {
+  drag_without_letting_go(tab, [point])
+  tab.pointer_up()
+}
+
+test "a thirteenth stop is refused and changes nothing, until one of the twelve is erased" {
+  set_time_limit(240s)
+  plan = town.first_plan()
+  posts = plan.stop_posts(:lime)
+  expect posts.size == 8
+  midway = List.filled_by(
+    5,
+    leg => plan.point_of(Place { line: :lime, post: (posts[leg] + posts[leg + 1]) / 2 }),
+  )
+  tab = open_charged_town()
+  tab.click("Stop")
+  for point in midway[..4] { click_at(tab, point) }
+  tab.set_frame_rate(10)
+  expect test_tabs.becomes_true(30s, () => tab.count(css(".hold")) > 0)
+  holds = tab.texts(css(".hold"))
+
+  click_at(tab, midway[4])
+  expect tab.count(css(".name")) == 24 and tab.texts(css(".hold")) == holds
+  expect tab.is_visible("A line has at most twelve stops.")
+
+  tab.click("Erase")
+  click_at(tab, midway[0])
+  tab.click("Stop")
+  click_at(tab, midway[4])
+  for stops in [24, 23, 24, 23, 22, 21] {
+    expect tab.count(css(".name")) == stops
+    tab.click("Undo")
+  }
+
+  expect tab.is_disabled("Undo")
+}
+
 // ## The keyboard
 
 test "with only a keyboard, a switch can be thrown" {

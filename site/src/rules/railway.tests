@@ -324,3 +324,28 @@ test "half a minute on the largest map, at the longest limit, takes less than ha
   railway.run(300)
   expect railway.fleet.trains.size == 84
 }
+
+// The same lines, each with stops five spans apart from `first` on, for as long as they're allowed.
+fn crowded_plan(first: Int) -> Plan {
+  var plan = largest_plan()
+  for line in Line.all {
+    for post in plan.stop_posts(line)[1..11] {
+      plan.remove_stop(
+        plan.stops.find_where(stop => stop.place == Place { line, post }) else panic("it's there")
+      )
+    }
+
+    for post in first..153 by 5 {
+      plan.add_stop(Place { line, post }) catch _ { break }
+    }
+  }
+
+  plan
+}
+
+test "so does half a minute with as many stops as can be crowded onto it" {
+  set_time_limit(30s)
+  var railway = Railway(crowded_plan(7), 8)
+  railway.run(300)
+  expect railway.fleet.trains.size <= 84
+}
