@@ -39,6 +39,8 @@ pub type Plan {
   claim every later in 0..@flywheels.size {
     every earlier in 0..later { @flywheels[earlier] != @flywheels[later] }
   }
+  // Each stop adds trains and forecasts, so a line with more would slow the clock.
+  claim every line: Line { @stops.count(stop => stop.place.line == line) <= 12 }
 
 pub fn Plan.new() -> Plan { Plan {} }
 
