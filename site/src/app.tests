@@ -125,10 +125,11 @@ test "a thirteenth stop is refused and changes nothing, until one of the twelve 
   plan = town.first_plan()
   posts = plan.stop_posts(:lime)
   expect posts.size == 8
-  midway = List.filled_by(
-    5,
-    leg => plan.point_of(Place { line: :lime, post: (posts[leg] + posts[leg + 1]) / 2 }),
-  )
+  midway = List.filled_by(5, leg => plan.point_of(Place {
+    line: :lime,
+    post: (posts[leg] + posts[leg + 1]) / 2,
+  }))
+
   tab = open_charged_town()
   tab.click("Stop")
   for point in midway[..4] { click_at(tab, point) }

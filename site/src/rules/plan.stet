@@ -8,6 +8,7 @@ import ./track { Track }
 
 pub const max_cables = 6
 pub const max_flywheels = 3
+const max_stops = 12  // This is for each line, and is what the longest is drawn with.
 
 // These are all in spans.
 pub const longest_cable: F32 = 9
@@ -19,6 +20,7 @@ pub table Refusal   | message: Str {
   no_lines_left     | "All six lines are in use. Erase one first."
   no_cables_left    | "All six cables are in use. Erase one first."
   no_flywheels_left | "All three flywheels are in use. Move one, or erase it."
+  no_stops_left     | "A line has at most twelve stops."
   bad_length        | "That's too short or too long for a line."
   cable_too_long    | "A cable doesn't stretch that far."
   cable_not_needed  | "A cable has to go to another line, or a distant part of this one."
@@ -41,6 +43,7 @@ pub type Plan {
   }
   // Each stop adds trains and forecasts, so a line with more would slow the clock.
   claim every line: Line { @stops.count(stop => stop.place.line == line) <= 12 }
+  claim every stop in @stops { @network.tracks.has(stop.place.line) }
 
 pub fn Plan.new() -> Plan { Plan {} }
 
@@ -51,8 +54,9 @@ pub fn Plan.point_of(self, place: Place) -> Vec2 { @network.point_of(place) }
 // A new line comes with evenly spaced stops, and is all one section.
 pub fn Plan.add_line(edit self, take track: Track) -> ignorable Line {
   line = Line.all.first_where(line => not @network.tracks.has(line)) else fail Refusal.no_lines_left
-  for post in usual_stops(track) { @push_stop(Place { line, post }) }
+  posts = usual_stops(track)
   @network.tracks[line] = track
+  for post in posts { @push_stop(Place { line, post }) }
   line
 }
 
@@ -83,6 +87,10 @@ pub fn Plan.stop_posts(self, line: Line) -> List<Int> {
 }
 
 pub fn Plan.add_stop(edit self, place: Place) {
+  spec is_full = (old @stops).count(stop => stop.place.line == place.line) == 12
+  claim is_full == (fails Refusal.no_stops_left)
+
+  if @stops.count(stop => stop.place.line == place.line) >= max_stops { fail Refusal.no_stops_left }
   if not has_room(@network.track(place.line), @stop_posts(place.line), place.post) {
     fail Refusal.stop_too_close
   }
@@ -104,6 +112,9 @@ pub fn Plan.remove_stop(edit self, index: Size) {
 }
 
 fn Plan.push_stop(edit self, place: Place) {
+  proved require @network.tracks.has(place.line)
+  proved require @stops.count(stop => stop.place.line == place.line) < max_stops
+
   @stops.push(Stop { place, name: unused_name(@stops.map(stop => stop.name)) })
 }
 

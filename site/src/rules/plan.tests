@@ -26,6 +26,18 @@ test "a line keeps two stops" {
   expect plan.stop_posts(:rose) == [43, 57]
 }
 
+test "a thirteenth stop is refused as that, wherever it's put, and other lines still take one" {
+  var plan = two_line_plan()
+  plan.add_line(level_track(160, 8))
+  expect plan.stop_posts(:lime).size == 12
+  for post in 0..160 {
+    expect plan.add_stop(Place { line: :lime, post }) fails Refusal.no_stops_left
+  }
+
+  plan.add_stop(rose(7))
+  plan.move_stop(10, 3)
+}
+
 test "a switch needs a span of its own" {
   var plan = two_line_plan()
   plan.add_switch(rose(10))
