@@ -4,52 +4,14 @@ import ./rules/plan { Plan }
 import ./rules/town
 import ./scene/movers
 import ./scene/painter
+import ./steps {
+  Figures, beside_lime, by_faraday, click_at, drag_over, drag_without_letting_go, draw,
+  faraday_stop, figures, on_lime, open_town, pixel_of, shows, shows_flywheel, steer, use_tool,
+}
 import ./tools
 import ./world { World }
 
 with test_tabs
-
-// At the usual size the canvas is 760 pixels by 560, so a span is ten pixels.
-fn open_town(width: Int = 1032, height: Int = 560) -> BrowserTab {
-  tab = open_blank_tab()
-  tab.add_gpu()
-  tab.resize(width, height)
-  tab.visit("/")
-  wait(50ms)
-  tab
-}
-
-fn pixel_of(point: Vec2) -> (F64, F64) {
-  (380.0 + F64(point.x) * 10.0, 280.0 + F64(point.y) * 10.0)
-}
-
-fn shows(tab: BrowserTab, point: Vec2, is_right: fn(Int, Int, Int) -> Bool) -> Bool {
-  (x, y) = pixel_of(point)
-  color = tab.color_at(css("canvas"), x, y)
-  is_right(color.r, color.g, color.b)
-}
-
-fn use_tool(tab: BrowserTab, tool: Str, path: [Vec2]) { drag_over(tab, tool, path.map(pixel_of)) }
-
-fn drag_over(tab: BrowserTab, tool: Str, pixels: [(F64, F64)]) {
-  tab.set_gpu_drawing(false)
-  tab.click(tool)
-  for index, pixel in pixels {
-    (x, y) = pixel
-    tab.point_at(css("canvas"), x, y)
-    if index == 0 { tab.pointer_down() }
-  }
-
-  tab.pointer_up()
-  draw(tab)
-}
-
-// Each step redraws the page, and a test's GPU is slow. So it draws only when there's something to
-// see.
-fn draw(tab: BrowserTab) {
-  tab.set_gpu_drawing(true)
-  wait(35ms)
-}
 
 test "the first screen shows each kind of thing where the world has it" {
   set_time_limit(120s)
@@ -115,11 +77,6 @@ test "the ledger on the page adds up, and a limit of nothing ends all holds" {
   expect recovered > 0 and recovered == used + stored + heat
 }
 
-fn click_at(tab: BrowserTab, point: Vec2) {
-  drag_without_letting_go(tab, [point])
-  tab.pointer_up()
-}
-
 test "a thirteenth stop is refused and changes nothing, until one of the twelve is erased" {
   set_time_limit(240s)
   plan = town.first_plan()
@@ -164,18 +121,6 @@ test "with only a keyboard, a switch can be thrown" {
   for key in ["tab", "right", "right", "up", "up", "enter"] { tab.press(key) }
   draw(tab)
   expect shows(tab, vec2(2.3, -2), (r, g, _) => g > r + 60)
-}
-
-// Takes the cursor to a point, five spans at a time where it can.
-fn steer(tab: BrowserTab, edit cursor: Vec2, to: Vec2) {
-  run = to - cursor
-  for (spans, back, on) in [(run.x, "left", "right"), (run.y, "up", "down")] {
-    (count, key) = (spans.abs().round().to_int_clamped(), if spans < 0 { back } else { on })
-    for _ in 0..count / 5 { tab.press("shift+{key}") }
-    for _ in 0..count % 5 { tab.press(key) }
-  }
-
-  cursor = to
 }
 
 // What use_tool does with a pointer, this does with keys.
@@ -305,33 +250,6 @@ test "the panel leaves room for the map, even in a window that's narrower than t
 }
 
 // ## Moving a flywheel
-
-const faraday_stop = vec2(-32, -16)
-const by_faraday = vec2(-26, -13.3)
-const on_lime = vec2(1, 16)
-const beside_lime = vec2(1, 13.3)
-
-// A flywheel's hub is a brighter blue than the ground or the river.
-fn shows_flywheel(tab: BrowserTab, point: Vec2) -> Bool {
-  shows(tab, point, (r, _, b) => b > r + 80)
-}
-
-// The ledger's four figures, in hundredths of a kilowatt-hour.
-data Figures { recovered: Int, used: Int, stored: Int, heat: Int }
-
-fn figures(tab: BrowserTab) -> Figures {
-  units =
-    tab.texts(css("dd")).filter_map(text => text.replace(".", "").replace(" kWh", "").to_int())
-  Figures { recovered: units[0], used: units[1], stored: units[2], heat: units[3] }
-}
-
-fn drag_without_letting_go(tab: BrowserTab, path: [Vec2]) {
-  for index, point in path {
-    (x, y) = pixel_of(point)
-    tab.point_at(css("canvas"), x, y)
-    if index == 0 { tab.pointer_down() }
-  }
-}
 
 // The clock moves only in a wait, so no train adds to the ledger while the figures are compared.
 fn open_charged_town() -> BrowserTab {

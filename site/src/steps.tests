@@ -1,0 +1,91 @@
+// Ways for the page's tests to use the map, and to read what it shows.
+import shading { Vec2, vec2 }
+import test_tabs { BrowserTab, css, open_blank_tab, wait }
+
+pub const faraday_stop = vec2(-32, -16)
+pub const by_faraday = vec2(-26, -13.3)
+pub const on_lime = vec2(1, 16)
+pub const beside_lime = vec2(1, 13.3)
+
+// At the usual size the canvas is 760 pixels by 560, so a span is ten pixels.
+pub fn open_town(width: Int = 1032, height: Int = 560) -> BrowserTab {
+  tab = open_blank_tab()
+  tab.add_gpu()
+  tab.resize(width, height)
+  tab.visit("/")
+  wait(50ms)
+  tab
+}
+
+pub fn pixel_of(point: Vec2) -> (F64, F64) {
+  (380.0 + F64(point.x) * 10.0, 280.0 + F64(point.y) * 10.0)
+}
+
+pub fn shows(tab: BrowserTab, point: Vec2, is_right: fn(Int, Int, Int) -> Bool) -> Bool {
+  (x, y) = pixel_of(point)
+  color = tab.color_at(css("canvas"), x, y)
+  is_right(color.r, color.g, color.b)
+}
+
+// A flywheel's hub is a brighter blue than the ground or the river.
+pub fn shows_flywheel(tab: BrowserTab, point: Vec2) -> Bool {
+  shows(tab, point, (r, _, b) => b > r + 80)
+}
+
+pub fn use_tool(tab: BrowserTab, tool: Str, path: [Vec2]) {
+  drag_over(tab, tool, path.map(pixel_of))
+}
+
+pub fn drag_over(tab: BrowserTab, tool: Str, pixels: [(F64, F64)]) {
+  tab.set_gpu_drawing(false)
+  tab.click(tool)
+  for index, pixel in pixels {
+    (x, y) = pixel
+    tab.point_at(css("canvas"), x, y)
+    if index == 0 { tab.pointer_down() }
+  }
+
+  tab.pointer_up()
+  draw(tab)
+}
+
+// Each step redraws the page, and a test's GPU is slow. So it draws only when there's something to
+// see.
+pub fn draw(tab: BrowserTab) {
+  tab.set_gpu_drawing(true)
+  wait(35ms)
+}
+
+pub fn drag_without_letting_go(tab: BrowserTab, path: [Vec2]) {
+  for index, point in path {
+    (x, y) = pixel_of(point)
+    tab.point_at(css("canvas"), x, y)
+    if index == 0 { tab.pointer_down() }
+  }
+}
+
+pub fn click_at(tab: BrowserTab, point: Vec2) {
+  drag_without_letting_go(tab, [point])
+  tab.pointer_up()
+}
+
+// Takes the cursor to a point, five spans at a time where it can.
+pub fn steer(tab: BrowserTab, edit cursor: Vec2, to: Vec2) {
+  run = to - cursor
+  for (spans, back, on) in [(run.x, "left", "right"), (run.y, "up", "down")] {
+    (count, key) = (spans.abs().round().to_int_clamped(), if spans < 0 { back } else { on })
+    for _ in 0..count / 5 { tab.press("shift+{key}") }
+    for _ in 0..count % 5 { tab.press(key) }
+  }
+
+  cursor = to
+}
+
+// The ledger's four figures, in hundredths of a kilowatt-hour.
+pub data Figures { recovered: Int, used: Int, stored: Int, heat: Int }
+
+pub fn figures(tab: BrowserTab) -> Figures {
+  units =
+    tab.texts(css("dd")).filter_map(text => text.replace(".", "").replace(" kWh", "").to_int())
+  Figures { recovered: units[0], used: units[1], stored: units[2], heat: units[3] }
+}
