@@ -5,7 +5,7 @@ import ./rules/town
 import ./scene/movers
 import ./scene/painter
 import ./steps {
-  Figures, beside_lime, by_faraday, click_at, drag_over, drag_without_letting_go, draw,
+  Figures, Gesture, beside_lime, by_faraday, click_at, drag_over, drag_without_letting_go, draw,
   faraday_stop, figures, on_lime, open_town, pixel_of, shows, shows_flywheel, steer, use_tool,
 }
 import ./tools
@@ -429,18 +429,6 @@ test "a drag whose end the page never hears of leaves nothing that Undo can't ta
   expect tab.bounding_boxes(css(".name")) == at_first
 }
 
-table Gesture    | tool: Str  | from: Vec2     | to: Vec2 {
-  shift_stop     | "Shift"    | faraday_stop   | vec2(-29, -16)
-  shift_flywheel | "Shift"    | by_faraday     | on_lime
-  throw_switch   | "Shift"    | vec2(2.2, -2)  | vec2(2.2, -2)
-  draw_line      | "Line"     | vec2(-14, 22)  | vec2(10, 22)
-  add_stop       | "Stop"     | on_lime        | on_lime
-  add_switch     | "Switch"   | on_lime        | on_lime
-  lay_cable      | "Cable"    | vec2(-19, -13) | vec2(-17.6, -5.8)
-  add_flywheel   | "Flywheel" | on_lime        | on_lime
-  erase_line     | "Erase"    | on_lime        | on_lime
-}
-
 type Interruption = other_tool(Text) | other_finger | canceled | release_lost
 
 // Where the stops are after a gesture, and whether it made a step of Undo, which is then undone.
@@ -449,7 +437,7 @@ fn try_out(
   gesture: Gesture,
   interruption: Interruption?,
 ) -> (List<BoundingBox>, Bool) {
-  tab.press_in(gesture.tool, "enter")
+  tab.press_in(gesture.tool.label, "enter")
   (from, to) = (pixel_of(gesture.from), pixel_of(gesture.to))
   if interruption == some(Interruption.release_lost) {
     drag_without_letting_go(tab, [gesture.from, gesture.to])

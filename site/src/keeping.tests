@@ -1,10 +1,14 @@
 // What outlasts a reload, and what one tab sees of another.
-import shading { Vec2, vec2 }
-import test_tabs { BrowserTab, css, wait }
+import shading { Vec2, round, vec2 }
+import test_tabs { BrowserTab, css, open_tab, wait }
+import ./rules/plan { Plan }
+import ./rules/town
 import ./steps {
-  beside_lime, by_faraday, drag_without_letting_go, draw, faraday_stop, on_lime, open_town, shows,
-  shows_flywheel,
+  Figures, Gesture, figures, steer, beside_lime, by_faraday, drag_without_letting_go, draw,
+  faraday_stop, on_lime, open_town, shows, shows_flywheel,
 }
+import ./tools
+import ./world { World }
 
 with test_tabs
 
@@ -57,4 +61,86 @@ test "a reload keeps each finished change and the limit, but not a drag in progr
   expect_built(tab)
   expect tab.texts(css(".name")) == names and tab.bounding_boxes(css(".name")) == boxes
   expect tab.is_disabled("Undo") and tab.value("Hold limit") == "0"
+}
+
+// ## Against a model
+// These tabs have no GPU, so they're quick, and their worlds stay as they were when they opened.
+
+// A tab, with the map and the steps of Undo that it should have.
+type Visit { tab: BrowserTab, plan: Plan, history: List<Plan> = [], cursor: Vec2 = vec2(0, 0) }
+
+type Action = make(Gesture) | abandon(Gesture) | undo | reload
+
+// The plan after a gesture that's made with the keyboard, which aims to the nearest span.
+fn after(plan: Plan, gesture: Gesture) -> Plan {
+  (from, to) = (gesture.from.map(round), gesture.to.map(round))
+  var changed = copy plan
+  _ = match tools.target_at(plan, from) {
+    some(:stop(index)) if gesture.tool == :hand =>
+      changed.move_stop(index, town.nearest(plan, plan.stops[index].place.line, to).post)
+    else => tools.apply(edit changed, gesture.tool, [from, to])
+  } catch _ {
+    return plan
+  }
+
+  changed
+}
+
+fn Visit.begin(edit self, gesture: Gesture) {
+  @tab.press_in(gesture.tool.label, "enter")
+  @tab.focus(css("canvas"))
+  steer(@tab, edit @cursor, gesture.from.map(round))
+  @tab.press("space")
+  steer(@tab, edit @cursor, gesture.to.map(round))
+}
+
+fn Visit.finish(edit self, plan: Plan) {
+  if plan == @plan { return }
+  @history.push(@plan)
+  @plan = plan
+}
+
+// The ledger of a world that's just begun depends on nearly all of its map.
+fn Visit.reload(edit self) {
+  @tab.reload()
+  self = Visit { tab: @tab, plan: @plan }
+  ledger = World(@plan).railway.ledger
+  expect figures(@tab) == Figures {
+    recovered: ledger.recovered,
+    used: ledger.used,
+    stored: ledger.stored(),
+    heat: ledger.heat(),
+  }
+}
+
+fn Visit.act(edit self, action: Action) {
+  match action {
+    :make(gesture) => {
+      @begin(gesture)
+      @tab.press("space")
+      @finish(after(@plan, gesture))
+    }
+    :abandon(gesture) => {
+      @begin(gesture)
+      @reload()
+    }
+    :undo => {
+      @plan = @history.pop() else return
+      @tab.press_in("Undo", "enter")
+    }
+    :reload => @reload()
+  }
+}
+
+test "whatever is done, a reload begins afresh on the map that was last finished" (
+  actions: [Action; 8],
+) {
+  set_time_limit(480s)
+  var visit = Visit { tab: open_tab("/"), plan: town.first_plan() }
+  for action in actions {
+    visit.act(action)
+    expect visit.tab.is_disabled("Undo") == visit.history.is_empty()
+  }
+
+  visit.reload()
 }
