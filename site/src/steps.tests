@@ -9,16 +9,16 @@ pub const on_lime = vec2(1, 16)
 pub const beside_lime = vec2(1, 13.3)
 
 // Each of these changes the town.
-pub table Gesture    | tool: Tool  | from: Vec2     | to: Vec2 {
-  shift_stop     | :hand    | faraday_stop   | vec2(-29, -16)
-  shift_flywheel | :hand    | by_faraday     | on_lime
-  throw_switch   | :hand    | vec2(2.2, -2)  | vec2(2.2, -2)
-  draw_line      | :line     | vec2(-14, 22)  | vec2(10, 22)
-  add_stop       | :stop     | on_lime        | on_lime
-  add_switch     | :switch   | on_lime        | on_lime
-  lay_cable      | :cable    | vec2(-19, -13) | vec2(-17.6, -5.8)
-  add_flywheel   | :flywheel | on_lime        | on_lime
-  erase_line     | :erase    | on_lime        | on_lime
+pub table Gesture | tool: Tool | from: Vec2     | to: Vec2 {
+  shift_stop      | :hand      | faraday_stop   | vec2(-29, -16)
+  shift_flywheel  | :hand      | by_faraday     | on_lime
+  throw_switch    | :hand      | vec2(2.2, -2)  | vec2(2.2, -2)
+  draw_line       | :line      | vec2(-14, 22)  | vec2(10, 22)
+  add_stop        | :stop      | on_lime        | on_lime
+  add_switch      | :switch    | on_lime        | on_lime
+  lay_cable       | :cable     | vec2(-19, -13) | vec2(-17.6, -5.8)
+  add_flywheel    | :flywheel  | on_lime        | on_lime
+  erase_line      | :erase     | on_lime        | on_lime
 }
 
 // At the usual size the canvas is 760 pixels by 560, so a span is ten pixels.

@@ -34,7 +34,7 @@ pub fn apply(edit plan: Plan, tool: Tool, path: [Vec2]) {
       (_, some(:cable(index))) => plan.throw_cable(index)
       else => return
     }
-    :line => _ = plan.add_line(sketch.track_from(path) else fail Refusal.bad_length)
+    :line => draw(edit plan, path)
     :stop => plan.add_stop(place_at(plan, last) else return)
     :switch => plan.add_switch(place_at(plan, last) else return)
     :cable => plan.add_cable(place_at(plan, first) else return, place_at(plan, last) else return)
@@ -51,6 +51,13 @@ pub fn landing(plan: Plan, from: Vec2, to: Vec2) -> Place? {
   points = posts.map(place => plan.point_of(place))
     + plan.flywheels.map(place => flywheel_center(plan, place))
   (posts + plan.flywheels)[try nearest(points, to)]
+}
+
+// A track that couldn't be read back after a reload isn't drawn.
+fn draw(edit plan: Plan, path: [Vec2]) {
+  track = sketch.track_from(path) else fail Refusal.bad_length
+  if not track.is_unbroken() { fail Refusal.bad_length }
+  plan.add_line(track)
 }
 
 fn erase(edit plan: Plan, point: Vec2) {

@@ -77,6 +77,10 @@ pub fn Network.places(self) -> List<Place> {
   places
 }
 
+pub fn Network.has_post(self, place: Place) -> Bool {
+  @tracks.get(place.line) is some(track) and 0 <= place.post < track.posts.size
+}
+
 pub fn Network.track(self, line: Line) -> read Track {
   @tracks.get(line) else panic("nothing stands on a line that isn't drawn")
 }

@@ -1,6 +1,7 @@
 // What a person has built, and the changes that they can make. A change that's refused does
 // nothing.
 import shading { Vec2 }
+import ./lawful { are_lawful_cables, are_lawful_stops, are_lawful_switches, is_lawful }
 import ./names { unused_name }
 import ./network { Cable, Contact, Network }
 import ./place { Line, Place }
@@ -83,14 +84,18 @@ pub fn Plan.remove_line(edit self, line: Line) {
 
 // The posts at which a line's trains stop, in order.
 pub fn Plan.stop_posts(self, line: Line) -> List<Int> {
+  claim every stop in @stops { stop.place.line != line or result.has(stop.place.post) }
+
   @stops.filter(stop => stop.place.line == line).map(stop => stop.place.post).sorted()
 }
+
+fn Plan.stop_count(self, line: Line) -> Int { @stops.count(stop => stop.place.line == line) }
 
 pub fn Plan.add_stop(edit self, place: Place) {
   spec is_full = (old @stops).count(stop => stop.place.line == place.line) == 12
   claim is_full == (fails Refusal.no_stops_left)
 
-  if @stops.count(stop => stop.place.line == place.line) >= max_stops { fail Refusal.no_stops_left }
+  if @stop_count(place.line) >= max_stops { fail Refusal.no_stops_left }
   if not has_room(@network.track(place.line), @stop_posts(place.line), place.post) {
     fail Refusal.stop_too_close
   }
@@ -107,13 +112,13 @@ pub fn Plan.move_stop(edit self, index: Size, post: Int) {
 }
 
 pub fn Plan.remove_stop(edit self, index: Size) {
-  if @stop_posts(@stops[index].place.line).size <= 2 { fail Refusal.last_stops }
+  if @stop_count(@stops[index].place.line) <= 2 { fail Refusal.last_stops }
   _ = @stops.remove(index)
 }
 
 fn Plan.push_stop(edit self, place: Place) {
   proved require @network.tracks.has(place.line)
-  proved require @stops.count(stop => stop.place.line == place.line) < max_stops
+  proved require @stop_count(place.line) < max_stops
 
   @stops.push(Stop { place, name: unused_name(@stops.map(stop => stop.name)) })
 }
@@ -181,3 +186,91 @@ pub fn Plan.move_flywheel(edit self, index: Size, place: Place) {
 }
 
 pub fn Plan.remove_flywheel(edit self, index: Size) { _ = @flywheels.remove(index) }
+
+// ## Plans from outside
+
+pub data Unlawful {}
+
+// The plan that has just these parts. They're added one by one, so whatever a tool would be refused
+// is refused here too.
+pub fn Plan.of(network: Network, stops: [Stop], flywheels: [Place]) -> Plan {
+  claim if succeeds { is_lawful(result) }
+  claim if succeeds {
+    identical(result.network.tracks, network.tracks)
+      and result.stops == stops
+      and result.network.switches == network.switches
+      and result.network.cables == network.cables
+      and result.flywheels == flywheels
+  }
+
+  var plan = Plan { network: Network { tracks: network.tracks } }
+  plan.restore_stops(stops)
+  plan.restore_switches(network.switches)
+  plan.restore_cables(network.cables)
+  plan.restore_flywheels(flywheels)
+  for line, track in network.tracks {
+    if not track.is_unbroken() or plan.stop_count(line) < 2 { fail Unlawful {} }
+  }
+
+  plan
+}
+
+fn Plan.restore_stops(edit self, stops: [Stop]) {
+  proved require @stops.is_empty()
+  claim if succeeds {
+    @stops == stops and are_lawful_stops(@network.tracks, @stops)
+  }
+
+  for done, stop in stops {
+    invariant @stops == stops[..done] and are_lawful_stops(@network.tracks, @stops)
+
+    is_named = not stop.name.is_blank() and @stops.all(other => other.name != stop.name)
+    if not is_named or not @network.has_post(stop.place) { fail Unlawful {} }
+    @add_stop(stop.place)
+    @stops[done].name = stop.name
+  }
+}
+
+fn Plan.restore_switches(edit self, switches: Map<Place, Contact>) {
+  proved require @network.switches.is_empty()
+  claim if succeeds { @network.switches == switches }
+  claim if succeeds { are_lawful_switches(@network.tracks, @network.switches) }
+
+  for span, contact in switches {
+    invariant are_lawful_switches(@network.tracks, @network.switches)
+    invariant every other: Place {
+      @network.switches.get(other) == (if _rest.has(other) { none } else { switches.get(other) })
+    }
+
+    if not @network.has_post(span) { fail Unlawful {} }
+    @add_switch(span)
+    @network.switches[span] = contact
+  }
+}
+
+fn Plan.restore_cables(edit self, cables: [Cable]) {
+  proved require @network.cables.is_empty()
+  claim if succeeds {
+    @network.cables == cables and are_lawful_cables(@network.tracks, cables)
+  }
+
+  for done, cable in cables {
+    invariant @network.cables == cables[..done]
+
+    if not @network.has_post(cable.from) or not @network.has_post(cable.to) { fail Unlawful {} }
+    @add_cable(cable.from, cable.to)
+    @network.cables[done].contact = cable.contact
+  }
+}
+
+fn Plan.restore_flywheels(edit self, flywheels: [Place]) {
+  proved require @flywheels.is_empty()
+  claim if succeeds {
+    @flywheels == flywheels and flywheels.all(place => @network.has_post(place))
+  }
+
+  for place in flywheels {
+    if not @network.has_post(place) { fail Unlawful {} }
+    @add_flywheel(place)
+  }
+}

@@ -4,6 +4,12 @@ import shading { Vec2 }
 pub const min_posts = 14
 pub const max_posts = 160
 
+// Posts are put about a span apart along a curve, so on a tight one they're nearer.
+const longest_span: F32 = 1.1
+
+// Much further from the origin than this, an F32 can't tell one post from the next.
+const farthest: F32 = 1e6
+
 // How far each of a line's two rails is from its middle.
 const rail_offset: F32 = 0.3
 
@@ -12,6 +18,16 @@ pub data Track { posts: List<Vec2>, is_ring: Bool } where min_posts <= posts.siz
 
 pub fn Track.span_count(self) -> Int {
   if @is_ring { @posts.size } else { @posts.size - 1 }
+}
+
+// Whether every post has a place on the map, and none is a jump away from the next.
+pub fn Track.is_unbroken(self) -> Bool {
+  for span in 0..@span_count() {
+    (from, to) = (@post(span), @post(span + 1))
+    if not (from.length() < farthest and (to - from).length() < longest_span) { return false }
+  }
+
+  true
 }
 
 // How many spans lie between two posts, by the shorter way round a ring.
