@@ -15,7 +15,7 @@ with test_tabs
 
 test "the first screen shows each kind of thing where the world has it" {
   set_time_limit(120s)
-  (tab, twin) = (open_town(), World(town.first_plan()))
+  (tab, twin) = (open_town(), World(town.first_plan(), 3))
   plan = twin.railway.plan
   expect plan.stops.any(
     stop => shows(tab, plan.point_of(stop.place), (r, g, b) => min(r, min(g, b)) > 220)
@@ -600,7 +600,7 @@ fn stream_from_cable(world: World) -> List<Place> {
 
 test "sparks vanish from the screen when their cable is opened, or its closing is undone" {
   set_time_limit(240s)
-  var twin = World(town.first_plan()), plan = town.first_plan()
+  var twin = World(town.first_plan(), 3), plan = town.first_plan()
   cable = plan.network.cables[0]
   switch = plan.point_of(cable.from).mix(plan.point_of(cable.to), 0.5)
   plan.throw_cable(0)

@@ -2,7 +2,9 @@
 import shading { Vec2 }
 import extra/undo
 import widgets/toasts
+import ./keeper
 import ./rules/fleet { HoldLimit }
+import ./rules/kept { Kept }
 import ./rules/plan { Plan }
 import ./rules/town
 import ./tools { Tool }
@@ -12,7 +14,7 @@ import ./world { World }
 // `tool` and `before` are as they were at the press, and `stop` is the stop that's being shifted.
 pub data Drag { pointer: Int, tool: Tool, path: List<Vec2>, before: Plan, stop: Size? = none }
 
-pub var world = World(town.first_plan())
+pub var world = World(keeper.kept.plan, keeper.kept.limit)
 pub var tool = Tool.hand
 pub var drag: Drag? = none
 pub var history = undo.History<Plan>.new(max_steps: 100)
@@ -21,7 +23,20 @@ pub fn pass(seconds: F32) { @world.pass(seconds) }
 
 pub fn choose(chosen: Tool) { @tool = chosen }
 
-pub fn set_hold_limit(limit: HoldLimit) { @world.set_hold_limit(limit) }
+pub fn set_hold_limit(limit: HoldLimit) {
+  @world.set_hold_limit(limit)
+  keeper.keep(finished())
+}
+
+// A stop moves on the map as it's dragged, but that isn't a change until it's let go.
+fn finished() -> Kept {
+  Kept { plan: @drag?.before else @world.railway.plan, limit: @world.railway.fleet.limit }
+}
+
+fn finish(plan: Plan) {
+  @world.replan(plan)
+  keeper.keep(finished())
+}
 
 pub fn press(pointer: Int, point: Vec2) {
   // A browser may not report a release, as when a menu opens.
@@ -58,7 +73,7 @@ pub fn lift(pointer: Int) {
 
   if plan == ended.before { return }
   @history.record(ended.before)
-  @world.replan(plan)
+  finish(plan)
 }
 
 pub fn cancel(pointer: Int) {
@@ -69,5 +84,5 @@ pub fn cancel(pointer: Int) {
 pub fn take_back() {
   if @drag?.pointer is some(pointer) { cancel(pointer) }
   var plan = copy @world.railway.plan
-  if @history.undo(edit plan) { @world.replan(plan) }
+  if @history.undo(edit plan) { finish(plan) }
 }

@@ -1,11 +1,13 @@
 // What outlasts a reload, and what one tab sees of another.
 import shading { Vec2, round, vec2 }
-import test_tabs { BrowserTab, css, open_tab, wait }
+import test_tabs { BrowserTab, css, open_tab, role, wait }
+import ./rules/fleet { HoldLimit }
+import ./rules/kept { Kept }
 import ./rules/plan { Plan }
 import ./rules/town
 import ./steps {
-  Figures, Gesture, figures, steer, beside_lime, by_faraday, drag_without_letting_go, draw,
-  faraday_stop, on_lime, open_town, shows, shows_flywheel,
+  Figures, Gesture, click_at, use_tool, figures, steer, beside_lime, by_faraday,
+  drag_without_letting_go, draw, faraday_stop, on_lime, open_town, shows, shows_flywheel,
 }
 import ./tools
 import ./world { World }
@@ -63,13 +65,93 @@ test "a reload keeps each finished change and the limit, but not a drag in progr
   expect tab.is_disabled("Undo") and tab.value("Hold limit") == "0"
 }
 
+test "a limit that's set during a drag is kept without the drag" {
+  set_time_limit(120s)
+  tab = open_town()
+  tab.set_gpu_drawing(false)
+  at_first = tab.bounding_boxes(css(".name"))
+  drag_without_letting_go(tab, [faraday_stop, vec2(-29, -16)])
+  tab.press_in("Hold limit", "right")
+  expect tab.bounding_boxes(css(".name")) != at_first
+  tab.reload()
+  wait(50ms)
+  expect tab.bounding_boxes(css(".name")) == at_first and tab.value("Hold limit") == "4"
+}
+
+test "a map with every line erased is kept too" {
+  set_time_limit(120s)
+  tab = open_town()
+  for point in [vec2(-24, -16), vec2(22, -18), on_lime] { use_tool(tab, "Erase", [point]) }
+  tab.reload()
+  draw(tab)
+  expect tab.count(css(".name")) == 0 and figures(tab).recovered == 0 and alerts(tab).is_empty()
+}
+
+// ## Trouble
+
+const unreadable = "The saved map couldn't be read, so this is the town again."
+const unsaved = "This map isn't saved, so a reload would lose it."
+
+fn alerts(tab: BrowserTab) -> List<Text> { tab.texts(css("aside [role=alert]")) }
+
+test "if what's kept is damaged, the page opens on the town with a limit of 3 s, and says so" {
+  set_time_limit(240s)
+  tab = open_town()
+  (town_names, town_figures) = (tab.bounding_boxes(css(".name")), figures(tab))
+  build(tab)
+  text = tab.stored(:local, "map") else panic("it's kept")
+  three_more = List.filled_by(3, post => `{"line":"rose","post":` + "{post}\},").join("")
+  damaged = [
+    text.first_bytes(text.size / 2),
+    text.replace(`"flywheels":[`, `"flywheels":[` + three_more),
+    text.replace(`"stops":[`, `"stops":[{"place":{"line":"pearl","post":5},"name":"Nowhere"},`),
+  ]
+  for broken in damaged {
+    tab.store(:local, "map", broken, is_heard: false)
+    tab.reload()
+    wait(50ms)
+    expect tab.bounding_boxes(css(".name")) == town_names and figures(tab) == town_figures
+    expect tab.value("Hold limit") == "3" and alerts(tab) == [unreadable]
+  }
+
+  click_at(tab, red_switch)
+  expect alerts(tab).is_empty()
+}
+
+test "with the storage full, play goes on, and the page says so until a save succeeds" {
+  set_time_limit(120s)
+  tab = open_town()
+  tab.set_storage_full(true)
+  use_tool(tab, "Shift", [red_switch])
+  expect shows_closed(tab, red_switch) and alerts(tab) == [unsaved]
+  tab.set_gpu_drawing(false)
+  tab.set_storage_full(false)
+  tab.set_frame_rate(2)
+  wait(10s)
+  expect alerts(tab) == [unsaved]
+
+  // Saving the limit saves the map with it.
+  tab.type("Hold limit", "5")
+  expect alerts(tab).is_empty()
+  tab.set_frame_rate(60)
+  tab.reload()
+  draw(tab)
+  expect shows_closed(tab, red_switch)
+}
+
 // ## Against a model
 // These tabs have no GPU, so they're quick, and their worlds stay as they were when they opened.
 
 // A tab, with the map and the steps of Undo that it should have.
-type Visit { tab: BrowserTab, plan: Plan, history: List<Plan> = [], cursor: Vec2 = vec2(0, 0) }
+type Visit {
+  tab: BrowserTab,
+  plan: Plan,
+  limit: HoldLimit = 3,
+  history: List<Plan> = [],
+  cursor: Vec2 = vec2(0, 0),
+}
 
-type Action = make(Gesture) | abandon(Gesture) | undo | reload
+type Action = make(Gesture) | abandon(Gesture) | undo | set_limit(HoldLimit) | reload
 
 // The plan after a gesture that's made with the keyboard, which aims to the nearest span.
 fn after(plan: Plan, gesture: Gesture) -> Plan {
@@ -103,8 +185,8 @@ fn Visit.finish(edit self, plan: Plan) {
 // The ledger of a world that's just begun depends on nearly all of its map.
 fn Visit.reload(edit self) {
   @tab.reload()
-  self = Visit { tab: @tab, plan: @plan }
-  ledger = World(@plan).railway.ledger
+  self = Visit { tab: @tab, plan: @plan, limit: @limit }
+  ledger = World(@plan, @limit).railway.ledger
   expect figures(@tab) == Figures {
     recovered: ledger.recovered,
     used: ledger.used,
@@ -127,6 +209,10 @@ fn Visit.act(edit self, action: Action) {
     :undo => {
       @plan = @history.pop() else return
       @tab.press_in("Undo", "enter")
+    }
+    :set_limit(limit) => {
+      @tab.type("Hold limit", "{limit}")
+      @limit = limit
     }
     :reload => @reload()
   }

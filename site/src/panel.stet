@@ -1,5 +1,6 @@
 // The panel beside the map: the score, the ledger and the controls.
 import ./game
+import ./keeper
 import ./tools { Tool }
 
 // A unit is ten watt-hours, so these figures are exact.
@@ -12,6 +13,9 @@ pub view Panel() {
 
   <aside class="stack">
     <h1>"One Train Brakes, Another Starts"</h1>
+    if keeper.trouble is some(trouble) {
+      <p class="alert warning" role="alert">{trouble.message}</p>
+    }
     <p class="score">
       <strong>"{game.world.percent_saved()}%"</strong>"of braking energy saved lately"
     </p>

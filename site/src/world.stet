@@ -33,10 +33,10 @@ pub type World {
   }
 
 // The trains have already been running a while, so the first picture has sparks and marks in it.
-pub fn World.new(take plan: Plan) -> World {
-  claim identical(result.railway.plan, plan)
+pub fn World.new(take plan: Plan, limit: HoldLimit) -> World {
+  claim identical(result.railway.plan, plan) and result.railway.fleet.limit == limit
 
-  var world = World { railway: Railway(plan, 3) }
+  var world = World { railway: Railway(plan, limit) }
   for _ in 0..60 { world.pass(0.1) }
   world
 }

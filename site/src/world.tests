@@ -7,7 +7,7 @@ import ./rules/town
 import ./scene/movers
 
 test "sparks go out when a switch cuts their route, or their line is erased" {
-  var world = World(town.first_plan())
+  var world = World(town.first_plan(), 3)
   route = copy (world.sparks.max_by(spark => spark.route.size) else panic("there are sparks")).route
   var plan = copy world.railway.plan
   if each(true, false) {
@@ -24,7 +24,7 @@ test "sparks go out when a switch cuts their route, or their line is erased" {
 }
 
 test "closing the town's switches saves energy" {
-  var apart = World(town.first_plan()), joined = World(town.first_plan())
+  var apart = World(town.first_plan(), 3), joined = World(town.first_plan(), 3)
   var plan = town.first_plan()
   for span in plan.network.switches.keys() { plan.throw_switch(span) }
   joined.replan(plan)
@@ -36,7 +36,7 @@ test "closing the town's switches saves energy" {
 fn crosses(spark: Spark, a: Place, b: Place) -> Bool { spark.route.has(a) and spark.route.has(b) }
 
 test "sparks go out when a cable opens under them, or is erased, and come back when it's closed" {
-  var world = World(busy_plan())
+  var world = World(busy_plan(), 3)
   for _ in 0..3 {
     wait_for_spark(edit world, rose(20), azure(20))
     others = world.sparks.filter(spark => not crosses(spark, rose(20), azure(20)))
@@ -88,7 +88,7 @@ test "through any edits and Undo, sparks keep to connected sections, and only cu
   turns: [Turn; 12],
 ) {
   set_time_limit(120s)
-  var world = World(busy_plan()), history = List<Plan>()
+  var world = World(busy_plan(), 3), history = List<Plan>()
   for turn in turns {
     undone = if turn.is_undo { history.pop() } else { none }
     if undone is none { history.push(world.railway.plan) }
@@ -112,7 +112,7 @@ test "through any edits and Undo, sparks keep to connected sections, and only cu
 
 test "at any frame rate there are ten beats a second, and each flow between places gets a spark" {
   frames = each(1, 4, 64)
-  var world = World(busy_plan())
+  var world = World(busy_plan(), 3)
   var twin = copy world.railway
   for _ in 0..20 {
     for _ in 0..frames { world.pass(0.5 / F32(frames)) }

@@ -174,7 +174,7 @@ test "whatever damage gets past the checks, the map can be run, drawn and kept" 
   set_time_limit(120s)
   kept = read_after(parts => for damage in damages { parts.suffer(damage) }) else return
   expect_reads_back(kept.plan)
-  world = World(kept.plan)
+  world = World(kept.plan, kept.limit)
   camera = camera_for(Extent.of(kept.plan), 760.0, 560.0)
   for stroke in fixtures.strokes(kept.plan) + Movers.of(world).solids {
     across = (stroke.from - camera.top_left) / camera.size
