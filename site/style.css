@@ -20,10 +20,12 @@ main { display: flex; height: 100dvh; max-width: none; padding: 0; font-size: 14
 .hold { --dx: -50%; --dy: 3em; padding: 0 0.6em; border-radius: 1em; color: #201400; background: #ffd470; }
 
 aside { flex: 0 0 min(17rem, 70%); padding: 1.25rem; overflow: auto; background: #0d1019; }
+aside .alert { position: sticky; top: 0; z-index: 1; background: #33250f; }
 h1 { font-size: 1.25rem; }
 .score strong { display: block; font-size: 3.25rem; line-height: 1.1; color: #ffd470; }
 .tools { display: grid; grid-template-columns: repeat(auto-fit, minmax(5rem, 1fr)); gap: 0.4rem; }
 .tools [aria-pressed="true"] { color: #201400; background: #ffd470; }
+.tools :last-child { grid-column: 1 / -1; }
 .hint { min-height: 3em; }
 dl { display: grid; grid-template-columns: 1fr auto; gap: 0.3rem; font-variant-numeric: tabular-nums; }
 dd { margin: 0; text-align: right; }

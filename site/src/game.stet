@@ -18,6 +18,8 @@ pub var world = World(keeper.kept.plan, keeper.kept.limit)
 pub var tool = Tool.hand
 pub var drag: Drag? = none
 pub var history = undo.History<Plan>.new(max_steps: 100)
+live the_town = town.first_plan()
+pub live is_town = @world.railway.plan.is_same_map_as(@the_town)
 
 pub fn pass(seconds: F32) { @world.pass(seconds) }
 
@@ -34,7 +36,7 @@ fn finished() -> Kept {
 }
 
 fn finish(plan: Plan) {
-  @world.replan(plan)
+  @world.replace_plan(plan)
   keeper.keep(finished())
 }
 
@@ -81,8 +83,19 @@ pub fn cancel(pointer: Int) {
   if @drag.take() is some(ended) and ended.stop is not none { @world.replan(ended.before) }
 }
 
-pub fn take_back() {
+fn cancel_any_drag() {
   if @drag?.pointer is some(pointer) { cancel(pointer) }
+}
+
+pub fn take_back() {
+  cancel_any_drag()
   var plan = copy @world.railway.plan
   if @history.undo(edit plan) { finish(plan) }
+}
+
+pub fn start_over() {
+  cancel_any_drag()
+  if @is_town { return }
+  @history.record(@world.railway.plan)
+  finish(@the_town)
 }

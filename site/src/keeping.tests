@@ -87,6 +87,40 @@ test "a map with every line erased is kept too" {
   expect tab.count(css(".name")) == 0 and figures(tab).recovered == 0 and alerts(tab).is_empty()
 }
 
+// ## Starting over
+
+fn expect_ledger_adds_up(tab: BrowserTab) {
+  Figures { recovered, used, stored, heat } = figures(tab)
+  expect recovered > 0 and recovered == used + stored + heat
+}
+
+test "Start over brings back the town as one step of Undo, with the same limit and ledger" {
+  set_time_limit(240s)
+  tab = open_town()
+  at_first = tab.bounding_boxes(css(".name"))
+  expect tab.is_disabled("Start over")
+  build(tab)
+  tab.reload()
+  wait(1s)
+  (built, before) = (tab.bounding_boxes(css(".name")), figures(tab))
+
+  tab.click("Start over")
+  expect figures(tab) == Figures { ..before, stored: 0, heat: before.heat + before.stored }
+  expect_ledger_adds_up(tab)
+  expect tab.is_disabled("Start over") and tab.value("Hold limit") == "0"
+  draw(tab)
+  expect tab.bounding_boxes(css(".name")) == at_first
+  expect shows_flywheel(tab, by_faraday) and not shows_closed(tab, red_switch)
+
+  tab.set_gpu_drawing(false)
+  tab.click("Undo")
+  expect tab.is_disabled("Undo")
+  tab.reload()
+  wait(50ms)
+  expect_built(tab)
+  expect tab.bounding_boxes(css(".name")) == built
+}
+
 // ## Trouble
 
 const unreadable = "The saved map couldn't be read, so this is the town again."
@@ -151,7 +185,7 @@ type Visit {
   cursor: Vec2 = vec2(0, 0),
 }
 
-type Action = make(Gesture) | abandon(Gesture) | undo | set_limit(HoldLimit) | reload
+type Action = make(Gesture) | abandon(Gesture) | undo | start_over | set_limit(HoldLimit) | reload
 
 // The plan after a gesture that's made with the keyboard, which aims to the nearest span.
 fn after(plan: Plan, gesture: Gesture) -> Plan {
@@ -210,6 +244,11 @@ fn Visit.act(edit self, action: Action) {
       @plan = @history.pop() else return
       @tab.press_in("Undo", "enter")
     }
+    :start_over => {
+      if @plan.is_same_map_as(town.first_plan()) { return }
+      @tab.press_in("Start over", "enter")
+      @finish(town.first_plan())
+    }
     :set_limit(limit) => {
       @tab.type("Hold limit", "{limit}")
       @limit = limit
@@ -226,6 +265,7 @@ test "whatever is done, a reload begins afresh on the map that was last finished
   for action in actions {
     visit.act(action)
     expect visit.tab.is_disabled("Undo") == visit.history.is_empty()
+    expect visit.tab.is_disabled("Start over") == visit.plan.is_same_map_as(town.first_plan())
   }
 
   visit.reload()

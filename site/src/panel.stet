@@ -26,6 +26,9 @@ pub view Panel() {
       <button class="ghost" disabled={not game.history.can_undo()} on.click={game.take_back()}>
         "Undo"
       </button>
+      <button class="ghost" disabled={game.is_town} on.click={game.start_over()}>
+        "Start over"
+      </button>
     </div>
     <p class="hint">{game.tool.hint}</p>
     <label>

@@ -53,6 +53,7 @@ pub fn World.set_hold_limit(edit self, limit: HoldLimit) {
 pub fn World.replan(edit self, plan: Plan) {
   claim @railway.fleet.limit == old @railway.fleet.limit
   claim @railway.ledger.recovered == old @railway.ledger.recovered
+  claim @railway.ledger.used == old @railway.ledger.used
 
   // If the map stays the same then so does everything else, and no held train is let go.
   claim if plan == old @railway.plan {
@@ -66,6 +67,28 @@ pub fn World.replan(edit self, plan: Plan) {
   @sparks.retain(spark => is_unbroken(plan, spark.route))
   @scorches.retain((place, _) => plan.network.tracks.has(place.line))
   @railway.replan(plan)
+}
+
+// Like `replan`, for a plan that may be many edits away. It may have another track under a line's
+// name, which mustn't take over the old one's trains, sparks, scorch marks or charges.
+pub fn World.replace_plan(edit self, plan: Plan) {
+  claim plan == @railway.plan or identical(@railway.plan, plan)
+  claim @railway.fleet.limit == old @railway.fleet.limit
+
+  // No energy is made or lost. All that can happen is that stored energy becomes heat.
+  spec before = old @railway.ledger
+  claim (@railway.ledger.recovered, @railway.ledger.used) == (before.recovered, before.used)
+  claim @railway.ledger.stored() + @railway.ledger.heat() == before.stored() + before.heat()
+
+  var cleared = copy @railway.plan
+  for line, track in plan.network.tracks {
+    if cleared.network.tracks.get(line) is some(other) and other != track {
+      cleared.remove_line(line)
+    }
+  }
+
+  @replan(cleared)
+  @replan(plan)
 }
 
 fn is_unbroken(plan: Plan, route: [Place]) -> Bool {

@@ -1,7 +1,7 @@
 import ./rules/dispatch { Outcome }
 import ./rules/edits { Edit, busy_plan, edited }
 import ./rules/network { Network }
-import ./rules/samples { azure, rose }
+import ./rules/samples { azure, level_track, rose }
 import ./rules/sketch
 import ./rules/town
 import ./scene/movers
@@ -21,6 +21,24 @@ test "sparks go out when a switch cuts their route, or their line is erased" {
     expect not world.sparks.any(spark => spark.route == route)
     world.pass(0.1)
   }
+}
+
+test "a line that's replaced by another of its color leaves no spark, mark or charge to it" {
+  var plan = town.first_plan()
+  flywheel = plan.flywheels[0]
+  plan.remove_line(:rose)
+  plan.add_line(level_track(80, 22))
+  plan.add_flywheel(flywheel)
+  var world = World(town.first_plan(), 3)
+  (before, marks) = (world.railway.ledger, world.scorches.keys())
+  expect before.stored() > 0 and marks.any(place => place.line == :rose)
+  expect world.sparks.any(spark => spark.route[0].line == :rose)
+
+  world.replace_plan(plan)
+  expect world.railway.plan == plan
+  expect world.railway.ledger.heat() == before.heat() + before.stored()
+  expect world.scorches.keys() == marks.filter(place => place.line != :rose)
+  expect not world.sparks.is_empty() and world.sparks.all(spark => spark.route[0].line != :rose)
 }
 
 test "closing the town's switches saves energy" {
@@ -125,4 +143,13 @@ test "at any frame rate there are ten beats a second, and each flow between plac
     expect newest.map(spark => (spark.route.first(), spark.route.last(), spark.units))
       == flows.map(flow => (some(flow.from), some(flow.to), Int(flow.parcel.sent)))
   }
+}
+
+test "from any map, the town comes back with its 22 trains" (changes: [Edit; 8]) {
+  var plan = if each(true, false) { town.first_plan() } else { busy_plan() }
+  for change in changes { plan = edited(plan, change) }
+  var world = World(plan, 0)
+  world.replace_plan(town.first_plan())
+  world.pass(1)
+  expect world.railway.plan == town.first_plan() and world.railway.fleet.trains.size == 22
 }

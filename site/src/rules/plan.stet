@@ -50,6 +50,22 @@ pub fn Plan.new() -> Plan { Plan {} }
 
 pub fn Plan.point_of(self, place: Place) -> Vec2 { @network.point_of(place) }
 
+// Unlike `==`, this ignores the order in which things were built, and which way a cable was laid.
+pub fn Plan.is_same_map_as(self, other: Plan) -> Bool {
+  @is_part_of(other) and other.is_part_of(self)
+}
+
+fn Plan.is_part_of(self, other: Plan) -> Bool {
+  Network { tracks, switches, cables } = other.network
+  @stops.all(stop => other.stops.has(stop))
+    and @flywheels.all(place => other.flywheels.has(place))
+    and @network.cables.all(
+      cable => cables.has(cable) or cables.has(Cable { ..cable, from: cable.to, to: cable.from })
+    )
+    and @network.switches == switches
+    and @network.tracks == tracks
+}
+
 // ## Lines
 
 // A new line comes with evenly spaced stops, and is all one section.

@@ -80,3 +80,26 @@ test "erasing a line takes everything on it, and nothing else" {
   expect plan.network.cables.is_empty() and plan.stops.size == 5
   expect plan.flywheels == [azure(20)] and plan.network.switches.keys() == [azure(20)]
 }
+
+test "two maps are the same if they have the same things, in whatever order they were built" {
+  var plan = two_line_plan()
+  plan.add_cable(rose(9), azure(9))
+  for post in [1, 2] { plan.add_flywheel(rose(post)) }
+  var rebuilt = two_line_plan()
+  rebuilt.remove_stop(0)
+  rebuilt.add_stop(rose(2))
+  rebuilt.add_cable(azure(9), rose(9))
+  for post in [2, 1] { rebuilt.add_flywheel(rose(post)) }
+  expect rebuilt.is_same_map_as(plan)
+
+  match each(0..6) {
+    0 => rebuilt.move_stop(0, 16)
+    1 => rebuilt.remove_stop(0)
+    2 => rebuilt.add_switch(rose(20))
+    3 => rebuilt.throw_cable(0)
+    4 => rebuilt.remove_flywheel(0)
+    else => _ = rebuilt.add_line(level_track(14, 9))
+  }
+
+  expect not rebuilt.is_same_map_as(plan) and not plan.is_same_map_as(rebuilt)
+}
