@@ -1,5 +1,6 @@
 // The one world that the page shows, and what a person is doing to it.
 import shading { Vec2 }
+import storage
 import extra/undo
 import widgets/toasts
 import ./keeper
@@ -21,11 +22,14 @@ pub var history = undo.History<Plan>.new(max_steps: 100)
 live the_town = town.first_plan()
 pub live is_town = @world.railway.plan.is_same_map_as(@the_town)
 
+live other_tabs = storage.watch(keeper.key, on.outside_change: catch_up())
+
 pub fn pass(seconds: F32) { @world.pass(seconds) }
 
 pub fn choose(chosen: Tool) { @tool = chosen }
 
 pub fn set_hold_limit(limit: HoldLimit) {
+  catch_up()
   @world.set_hold_limit(limit)
   keeper.keep(finished())
 }
@@ -66,6 +70,7 @@ pub fn move(pointer: Int, point: Vec2) {
 }
 
 pub fn lift(pointer: Int) {
+  catch_up()
   if @drag?.pointer != pointer { return }
   ended = @drag.take() else return
   var plan = copy @world.railway.plan
@@ -88,14 +93,28 @@ fn cancel_any_drag() {
 }
 
 pub fn take_back() {
+  catch_up()
   cancel_any_drag()
   var plan = copy @world.railway.plan
   if @history.undo(edit plan) { finish(plan) }
 }
 
 pub fn start_over() {
+  catch_up()
   cancel_any_drag()
   if @is_town { return }
   @history.record(@world.railway.plan)
   finish(@the_town)
+}
+
+// Takes in what another tab has kept. A tab that was frozen isn't told of that, so each change here
+// begins with this too, or it could save an old map over a newer one.
+fn catch_up() {
+  news = keeper.read_news(finished())
+  if news.limit is some(limit) { @world.set_hold_limit(limit) }
+  if news.plan is some(plan) {
+    @drag = none
+    @history.clear()
+    @world.replace_plan(plan)
+  }
 }

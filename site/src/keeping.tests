@@ -6,7 +6,7 @@ import ./rules/kept { Kept }
 import ./rules/plan { Plan }
 import ./rules/town
 import ./steps {
-  Figures, Gesture, click_at, use_tool, figures, steer, beside_lime, by_faraday,
+  Figures, Gesture, kept_in, pixel_of, click_at, use_tool, figures, steer, beside_lime, by_faraday,
   drag_without_letting_go, draw, faraday_stop, on_lime, open_town, shows, shows_flywheel,
 }
 import ./tools
@@ -14,6 +14,7 @@ import ./world { World }
 
 with test_tabs
 
+const on_azure = vec2(22, -18)
 const red_switch = vec2(2.3, -2)
 const copper_row = vec2(-19, -13)
 const watt_wharf = vec2(-17.6, -5.8)
@@ -81,7 +82,7 @@ test "a limit that's set during a drag is kept without the drag" {
 test "a map with every line erased is kept too" {
   set_time_limit(120s)
   tab = open_town()
-  for point in [vec2(-24, -16), vec2(22, -18), on_lime] { use_tool(tab, "Erase", [point]) }
+  for point in [vec2(-24, -16), on_azure, on_lime] { use_tool(tab, "Erase", [point]) }
   tab.reload()
   draw(tab)
   expect tab.count(css(".name")) == 0 and figures(tab).recovered == 0 and alerts(tab).is_empty()
@@ -119,6 +120,71 @@ test "Start over brings back the town as one step of Undo, with the same limit a
   wait(50ms)
   expect_built(tab)
   expect tab.bounding_boxes(css(".name")) == built
+}
+
+// ## Two tabs
+
+fn open_two_towns() -> (BrowserTab, BrowserTab) {
+  first = open_town()
+  first.set_gpu_drawing(false)
+  second = open_town()
+  second.set_gpu_drawing(false)
+  (first, second)
+}
+
+test "a line that's erased in one tab goes from the other, which loses its Undo and its drag" {
+  set_time_limit(240s)
+  (first, second) = open_two_towns()
+  click_at(second, red_switch)
+  expect second.is_enabled("Undo") and first.is_disabled("Undo")
+  drag_without_letting_go(second, [faraday_stop, vec2(-29, -16)])
+  before = figures(second)
+
+  first.click("Erase")
+  click_at(first, on_azure)
+  expect second.count(css(".name")) == 14 and second.is_disabled("Undo")
+  expect figures(second) == before
+  second.pointer_up()
+  expect second.bounding_boxes(css(".name")) == first.bounding_boxes(css(".name"))
+  expect second.is_disabled("Undo") and first.is_enabled("Undo")
+  wait(200ms)
+  expect_ledger_adds_up(second)
+  draw(first)
+  expect shows_closed(first, red_switch)
+}
+
+test "a limit that's set in one tab applies in the other, which keeps its Undo and its drag" {
+  set_time_limit(240s)
+  (first, second) = open_two_towns()
+  drag_without_letting_go(second, [faraday_stop])
+  expect second.count(css(".hold")) > 0
+  first.type("Hold limit", "0")
+  expect second.count(css(".hold")) == 0 and second.value("Hold limit") == "0"
+  (x, y) = pixel_of(vec2(-29, -16))
+  second.point_at(css("canvas"), x, y)
+  second.pointer_up()
+  first.type("Hold limit", "1")
+  expect second.is_enabled("Undo")
+}
+
+test "a tab that missed another's change doesn't save its old map over it" {
+  var plan = town.first_plan()
+  plan.remove_line(:azure)
+  tab = open_tab("/")
+  tab.store(:local, "map", Kept { plan, limit: 7 }.to_text(), is_heard: false)
+  tab.type("Hold limit", "5")
+  expect kept_in(tab) == Kept { plan, limit: 5 } and tab.is_enabled("Start over")
+}
+
+test "what's wiped or damaged under an open tab leaves its map alone, and it says that's unsaved" {
+  var plan = town.first_plan()
+  plan.remove_line(:azure)
+  tab = open_tab("/")
+  tab.store(:local, "map", Kept { plan, limit: 7 }.to_text())
+  tab.store(:local, "map", if each(true, false) { "[" } else { none })
+  expect tab.value("Hold limit") == "7" and alerts(tab) == [unsaved]
+  tab.type("Hold limit", "5")
+  expect kept_in(tab) == Kept { plan, limit: 5 } and alerts(tab).is_empty()
 }
 
 // ## Trouble
@@ -176,16 +242,27 @@ test "with the storage full, play goes on, and the page says so until a save suc
 // ## Against a model
 // These tabs have no GPU, so they're quick, and their worlds stay as they were when they opened.
 
-// A tab, with the map and the steps of Undo that it should have.
+// A tab, with all that it should have.
 type Visit {
   tab: BrowserTab,
-  plan: Plan,
-  limit: HoldLimit = 3,
+  own: Kept,
   history: List<Plan> = [],
+  is_saved: Bool = true,
   cursor: Vec2 = vec2(0, 0),
+  gesture: Gesture? = none,
 }
 
-type Action = make(Gesture) | abandon(Gesture) | undo | start_over | set_limit(HoldLimit) | reload
+type Browser { visits: List<Visit>, kept: Kept, is_full: Bool = false }
+
+type Action =
+  | make(Gesture)
+  | begin(Gesture)
+  | let_go
+  | undo
+  | start_over
+  | set_limit(HoldLimit)
+  | reload
+  | fill_or_free_storage
 
 // The plan after a gesture that's made with the keyboard, which aims to the nearest span.
 fn after(plan: Plan, gesture: Gesture) -> Plan {
@@ -202,71 +279,113 @@ fn after(plan: Plan, gesture: Gesture) -> Plan {
   changed
 }
 
+// The map takes back a drag when it loses the focus, so this ends any that was begun before.
+fn Visit.press(edit self, button: Str) {
+  @tab.press_in(button, "enter")
+  @gesture = none
+}
+
 fn Visit.begin(edit self, gesture: Gesture) {
-  @tab.press_in(gesture.tool.label, "enter")
+  @press(gesture.tool.label)
   @tab.focus(css("canvas"))
   steer(@tab, edit @cursor, gesture.from.map(round))
   @tab.press("space")
   steer(@tab, edit @cursor, gesture.to.map(round))
+  @gesture = gesture
 }
 
-fn Visit.finish(edit self, plan: Plan) {
-  if plan == @plan { return }
-  @history.push(@plan)
-  @plan = plan
+// Each of these returns whether there's a change to keep.
+fn Visit.change_to(edit self, plan: Plan) -> Bool {
+  if plan == @own.plan { return false }
+  @history.push(replace(edit @own.plan, plan))
+  true
 }
 
-// The ledger of a world that's just begun depends on nearly all of its map.
-fn Visit.reload(edit self) {
+fn Visit.let_go(edit self) -> Bool {
+  gesture = @gesture.take() else return false
+  @tab.press("space")
+  @change_to(after(@own.plan, gesture))
+}
+
+// The ledger of a world that's just begun depends on nearly all of its map, and on its limit.
+fn Visit.reload(edit self, kept: Kept) {
   @tab.reload()
-  self = Visit { tab: @tab, plan: @plan, limit: @limit }
-  ledger = World(@plan, @limit).railway.ledger
-  expect figures(@tab) == Figures {
-    recovered: ledger.recovered,
-    used: ledger.used,
-    stored: ledger.stored(),
-    heat: ledger.heat(),
-  }
+  self = Visit { tab: @tab, own: kept }
+  ledger = World(kept.plan, kept.limit).railway.ledger
+  (recovered, used) = (ledger.recovered, ledger.used)
+  expect figures(@tab) == Figures { recovered, used, stored: ledger.stored(), heat: ledger.heat() }
 }
 
-fn Visit.act(edit self, action: Action) {
+fn Browser.act(edit self, who: Size, action: Action) {
+  edit visit = @visits[who]
   match action {
     :make(gesture) => {
-      @begin(gesture)
-      @tab.press("space")
-      @finish(after(@plan, gesture))
+      visit.begin(gesture)
+      if not visit.let_go() { return }
     }
-    :abandon(gesture) => {
-      @begin(gesture)
-      @reload()
-    }
+    :begin(gesture) => return visit.begin(gesture)
+    :let_go => if not visit.let_go() { return }
     :undo => {
-      @plan = @history.pop() else return
-      @tab.press_in("Undo", "enter")
+      visit.own.plan = visit.history.pop() else return
+      visit.press("Undo")
     }
     :start_over => {
-      if @plan.is_same_map_as(town.first_plan()) { return }
-      @tab.press_in("Start over", "enter")
-      @finish(town.first_plan())
+      if visit.own.plan.is_same_map_as(town.first_plan()) { return }
+      visit.press("Start over")
+      _ = visit.change_to(town.first_plan())
     }
     :set_limit(limit) => {
-      @tab.type("Hold limit", "{limit}")
-      @limit = limit
+      if limit == visit.own.limit { return }
+      visit.tab.focus("Hold limit")
+      visit.tab.type("Hold limit", "{limit}")
+      (visit.own.limit, visit.gesture) = (limit, none)
     }
-    :reload => @reload()
+    :reload => return visit.reload(@kept)
+    :fill_or_free_storage => {
+      @is_full = not @is_full
+      for each_visit in @visits { each_visit.tab.set_storage_full(@is_full) }
+      return
+    }
+  }
+
+  @keep(who)
+}
+
+fn Browser.keep(edit self, who: Size) {
+  @visits[who].is_saved = not @is_full
+  if @is_full { return }
+  now = copy @visits[who].own
+  before = replace(edit @kept, now)
+  edit other = @visits[1 - who]
+  if now.plan != before.plan {
+    (other.own.plan, other.history, other.gesture) = (now.plan, [], none)
+  }
+
+  if now.limit != before.limit { other.own.limit = now.limit }
+  if now != before { other.is_saved = other.own == now }
+}
+
+fn Visit.expect_shown(self) {
+  expect @tab.is_disabled("Undo") == @history.is_empty()
+  expect @tab.value("Hold limit") == "{@own.limit}"
+  expect alerts(@tab) == (if @is_saved { [] } else { [unsaved] })
+  if @gesture is none {
+    expect @tab.is_disabled("Start over") == @own.plan.is_same_map_as(town.first_plan())
   }
 }
 
-test "whatever is done, a reload begins afresh on the map that was last finished" (
-  actions: [Action; 8],
+test "whatever two tabs do in turn, a reload begins afresh on the map that was last kept" (
+  turns: [(Bool, Action); 8],
 ) {
-  set_time_limit(480s)
-  var visit = Visit { tab: open_tab("/"), plan: town.first_plan() }
-  for action in actions {
-    visit.act(action)
-    expect visit.tab.is_disabled("Undo") == visit.history.is_empty()
-    expect visit.tab.is_disabled("Start over") == visit.plan.is_same_map_as(town.first_plan())
+  set_time_limit(120s)
+  first = Kept { plan: town.first_plan(), limit: 3 }
+  visits = List.filled_by(2, _ => Visit { tab: open_tab("/"), own: first })
+  var browser = Browser { visits, kept: first }
+  for (is_second, action) in turns {
+    browser.act(if is_second { 1 } else { 0 }, action)
+    expect (kept_in(browser.visits[0].tab) else first) == browser.kept
+    for visit in browser.visits { visit.expect_shown() }
   }
 
-  visit.reload()
+  browser.act(0, :reload)
 }

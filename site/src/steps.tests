@@ -1,6 +1,7 @@
 // Ways for the page's tests to use the map, and to read what it shows.
 import shading { Vec2, vec2 }
 import test_tabs { BrowserTab, css, open_blank_tab, wait }
+import ./rules/kept { Kept }
 import ./tools { Tool }
 
 pub const faraday_stop = vec2(-32, -16)
@@ -102,4 +103,8 @@ pub fn figures(tab: BrowserTab) -> Figures {
   units =
     tab.texts(css("dd")).filter_map(text => text.replace(".", "").replace(" kWh", "").to_int())
   Figures { recovered: units[0], used: units[1], stored: units[2], heat: units[3] }
+}
+
+pub fn kept_in(tab: BrowserTab) -> Kept? {
+  Kept.from_text(try tab.stored(:local, "map")) else panic("the page keeps only what it can read")
 }
