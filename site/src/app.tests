@@ -5,8 +5,8 @@ import ./rules/town
 import ./scene/movers
 import ./scene/painter
 import ./steps {
-  Figures, Gesture, beside_lime, by_faraday, click_at, drag_over, drag_without_letting_go, draw,
-  faraday_stop, figures, on_lime, open_town, pixel_of, shows, shows_flywheel, steer, use_tool,
+  Figures, Gesture, map_in, beside_lime, by_faraday, click_at, drag_over, drag_without_letting_go,
+  draw, faraday_stop, figures, on_lime, open_town, pixel_of, shows, shows_flywheel, steer, use_tool,
 }
 import ./tools
 import ./world { World }
@@ -429,14 +429,33 @@ test "a drag whose end the page never hears of leaves nothing that Undo can't ta
   expect tab.bounding_boxes(css(".name")) == at_first
 }
 
+test "a cable or a flywheel whose touch is interrupted isn't built, even after a reload" {
+  set_time_limit(120s)
+  tab = open_charged_town()
+  for gesture in [Gesture.lay_cable, :add_flywheel] {
+    tab.click(gesture.tool.label)
+    (from, to) = (pixel_of(gesture.from), pixel_of(gesture.to))
+    tab.finger_down(css("canvas"), from.0, from.1)
+    tab.finger_move(css("canvas"), to.0, to.1)
+    tab.cancel_touch()
+  }
+
+  for _ in 0..2 {
+    plan = map_in(tab)
+    expect plan.network.cables.size == 1 and plan.flywheels.size == 1 and tab.is_disabled("Undo")
+    tab.reload()
+  }
+}
+
 type Interruption = other_tool(Text) | other_finger | canceled | release_lost
 
-// Where the stops are after a gesture, and whether it made a step of Undo, which is then undone.
+// The map after a gesture, where its stops are shown, and whether it made a step of Undo, which is
+// then undone.
 fn try_out(
   tab: BrowserTab,
   gesture: Gesture,
   interruption: Interruption?,
-) -> (List<BoundingBox>, Bool) {
+) -> (Plan, List<BoundingBox>, Bool) {
   tab.press_in(gesture.tool.label, "enter")
   (from, to) = (pixel_of(gesture.from), pixel_of(gesture.to))
   if interruption == some(Interruption.release_lost) {
@@ -461,8 +480,8 @@ fn try_out(
     none => tab.finger_up()
   }
 
-  left = (tab.bounding_boxes(css(".name")), tab.is_enabled("Undo"))
-  if left.1 { tab.press_in("Undo", "enter") }
+  left = (map_in(tab), tab.bounding_boxes(css(".name")), tab.is_enabled("Undo"))
+  if left.2 { tab.press_in("Undo", "enter") }
   expect tab.is_disabled("Undo") and tab.count(css(".toast")) == 0
   left
 }
@@ -470,10 +489,12 @@ fn try_out(
 test "whatever happens during a drag, it ends as it would have or leaves nothing behind" {
   set_time_limit(480s)
   tab = open_charged_town()
-  untouched = (tab.bounding_boxes(css(".name")), false)
+  untouched = (town.first_plan(), tab.bounding_boxes(css(".name")), false)
+  expect tools.Tool.all.all(tool => Gesture.all.any(gesture => gesture.tool == tool))
   for gesture in Gesture.all {
     alone = try_out(tab, gesture, none)
-    expect alone.1 and try_out(tab, gesture, :other_finger) == alone
+    expect alone.0 != untouched.0 and alone.2
+    expect try_out(tab, gesture, :other_finger) == alone
     for tool in tools.Tool.all {
       expect try_out(tab, gesture, :other_tool(tool.label)) == alone
     }

@@ -22,6 +22,9 @@ pub var history = undo.History<Plan>.new(max_steps: 100)
 live the_town = town.first_plan()
 pub live is_town = @world.railway.plan.is_same_map_as(@the_town)
 
+// No event changes the map or the limit without keeping them, or else saying that it couldn't.
+tested claim keeper.trouble is some(:unsaved) or finished() == keeper.kept
+
 live other_tabs = storage.watch(keeper.key, on.outside_change: catch_up())
 
 pub fn pass(seconds: F32) { @world.pass(seconds) }

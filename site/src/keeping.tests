@@ -6,8 +6,9 @@ import ./rules/kept { Kept }
 import ./rules/plan { Plan }
 import ./rules/town
 import ./steps {
-  Figures, Gesture, kept_in, pixel_of, click_at, use_tool, figures, steer, beside_lime, by_faraday,
-  drag_without_letting_go, draw, faraday_stop, on_lime, open_town, shows, shows_flywheel,
+  Figures, Gesture, map_in, kept_in, pixel_of, click_at, use_tool, figures, steer, beside_lime,
+  by_faraday, drag_without_letting_go, draw, faraday_stop, on_lime, open_town, shows,
+  shows_flywheel,
 }
 import ./tools
 import ./world { World }
@@ -120,6 +121,20 @@ test "Start over brings back the town as one step of Undo, with the same limit a
   wait(50ms)
   expect_built(tab)
   expect tab.bounding_boxes(css(".name")) == built
+}
+
+test "Undo and Start over each take back a drag that's in progress" {
+  set_time_limit(120s)
+  tab = open_town()
+  tab.set_gpu_drawing(false)
+  click_at(tab, red_switch)
+  thrown = map_in(tab)
+  for (button, plan) in [("Start over", town.first_plan()), ("Undo", thrown)] {
+    drag_without_letting_go(tab, [faraday_stop, vec2(-29, -16)])
+    tab.press_in(button, "enter")
+    tab.pointer_up()
+    expect map_in(tab) == plan
+  }
 }
 
 // ## Two tabs
@@ -388,4 +403,16 @@ test "whatever two tabs do in turn, a reload begins afresh on the map that was l
   }
 
   browser.act(0, :reload)
+}
+
+test "a drag that's taken back by Escape or Tab leaves nothing, with any tool" {
+  set_time_limit(120s)
+  var visit = Visit { tab: open_tab("/"), own: Kept { plan: town.first_plan(), limit: 3 } }
+  for gesture in Gesture.all {
+    for key in ["escape", "tab"] {
+      visit.begin(gesture)
+      visit.tab.press(key)
+      expect map_in(visit.tab) == town.first_plan() and visit.tab.is_disabled("Undo")
+    }
+  }
 }

@@ -2,6 +2,7 @@
 import shading { Vec2, vec2 }
 import test_tabs { BrowserTab, css, open_blank_tab, wait }
 import ./rules/kept { Kept }
+import ./rules/plan { Plan }
 import ./tools { Tool }
 
 pub const faraday_stop = vec2(-32, -16)
@@ -14,6 +15,7 @@ pub table Gesture | tool: Tool | from: Vec2     | to: Vec2 {
   shift_stop      | :hand      | faraday_stop   | vec2(-29, -16)
   shift_flywheel  | :hand      | by_faraday     | on_lime
   throw_switch    | :hand      | vec2(2.2, -2)  | vec2(2.2, -2)
+  throw_cable     | :hand      | vec2(-7, 0)    | vec2(-7, 0)
   draw_line       | :line      | vec2(-14, 22)  | vec2(10, 22)
   add_stop        | :stop      | on_lime        | on_lime
   add_switch      | :switch    | on_lime        | on_lime
@@ -107,4 +109,11 @@ pub fn figures(tab: BrowserTab) -> Figures {
 
 pub fn kept_in(tab: BrowserTab) -> Kept? {
   Kept.from_text(try tab.stored(:local, "map")) else panic("the page keeps only what it can read")
+}
+
+// The whole of the map that the page has. A new limit makes it save that, whether or not it has
+// saved it already.
+pub fn map_in(tab: BrowserTab) -> Plan {
+  for key in ["right", "left"] { tab.press_in("Hold limit", key) }
+  kept_in(tab)?.plan else panic("a new limit is kept")
 }
