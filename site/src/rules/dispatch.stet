@@ -272,7 +272,7 @@ fn connected_pairs(wiring: Wiring, givers: [Load], takers: [Load]) -> List<Pair>
   for giver, offer in givers {
     if offer.units == 0 { continue }
     for taker, need in takers {
-      if need.units > 0 and wiring.distance(offer.place, need.place) is some(distance) {
+      if need.units > 0 and wiring.charted_distance(offer.place, need.place) is some(distance) {
         pairs.push(Pair { giver, taker, distance })
       }
     }

@@ -317,7 +317,8 @@ fn largest_plan() -> Plan {
   plan
 }
 
-// A test isn't optimized, so it runs at about the speed of the page in a browser.
+// These two run natively, which is a few times faster than the page. To time the page's own code,
+// run them with --js.
 test "half a minute on the largest map, at the longest limit, takes less than half a minute" {
   set_time_limit(30s)
   var railway = Railway(largest_plan(), 8)

@@ -1,6 +1,7 @@
 // The routes that sparks can take through a network. They're found once, whenever it changes.
 import ./network { Network, conducts }
 import ./place { Line, Place }
+import ./track { max_posts }
 
 // A spark can make this many hops. Each span is one hop, and so is each cable.
 pub const reach = 32
@@ -46,7 +47,17 @@ pub spec fn is_route(network: Network, route: [Place]) -> Bool {
   every index in 1..route.size { conducts(network, route[index - 1], route[index]) }
 }
 
-pub type Wiring { pub readonly network: Network, fans: Map<Place, Map<Place, Hop>> }
+// `chart` has the fans' distances again, with a row and a column for each post that there could be.
+pub type Wiring {
+  pub readonly network: Network,
+  fans: Map<Place, Map<Place, Hop>>,
+  chart: List<List<u8>>,
+}
+  claim @chart.size == chart_size and every origin: Place {
+    if chart_index(origin) is some(index) {
+      is_row_for(@chart[index], @fans.get(origin) else Map())
+    }
+  }
   claim every origin, hops in @fans { is_fan(@network, origin, hops) }
   claim every origin, hops in @fans { is_searched(@network, origin, hops, reach) }
   claim every line, track in @network.tracks {
@@ -69,7 +80,13 @@ pub fn Wiring.new(take network: Network) -> Wiring {
 
   var fans = Map<Place, Map<Place, Hop>>()
   for origin in network.places() { fans[origin] = fan_out(network, origin) }
-  Wiring { network, fans }
+  chart = List.filled_by(chart_size, index => {
+    row_for(
+      fans.get(Place { line: Line.all[index / max_posts], post: index % max_posts }) else Map()
+    )
+  })
+
+  Wiring { network, fans, chart }
 }
 
 // A breadth-first search, so each place is first found by its shortest route.
@@ -154,4 +171,53 @@ pub fn Wiring.route(self, from: Place, to: Place) -> List<Place>? {
   }
 
   places
+}
+
+// ## The chart
+// Most of a forecast's work is looking up distances, and a browser is slow to find a place in a
+// Map.
+
+const chart_size = Line.all.size * max_posts
+const out_of_reach: u8 = 255
+
+fn chart_index(place: Place) -> Size? {
+  if 0 <= place.post < max_posts { Int(place.line) * max_posts + place.post } else { none }
+}
+
+spec fn is_row_for(row: [u8], hops: Map<Place, Hop>) -> Bool {
+  row.size == chart_size and every place: Place {
+    if chart_index(place) is some(index) {
+      row[index] == (hops.get(place)?.distance else out_of_reach)
+    }
+  }
+}
+
+fn row_for(hops: Map<Place, Hop>) -> List<u8> {
+  claim is_row_for(result, hops)
+
+  var row = List.filled(chart_size, out_of_reach)
+  for place, hop in hops {
+    invariant row.size == chart_size and every other: Place {
+      if chart_index(other) is some(index) {
+        row[index]
+          == (if hops.has(other) and not _rest.has(other) {
+            hops[other].distance
+          } else {
+            out_of_reach
+          })
+      }
+    }
+
+    if chart_index(place) is some(index) { row[index] = u8(hop.distance) }
+  }
+
+  row
+}
+
+pub fn Wiring.charted_distance(self, from: Place, to: Place) -> Distance? {
+  claim result == @distance(from, to)
+
+  row = chart_index(from) else return @distance(from, to)
+  column = chart_index(to) else return @distance(from, to)
+  Distance.of(@chart[row][column])
 }
