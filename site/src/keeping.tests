@@ -4,6 +4,7 @@ import test_tabs { BrowserTab, css, open_tab, role, wait }
 import ./rules/fleet { HoldLimit }
 import ./rules/kept { Kept }
 import ./rules/plan { Plan }
+import ./rules/samples { level_track }
 import ./rules/town
 import ./steps {
   Figures, Gesture, map_in, kept_in, pixel_of, click_at, use_tool, figures, steer, beside_lime,
@@ -231,6 +232,21 @@ test "if what's kept is damaged, the page opens on the town with a limit of 3 s,
 
   click_at(tab, red_switch)
   expect alerts(tab).is_empty()
+}
+
+test "a kept line that's as far off as can be doesn't stop the page, and Start over gets rid of it" {
+  set_time_limit(120s)
+  var plan = town.first_plan()
+  plan.add_line(level_track(14, 999_999))
+  tab = open_town()
+  at_first = tab.bounding_boxes(css(".name"))
+  tab.store(:local, "map", Kept { plan, limit: 8 }.to_text())
+  tab.reload()
+  draw(tab)
+  expect tab.count(css(".name")) == 22 and alerts(tab).is_empty()
+  tab.click("Start over")
+  draw(tab)
+  expect tab.bounding_boxes(css(".name")) == at_first
 }
 
 test "with the storage full, play goes on, and the page says so until a save succeeds" {
