@@ -148,11 +148,17 @@ pub fn Railway.step(edit self) -> ignorable Outcome {
   }
 
   @fleet.advance()
+  spec moved = @fleet.trains
+  prove every index, train in moved {
+    is_timed(@timetables, (old @fleet.trains)[index], train, @fleet.limit)
+  }
+
   now = @traffic(@fleet.trains, 0)
   outcome = dispatch.share(edit @ledger, @wiring, @plan.flywheels, now.braking, now.pulling)
 
   // A forecast begins with the next beat, so it needs the flywheels as this one leaves them.
   @decide_holds()
+  prove every index, train in @fleet.trains { undecided(train) == moved[index] }
   prove is_traffic_of(now, @timetables, @fleet.trains, 0)
   outcome
 }

@@ -81,9 +81,8 @@ pub fn Wiring.new(take network: Network) -> Wiring {
   var fans = Map<Place, Map<Place, Hop>>()
   for origin in network.places() { fans[origin] = fan_out(network, origin) }
   chart = List.filled_by(chart_size, index => {
-    row_for(
-      fans.get(Place { line: Line.all[index / max_posts], post: index % max_posts }) else Map()
-    )
+    origin = Place { line: Line.all[index / max_posts], post: index % max_posts }
+    row_for(fans.get(origin) else Map())
   })
 
   Wiring { network, fans, chart }
