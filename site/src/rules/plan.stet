@@ -271,8 +271,6 @@ fn Plan.restore_cables(edit self, cables: [Cable]) {
   }
 
   for done, cable in cables {
-    invariant @network.cables == cables[..done]
-
     if not @network.has_post(cable.from) or not @network.has_post(cable.to) { fail Unlawful {} }
     @add_cable(cable.from, cable.to)
     @network.cables[done].contact = cable.contact

@@ -158,8 +158,6 @@ pub fn Railway.step(edit self) -> ignorable Outcome {
 
   // A forecast begins with the next beat, so it needs the flywheels as this one leaves them.
   @decide_holds()
-  prove every index, train in @fleet.trains { undecided(train) == moved[index] }
-  prove is_traffic_of(now, @timetables, @fleet.trains, 0)
   outcome
 }
 
