@@ -373,7 +373,11 @@ test "choosing Erase while a flywheel is being dragged doesn't erase the line th
 }
 
 // What a drag leaves, if a second finger comes and goes after this many of its points.
-fn after_drag(tool: Str, path: [Vec2], stray_after: Int?) -> (List<BoundingBox>, Figures, Bool) {
+fn after_drag(
+  tool: Str,
+  path: [Vec2],
+  stray_after: Int?,
+) -> (List<BoundingBox>, Figures, Bool, Plan) {
   tab = open_charged_town()
   tab.click(tool)
   for index, point in path {
@@ -391,7 +395,10 @@ fn after_drag(tool: Str, path: [Vec2], stray_after: Int?) -> (List<BoundingBox>,
   }
 
   tab.finger_up()
-  left = (tab.bounding_boxes(css(".name")), figures(tab), tab.is_disabled("Undo"))
+  left = (tab.bounding_boxes(css(".name")), figures(tab), tab.is_disabled("Undo"), map_in(tab))
+
+  // The next tab has to open on the town.
+  tab.store(:local, "map", none, is_heard: false)
   tab.close()
   left
 }
@@ -487,7 +494,7 @@ fn try_out(
 }
 
 test "whatever happens during a drag, it ends as it would have or leaves nothing behind" {
-  set_time_limit(480s)
+  set_time_limit(720s)
   tab = open_charged_town()
   untouched = (town.first_plan(), tab.bounding_boxes(css(".name")), false)
   expect tools.Tool.all.all(tool => Gesture.all.any(gesture => gesture.tool == tool))

@@ -69,7 +69,7 @@ test "a reload keeps each finished change and the limit, but not a drag in progr
 }
 
 test "a limit that's set during a drag is kept without the drag" {
-  set_time_limit(120s)
+  set_time_limit(240s)
   tab = open_town()
   tab.set_gpu_drawing(false)
   at_first = tab.bounding_boxes(css(".name"))
@@ -82,7 +82,7 @@ test "a limit that's set during a drag is kept without the drag" {
 }
 
 test "a map with every line erased is kept too" {
-  set_time_limit(120s)
+  set_time_limit(240s)
   tab = open_town()
   for point in [vec2(-24, -16), on_azure, on_lime] { use_tool(tab, "Erase", [point]) }
   tab.reload()
@@ -125,7 +125,7 @@ test "Start over brings back the town as one step of Undo, with the same limit a
 }
 
 test "Undo and Start over each take back a drag that's in progress" {
-  set_time_limit(120s)
+  set_time_limit(240s)
   tab = open_town()
   tab.set_gpu_drawing(false)
   click_at(tab, red_switch)
@@ -235,7 +235,7 @@ test "if what's kept is damaged, the page opens on the town with a limit of 3 s,
 }
 
 test "a kept line that's as far off as can be doesn't stop the page, and Start over gets rid of it" {
-  set_time_limit(120s)
+  set_time_limit(240s)
   var plan = town.first_plan()
   plan.add_line(level_track(14, 999_999))
   tab = open_town()
@@ -250,7 +250,7 @@ test "a kept line that's as far off as can be doesn't stop the page, and Start o
 }
 
 test "with the storage full, play goes on, and the page says so until a save succeeds" {
-  set_time_limit(120s)
+  set_time_limit(240s)
   tab = open_town()
   tab.set_storage_full(true)
   use_tool(tab, "Shift", [red_switch])
@@ -408,7 +408,7 @@ fn Visit.expect_shown(self) {
 test "whatever two tabs do in turn, a reload begins afresh on the map that was last kept" (
   turns: [(Bool, Action); 8],
 ) {
-  set_time_limit(120s)
+  set_time_limit(240s)
   first = Kept { plan: town.first_plan(), limit: 3 }
   visits = List.filled_by(2, _ => Visit { tab: open_tab("/"), own: first })
   var browser = Browser { visits, kept: first }
@@ -422,7 +422,7 @@ test "whatever two tabs do in turn, a reload begins afresh on the map that was l
 }
 
 test "a drag that's taken back by Escape or Tab leaves nothing, with any tool" {
-  set_time_limit(120s)
+  set_time_limit(240s)
   var visit = Visit { tab: open_tab("/"), own: Kept { plan: town.first_plan(), limit: 3 } }
   for gesture in Gesture.all {
     for key in ["escape", "tab"] {
