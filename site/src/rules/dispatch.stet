@@ -67,8 +67,11 @@ pub fn share(
   var offers = braking.sorted_by(rank), needs = pulling.sorted_by(rank)
   prove every place: Place { units_at(offers, place) == units_at(braking, place) }
   prove every place: Place { units_at(needs, place) == units_at(pulling, place) }
-  var room = flywheels.map(place => at_flywheel(place, flywheel_capacity - ledger.charge(place)))
-  var reserves = flywheels.map(place => at_flywheel(place, ledger.charge(place)))
+
+  // Nor does it matter which flywheel was built first.
+  wheels = flywheels.sorted_by(place => (Int(place.line), place.post))
+  var room = wheels.map(place => at_flywheel(place, flywheel_capacity - ledger.charge(place)))
+  var reserves = wheels.map(place => at_flywheel(place, ledger.charge(place)))
   prove every place: Place { units_at(room, place) == room_at(ledger, flywheels, place) }
   prove every place: Place {
     units_at(reserves, place) == reserve_at(ledger, flywheels, place)

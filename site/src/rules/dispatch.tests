@@ -47,6 +47,20 @@ test "a full flywheel takes only what its bearings have lost" {
   expect share(edit ledger, wiring, [wheel], [load(wheel, 32)], []).unclaimed == [load(wheel, 31)]
 }
 
+test "of flywheels that are equally near, the one on the earlier line or post comes first" {
+  var network = two_lines(), ledger = Ledger()
+  network.cables.push(Cable { from: rose(10), to: azure(10) })
+  (wiring, earlier, later) = (Wiring(network), rose(each(8, 12)), azure(9))
+  for wheels in [[earlier, later], [later, earlier]] {
+    expect share(edit ledger, wiring, wheels, [load(rose(10), 10)], []).stored
+      == [flow(rose(10), earlier, 10, 9)]
+  }
+
+  for post in [20, 24] { ledger.store(rose(post), Parcel { sent: 50, arrived: 50 }) }
+  expect share(edit ledger, wiring, [rose(24), rose(20)], [], [load(rose(22), 9)]).released
+    == [flow(rose(20), rose(22), 10, 9)]
+}
+
 // ## A plain dispatcher, written from README.md
 
 // Spots are four spans apart, so ties are common, and some pairs are just in reach or just out.
@@ -103,12 +117,14 @@ test "the dispatcher agrees with a plain one, beat after beat" (
     var needs = demand.pulling.map(((spot, units)) => load(place_of(spot), units))
     outcome = share(edit ledger, wiring, charges.keys(), offers, needs)
 
-    // Of trains that are equally near, the one on the earlier line or post comes first.
+    // Of trains or flywheels that are equally near, the earlier line or post comes first.
     offers.sort_by(offer => (offer.place.line == :azure, offer.place.post, offer.units))
     needs.sort_by(need => (need.place.line == :azure, need.place.post, need.units))
 
     var room = charges.map((place, charge) => load(place, min(1600 - charge, 20)))
     var reserves = charges.map((place, charge) => load(place, min(charge, 20)))
+    room.sort_by(wheel => (wheel.place.line == :azure, wheel.place.post))
+    reserves.sort_by(wheel => (wheel.place.line == :azure, wheel.place.post))
     expect outcome.handed_over == plain_flows(wiring, edit offers, edit needs)
     expect outcome.stored == plain_flows(wiring, edit offers, edit room)
     expect outcome.released == plain_flows(wiring, edit reserves, edit needs)
