@@ -1,6 +1,7 @@
 // Edits for tests to draw, and a small map on which they often meet trains and sparks.
 import math
 import shading { direction, vec2 }
+import ./network { Cable, Network }
 import ./place { Line, Place }
 import ./plan { Plan }
 import ./samples { azure, level_track, rose, two_line_plan }
@@ -49,6 +50,20 @@ pub fn edited(plan: Plan, change: Edit) -> Plan {
   var after = copy plan
   _ = make(edit after, change) catch _ { return plan }
   after
+}
+
+// The same map, with each kind of thing built in the opposite order and its cables laid backward.
+pub fn built_backward(plan: Plan) -> Plan {
+  Network { tracks, switches, cables } = plan.network
+  network = Network {
+    tracks: Map.of(tracks.keys().reversed(), line => (line, tracks[line])),
+    switches: Map.of(switches.keys().reversed(), span => (span, switches[span])),
+    cables: cables.reversed().map(cable => Cable { ..cable, from: cable.to, to: cable.from }),
+  }
+
+  Plan.of(network, plan.stops.reversed(), plan.flywheels.reversed()) catch _ {
+    panic("it has the same parts")
+  }
 }
 
 fn pick(number: u8, count: Size) -> Size? {

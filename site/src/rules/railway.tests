@@ -1,4 +1,4 @@
-import ./edits { Edit, busy_plan, edited }
+import ./edits { Edit, built_backward, busy_plan, edited }
 import ./place { Line }
 import ./samples { azure, level_track, rose, two_line_plan }
 import ./town
@@ -142,6 +142,36 @@ test "a flywheel can't carry its charge to another place" {
   plan.move_flywheel(0, azure(20))
   railway.replan(plan)
   expect railway.ledger.stored() == 0 and railway.ledger.heat() == before.heat() + before.stored()
+}
+
+// ## The order of building
+
+fn expect_same_either_way(plan: Plan, limit: HoldLimit, beats: Int) {
+  var railway = Railway(plan, limit), twin = Railway(built_backward(plan), limit)
+  for _ in 0..beats {
+    expect railway.step() == twin.step()
+    expect railway.ledger == twin.ledger and railway.new_holds() == twin.new_holds()
+  }
+}
+
+// Which train is considered first matters only when two on joined lines end a stand in one beat.
+// Here it first matters in beat 1,664.
+test "holds are the same whichever line was drawn first" {
+  set_time_limit(120s)
+  var plan = town.first_plan()
+  plan.throw_cable(0)
+  expect_same_either_way(plan, 8, 2000)
+}
+
+test "any map runs the same, beat for beat, in whatever order it was built" (
+  changes: [Edit; 12],
+  limit: HoldLimit,
+) {
+  set_time_limit(120s)
+  var plan = busy_plan()
+  plan.add_flywheel(rose(18))
+  for change in changes { plan = edited(plan, change) }
+  expect_same_either_way(plan, limit, 150)
 }
 
 // ## What a hold says it saves

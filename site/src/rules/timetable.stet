@@ -68,7 +68,10 @@ spec fn are_whole_legs(motions: [Motion]) -> Bool {
 // Trains shuttle from end to end. A ring has two timetables instead, one for each way round.
 pub fn timetables_for(plan: Plan) -> List<Timetable> {
   var timetables = List<Timetable>()
-  for line, track in plan.network.tracks {
+
+  // Holds are decided in this order, so it mustn't depend on which line was drawn first.
+  for line in Line.all {
+    track = plan.network.tracks.get(line) else continue
     stops = plan.stop_posts(line)
     if track.is_ring {
       lap = stops + [stops[0] + track.span_count()]
