@@ -19,19 +19,24 @@ main { display: flex; height: 100dvh; max-width: none; padding: 0; font-size: 14
 .name { --dx: 1.2em; --dy: -2.3em; color: #c9d2ea; text-shadow: 0 0 3px black, 0 0 3px black; }
 .hold { --dx: -50%; --dy: 3em; padding: 0 0.6em; border-radius: 1em; color: #201400; background: #ffd470; }
 
-aside { flex: 0 0 min(17rem, 70%); padding: 1.25rem; overflow: auto; background: #0d1019; }
+aside { --gap: 0.75rem; flex: 0 0 min(17rem, 70%); padding: 1.25rem; overflow: auto; background: #0d1019; }
 aside .alert { position: sticky; top: 0; z-index: 1; background: #33250f; }
 h1 { font-size: 1.25rem; }
 .score strong { display: block; font-size: 3.25rem; line-height: 1.1; color: #ffd470; }
-.tools { display: grid; grid-template-columns: repeat(auto-fit, minmax(5rem, 1fr)); gap: 0.4rem; }
+.tools { display: grid; grid-template-columns: repeat(auto-fit, minmax(4.25rem, 1fr)); gap: 0.4rem; }
+.tools button { padding-inline: 0; }
 .tools [aria-pressed="true"] { color: #201400; background: #ffd470; }
-.tools :last-child { grid-column: 1 / -1; }
 .hint { min-height: 3em; }
 dl { display: grid; grid-template-columns: 1fr auto; gap: 0.3rem; font-variant-numeric: tabular-nums; }
 dd { margin: 0; text-align: right; }
 .used { color: #ffd470; }
 .stored { color: #7fd8ff; }
 .heat { color: #ff7a55; }
+
+.trial { --gap: 0.5rem; padding-top: 0.75rem; border-top: 1px solid var(--border); }
+.trial progress { flex: 1; width: 0; min-width: 1.5rem; }
+.trial [role="status"]:empty { display: none; }
+.share strong { font-size: 1.75rem; line-height: 1.1; color: #ffd470; }
 
 @media (orientation: portrait) {
   main { flex-direction: column; }

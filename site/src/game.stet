@@ -22,8 +22,14 @@ pub var history = undo.History<Plan>.new(max_steps: 100)
 live the_town = town.first_plan()
 pub live is_town = @world.railway.plan.is_same_map_as(@the_town)
 
+// A stop moves on the map as it's dragged, but that isn't a change until it's let go.
+pub live finished = Kept {
+  plan: @drag?.before else @world.railway.plan,
+  limit: @world.railway.fleet.limit,
+}
+
 // No event changes the map or the limit without keeping them, or else saying that it couldn't.
-tested claim keeper.trouble is some(:unsaved) or finished() == keeper.kept
+tested claim keeper.trouble is some(:unsaved) or @finished == keeper.kept
 
 live other_tabs = storage.watch(keeper.key, on.outside_change: catch_up())
 
@@ -34,17 +40,12 @@ pub fn choose(chosen: Tool) { @tool = chosen }
 pub fn set_hold_limit(limit: HoldLimit) {
   catch_up()
   @world.set_hold_limit(limit)
-  keeper.keep(finished())
-}
-
-// A stop moves on the map as it's dragged, but that isn't a change until it's let go.
-fn finished() -> Kept {
-  Kept { plan: @drag?.before else @world.railway.plan, limit: @world.railway.fleet.limit }
+  keeper.keep(@finished)
 }
 
 fn finish(plan: Plan) {
   @world.replace_plan(plan)
-  keeper.keep(finished())
+  keeper.keep(@finished)
 }
 
 pub fn press(pointer: Int, point: Vec2) {
@@ -113,7 +114,7 @@ pub fn start_over() {
 // Takes in what another tab has kept. A tab that was frozen isn't told of that, so each change here
 // begins with this too, or it could save an old map over a newer one.
 fn catch_up() {
-  news = keeper.read_news(finished())
+  news = keeper.read_news(@finished)
   if news.limit is some(limit) { @world.set_hold_limit(limit) }
   if news.plan is some(plan) {
     @drag = none

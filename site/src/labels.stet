@@ -1,7 +1,7 @@
 // The words that lie over the map: each stop's name, and what each hold is expected to save.
 import shading { Camera2d, Vec2 }
+import ./figures { Unit }
 import ./game
-import ./panel { kilowatt_hours }
 
 pub view Labels(camera: Camera2d) {
   live names = game.world.railway.plan.stops.map(
@@ -15,7 +15,7 @@ pub view Labels(camera: Camera2d) {
     hold = train.hold else continue
     at = game.world.railway.plan.point_of(game.world.railway.beat_of(train).place)
     <Label camera={camera} at={at} class="hold">
-      "Held {hold.beats / 10} s to save {kilowatt_hours(hold.saving)}"
+      "Held {hold.beats / 10} s to save {Unit.energy.text(hold.saving)}"
     </Label>
   }
 }

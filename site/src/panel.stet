@@ -1,12 +1,9 @@
 // The panel beside the map: the score, the ledger and the controls.
+import ./figures { Unit }
 import ./game
 import ./keeper
 import ./tools { Tool }
-
-// A unit is ten watt-hours, so these figures are exact.
-pub fn kilowatt_hours(units: Int) -> Text { "{units / 100}.{(units % 100).zero_pad(2)} kWh" }
-
-expect kilowatt_hours(1205) == "12.05 kWh"
+import ./trial_panel { TrialPanel }
 
 pub view Panel() {
   live limit = game.world.railway.fleet.limit
@@ -43,6 +40,7 @@ pub view Panel() {
       />
     </label>
     <Accounts/>
+    <TrialPanel/>
     <p class="muted">
       "Gold sparks run to trains, and blue ones to and from flywheels. Joined sections share a tint. Red marks show where energy found no taker."
     </p>
@@ -56,9 +54,9 @@ view Accounts() {
   live ledger = game.world.railway.ledger
 
   <dl>
-    <dt>"Recovered"</dt><dd>{kilowatt_hours(@ledger.recovered)}</dd>
-    <dt class="used">"Used by trains"</dt><dd>{kilowatt_hours(@ledger.used)}</dd>
-    <dt class="stored">"In flywheels"</dt><dd>{kilowatt_hours(@ledger.stored())}</dd>
-    <dt class="heat">"Heat"</dt><dd>{kilowatt_hours(@ledger.heat())}</dd>
+    <dt>"Recovered"</dt><dd>{Unit.energy.text(@ledger.recovered)}</dd>
+    <dt class="used">"Used by trains"</dt><dd>{Unit.energy.text(@ledger.used)}</dd>
+    <dt class="stored">"In flywheels"</dt><dd>{Unit.energy.text(@ledger.stored())}</dd>
+    <dt class="heat">"Heat"</dt><dd>{Unit.energy.text(@ledger.heat())}</dd>
   </dl>
 }

@@ -9,6 +9,10 @@ import ./track { Track }
 
 pub data Kept { plan: Plan, limit: HoldLimit }
 
+pub fn Kept.is_same_as(self, other: Kept) -> Bool {
+  @limit == other.limit and @plan.is_same_map_as(other.plan)
+}
+
 // A plan's parts, before they've been checked.
 data Parts {
   tracks: Map<Line, Track>,

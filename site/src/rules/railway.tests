@@ -1,6 +1,6 @@
 import ./edits { Edit, built_backward, busy_plan, edited }
 import ./place { Line }
-import ./samples { azure, level_track, rose, two_line_plan }
+import ./samples { azure, largest_plan, rose, two_line_plan }
 import ./town
 
 // The sample's timetables happen to match almost perfectly, so this spoils them by shifting stops.
@@ -332,20 +332,6 @@ test "ten minutes in the town come to the owner's figures" {
 }
 
 // ## Speed
-
-// Six lines of the greatest length, joined in the middle, with a flywheel on every other one.
-fn largest_plan() -> Plan {
-  var plan = Plan()
-  for number, line in Line.all {
-    plan.add_line(level_track(160, F32(number * 4)))
-    if number % 2 == 0 { plan.add_flywheel(Place { line, post: 70 }) }
-    if number > 0 {
-      plan.add_cable(Place { line: Line.all[number - 1], post: 80 }, Place { line, post: 80 })
-    }
-  }
-
-  plan
-}
 
 // These two run natively, which is a few times faster than the page. To time the page's own code,
 // run them with --js.

@@ -9,7 +9,11 @@ pub data Tally { scorched: Size = 0, holds: Size = 0, seconds_held: Size = 0 }
 pub data Row { stop: Stop, tally: Tally = Tally {} }
 
 // `tried` is the map and the limit that were played.
-pub type Report { pub readonly tried: Kept, pub readonly ledger: Ledger, pub readonly rows: List<Row> }
+pub type Report {
+  pub readonly tried: Kept,
+  pub readonly ledger: Ledger,
+  pub readonly rows: List<Row>,
+}
 
 pub fn Report.new(take tried: Kept, take ledger: Ledger, rows: [Row]) -> Report {
   Report { tried, ledger, rows: rows.sorted_by(row => (-row.tally.scorched, row.stop.name)) }

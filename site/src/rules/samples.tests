@@ -1,7 +1,7 @@
-// Small networks for the other tests.
+// Networks for the other tests.
 import shading { vec2 }
 import ./network { Network }
-import ./place { Place }
+import ./place { Line, Place }
 import ./plan { Plan }
 import ./track { Track }
 
@@ -26,5 +26,19 @@ pub fn two_line_plan() -> Plan {
   var plan = Plan()
   plan.add_line(level_track(60, 0))
   plan.add_line(level_track(60, 4))
+  plan
+}
+
+// Six lines of the greatest length, joined in the middle, with a flywheel on every other one.
+pub fn largest_plan() -> Plan {
+  var plan = Plan()
+  for number, line in Line.all {
+    plan.add_line(level_track(160, F32(number * 4)))
+    if number % 2 == 0 { plan.add_flywheel(Place { line, post: 70 }) }
+    if number > 0 {
+      plan.add_cable(Place { line: Line.all[number - 1], post: 80 }, Place { line, post: 80 })
+    }
+  }
+
   plan
 }

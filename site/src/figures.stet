@@ -1,0 +1,21 @@
+// How the page writes its figures. Each is a whole number of its last digit, so none is rounded.
+
+// Energy is counted in ten watt-hours, and a share in tenths of a percent.
+pub table Unit | decimals: Int | suffix: Str {
+  energy       | 2             | " kWh"
+  share        | 1             | "%"
+  count        | 0             | ""
+  seconds      | 0             | " s"
+}
+
+pub fn Unit.digits(self, amount: Int) -> Text {
+  if @decimals == 0 { return "{amount}" }
+  one = Int(10).pow(@decimals)
+  "{amount / one}.{(amount % one).zero_pad(@decimals)}"
+}
+
+pub fn Unit.text(self, amount: Int) -> Text { @digits(amount) + @suffix }
+
+expect Unit.energy.text(1205) == "12.05 kWh"
+expect Unit.share.text(590) == "59.0%"
+expect Unit.seconds.text(0) == "0 s"

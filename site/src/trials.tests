@@ -1,0 +1,216 @@
+// Trials and their reports, as the page shows them.
+import shading { Vec2, round, vec2 }
+import test_tabs { BrowserTab, becomes_true, css, open_blank_tab, open_tab, role, wait }
+import ./rules/fleet { HoldLimit }
+import ./rules/place { Line, Place }
+import ./rules/plan { Plan }
+import ./rules/samples { largest_plan, two_line_plan }
+import ./rules/town
+import ./steps { Figures, Gesture, figures, kept_in, open_town, steer }
+import ./world { World }
+
+with test_tabs
+
+const run_button = "Run a trial"
+const cancelled = "The trial was cancelled."
+const changed = "The trial was cancelled, since the map or the limit changed."
+
+// A tab with no GPU is quick, and a trial with no holds is too.
+fn open_map(plan: Plan, limit: HoldLimit = 0) -> BrowserTab {
+  tab = open_blank_tab()
+  tab.store(:local, "map", Kept { plan, limit }.to_text())
+  tab.visit("/")
+  tab
+}
+
+fn is_running(tab: BrowserTab) -> Bool { tab.count(css("progress")) == 1 }
+
+fn finish_trial(tab: BrowserTab) {
+  expect is_running(tab)
+  expect becomes_true(5s, () => not is_running(tab))
+}
+
+fn run_trial(tab: BrowserTab) {
+  tab.press_in(run_button, "enter")
+  finish_trial(tab)
+}
+
+fn status(tab: BrowserTab) -> Text { tab.texts(css(".trial [role=status]")).join("") }
+fn share(tab: BrowserTab) -> Text { tab.texts(css(".share")).join("") }
+fn totals(tab: BrowserTab) -> List<Text> { tab.texts(css(".totals dd")) }
+
+// Begins a drag with the keyboard, whose cursor starts in the middle of the town.
+fn begin_drag(tab: BrowserTab, edit cursor: Vec2, tool: Str, from: Vec2, to: Vec2) {
+  tab.press_in(tool, "enter")
+  tab.focus(css("canvas"))
+  steer(tab, edit cursor, from.map(round))
+  tab.press("space")
+  steer(tab, edit cursor, to.map(round))
+}
+
+fn begin(tab: BrowserTab, edit cursor: Vec2, gesture: Gesture) {
+  begin_drag(tab, edit cursor, gesture.tool.label, gesture.from, gesture.to)
+}
+
+fn make(tab: BrowserTab, edit cursor: Vec2, gesture: Gesture) {
+  begin(tab, edit cursor, gesture)
+  tab.press("space")
+}
+
+// ## Running
+
+test "a trial of the town shows its progress, and then its figures" {
+  set_time_limit(240s)
+  tab = open_tab("/")
+  expect not is_running(tab) and share(tab) == ""
+  tab.click(run_button)
+  wait(505ms)
+  expect tab.is_disabled(run_button) and tab.is_enabled("Cancel") and share(tab) == ""
+  expect tab.attribute(css("progress"), "value") == "49"
+  finish_trial(tab)
+
+  expect tab.is_enabled(run_button) and status(tab) == "" and share(tab) == "57.9% saved"
+  expect tab.texts(css(".totals dt, .totals dd")) == [
+    "Limit on holds",
+    "3 s",
+    "Recovered",
+    "8757.12 kWh",
+    "Used by trains",
+    "5070.56 kWh",
+    "Left in flywheels",
+    "0.00 kWh",
+    "Scorched",
+    "2918.70 kWh",
+    "Lost in rails and bearings",
+    "767.86 kWh",
+    "Bought from the mains",
+    "5859.74 kWh",
+    "Holds",
+    "332",
+    "Time held",
+    "605 s",
+  ]
+}
+
+test "Cancel ends a trial and leaves the last report, and another can start at once" {
+  set_time_limit(240s)
+  tab = open_map(town.first_plan())
+  run_trial(tab)
+  first = totals(tab)
+  tab.type("Hold limit", "1")
+  tab.click(run_button)
+  wait(100ms)
+  tab.click("Cancel")
+  wait(5s)
+  expect status(tab) == cancelled and totals(tab) == first and not is_running(tab)
+
+  tab.click(run_button)
+  expect status(tab) == "" and tab.attribute(css("progress"), "value") == "0"
+  finish_trial(tab)
+  expect totals(tab)[0].starts_with("1 s")
+}
+
+test "any finished change cancels a trial, in this tab or another" {
+  set_time_limit(240s)
+  (tab, other) = (open_map(town.first_plan()), open_tab("/"))
+  editor = if each(true, false) { tab } else { other }
+  var cursor = vec2(0, 0)
+  for gesture in Gesture.all {
+    expect_cancels(tab, () => make(editor, edit cursor, gesture))
+    expect_cancels(tab, () => editor.click("Undo"))
+  }
+
+  make(editor, edit cursor, :throw_switch)
+  expect_cancels(tab, () => editor.click("Start over"))
+  expect_cancels(tab, () => editor.type("Hold limit", "1"))
+}
+
+fn expect_cancels(tab: BrowserTab, change: fn()) {
+  tab.click(run_button)
+  wait(25ms)
+  expect is_running(tab)
+  change()
+  expect not is_running(tab) and status(tab) == changed
+  wait(2s)
+  expect share(tab) == ""
+}
+
+test "a refused edit, or a drag that's in progress or taken back, makes no difference to a trial" {
+  set_time_limit(240s)
+  tab = open_map(town.first_plan())
+  run_trial(tab)
+  undisturbed = totals(tab)
+
+  // The next trial starts while a stop is on the move.
+  tab.reload()
+  var cursor = vec2(0, 0)
+  begin(tab, edit cursor, :shift_stop)
+  tab.fire_event(run_button, "click")
+  for gesture in Gesture.all {
+    begin(tab, edit cursor, gesture)
+    wait(20ms)
+    tab.press("escape")
+  }
+
+  begin_drag(tab, edit cursor, "Line", cursor, cursor)
+  tab.press("space")
+  expect tab.is_visible("That's too short or too long for a line.")
+  finish_trial(tab)
+  expect totals(tab) == undisturbed and status(tab) == ""
+}
+
+test "trials leave play's first ten minutes, its Undo and what's kept just as they'd have been" {
+  set_time_limit(900s)
+  tab = open_town()
+  tab.set_gpu_drawing(false)
+  tab.set_frame_rate(10)
+  for _ in 0..2 {
+    run_trial(tab)
+    expect share(tab).starts_with("57.9%")
+    tab.click(run_button)
+    wait(300ms)
+    tab.click("Cancel")
+  }
+
+  wait(585s)
+  expect figures(tab).recovered < 875712
+  while figures(tab).recovered < 875712 { wait(50ms) }
+  expect figures(tab) == Figures { recovered: 875712, used: 507056, stored: 0, heat: 368656 }
+  expect tab.is_disabled("Undo") and tab.stored_keys(:local).is_empty()
+}
+
+test "on the largest map, play and the tools go on during a trial, until another tab erases a line" {
+  set_time_limit(900s)
+  var plan = largest_plan()
+  tab = open_town()
+  tab.set_gpu_drawing(false)
+  tab.store(:local, "map", Kept { plan, limit: 8 }.to_text())
+  tab.reload()
+  wait(50ms)
+
+  // The page is a frame or two into its 61st beat.
+  var twin = World(plan, 8), cursor = vec2(0, 0)
+  tab.click(run_button)
+  wait(110ms)
+  twin.pass(0.1)
+  expect figures(tab).recovered == twin.railway.ledger.recovered
+
+  begin_drag(tab, edit cursor, "Flywheel", cursor, cursor)
+  tab.press("space")
+  expect tab.is_visible("All three flywheels are in use. Move one, or erase it.")
+  at_first = tab.bounding_boxes(css(".name"))
+  begin_drag(tab, edit cursor, "Shift", vec2(2, 0), vec2(7, 0))
+  expect tab.bounding_boxes(css(".name")) != at_first
+  tab.press("escape")
+  expect is_running(tab)
+
+  for line in Line.all {
+    expect line == :rose or tab.is_enabled(run_button)
+    plan.remove_line(line)
+    tab.store(:local, "map", Kept { plan, limit: 8 }.to_text())
+    expect not is_running(tab) and status(tab) == changed
+  }
+
+  wait(2s)
+  expect tab.is_disabled(run_button) and share(tab) == ""
+}
