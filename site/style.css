@@ -20,13 +20,14 @@ main { display: flex; height: 100dvh; max-width: none; padding: 0; font-size: 14
 .hold { --dx: -50%; --dy: 3em; padding: 0 0.6em; border-radius: 1em; color: #201400; background: #ffd470; }
 
 aside { --gap: 0.75rem; flex: 0 0 min(17rem, 70%); padding: 1.25rem; overflow: auto; background: #0d1019; }
+aside > * { flex: none; }
 aside .alert { position: sticky; top: 0; z-index: 1; background: #33250f; }
 h1 { font-size: 1.25rem; }
 .score strong { display: block; font-size: 3.25rem; line-height: 1.1; color: #ffd470; }
 .tools { display: grid; grid-template-columns: repeat(auto-fit, minmax(4.25rem, 1fr)); gap: 0.4rem; }
 .tools button { padding-inline: 0; }
 .tools [aria-pressed="true"] { color: #201400; background: #ffd470; }
-.hint { min-height: 3em; }
+.hint { min-height: 3lh; }
 dl { display: grid; grid-template-columns: 1fr auto; gap: 0.3rem; font-variant-numeric: tabular-nums; }
 dd { margin: 0; text-align: right; }
 .used { color: #ffd470; }
@@ -37,6 +38,8 @@ dd { margin: 0; text-align: right; }
 .trial progress { flex: 1; width: 0; min-width: 1.5rem; }
 .trial [role="status"]:empty { display: none; }
 .share strong { font-size: 1.75rem; line-height: 1.1; color: #ffd470; }
+.trial table { font-size: 12px; --row-background: #0d1019; }
+.trial :is(th, td) { padding: 0.3rem 0.2rem; white-space: normal; font-size: inherit; }
 
 @media (orientation: portrait) {
   main { flex-direction: column; }

@@ -1,6 +1,7 @@
 // The part of the panel that runs a trial and shows its report.
+import extra/data_table { Query }
 import ./figures { Unit }
-import ./rules/report { Report }
+import ./rules/report { Report, Row }
 import ./trials
 
 pub view TrialPanel() {
@@ -14,14 +15,27 @@ pub view TrialPanel() {
         <button class="ghost" on.click={trials.cancel(:cancelled)}>"Cancel"</button>
       }
     </div>
-    if trials.latest is some(report) { <Share report={report}/> }
     <p role="status">{trials.ending?.message else ""}</p>
-    if trials.latest is some(report) { <Totals report={report}/> }
+    if trials.latest is some(report) {
+      if trials.is_shown { <Share report={report}/> }
+      <div class="row">
+        <button class="small" aria-expanded={trials.is_shown} on.click={trials.hide_or_show()}>
+          if trials.is_shown { "Hide report" } else { "Show report" }
+        </button>
+      </div>
+      if trials.is_shown {
+        <Totals report={report}/>
+        <Stops report={report}/>
+      }
+    }
   </section>
 }
 
 view Share(report: Report) {
-  <p class="share"><strong>{Unit.share.text(report.share_saved())}</strong>" saved"</p>
+  <div class="row">
+    <p class="share"><strong>{Unit.share.text(report.share_saved())}</strong>" saved"</p>
+    if not trials.is_current { <span class="badge warning">"Out of date"</span> }
+  </div>
 }
 
 view Totals(report: Report) {
@@ -33,7 +47,7 @@ view Totals(report: Report) {
 }
 
 table Total    | label: Str                   | unit: Unit {
-  limit        | "Limit on holds"                 | :seconds
+  limit        | "Limit on holds"             | :seconds
   recovered    | "Recovered"                  | :energy
   used         | "Used by trains"             | :energy
   stored       | "Left in flywheels"          | :energy
@@ -56,4 +70,26 @@ fn Total.of(self, report: Report) -> Int {
     :holds => report.total().holds
     :seconds_held => report.total().seconds_held
   }
+}
+
+view Stops(report: Report) {
+  live columns = [
+    data_table.column("stop.name", "Stop", sortable: false),
+    data_table.column("tally.scorched", "Scorched kWh", sortable: false),
+    data_table.column("tally.holds", "Holds", sortable: false),
+    data_table.column("tally.seconds_held", "Seconds held", sortable: false),
+  ]
+  live table = data_table.table(report.rows, row => row.stop.name, @columns, Query {
+    page_size: report.rows.size,
+  })
+
+  <data_table.Table table={@table} label="Stops" cards={false}>
+    view cell(row, field) {
+      match field {
+        "stop.name" => "{row.stop.name}"
+        "tally.scorched" => "{Unit.energy.digits(row.tally.scorched)}"
+        else => "{@table.cell_text(row, field)}"
+      }
+    }
+  </data_table.Table>
 }

@@ -13,11 +13,13 @@ pub table Ending | message: Str {
 }
 
 pub var latest: Report? = none
+pub var is_shown = true
 pub var percent_played = 0
 pub var ending: Ending? = none
 var tried: Kept? = none
 
 pub live can_run = not run.running and not game.finished.plan.stops.is_empty()
+pub live is_current = @latest is some(report) and report.tried.is_same_as(game.finished)
 
 // The trial is played in a worker, so however heavy it is, it takes no time from play.
 pub action run() {
@@ -33,7 +35,7 @@ pub action run() {
   for percent in 1..=100 {
     found = await trial.run((edit it) => it.play_to(trial_beats * percent / 100))
     @percent_played = percent
-    if found is some(report) { @latest = report }
+    if found is some(report) { (@latest, @is_shown) = (report, true) }
   }
 }
 
@@ -47,3 +49,5 @@ task cancel_on_change {
 
   cancel(:changed)
 }
+
+pub fn hide_or_show() { @is_shown = not @is_shown }

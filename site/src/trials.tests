@@ -1,6 +1,7 @@
 // Trials and their reports, as the page shows them.
 import shading { Vec2, round, vec2 }
 import test_tabs { BrowserTab, becomes_true, css, open_blank_tab, open_tab, role, wait }
+import ./rules/edits { built_backward }
 import ./rules/fleet { HoldLimit }
 import ./rules/place { Line, Place }
 import ./rules/plan { Plan }
@@ -37,6 +38,8 @@ fn run_trial(tab: BrowserTab) {
 
 fn status(tab: BrowserTab) -> Text { tab.texts(css(".trial [role=status]")).join("") }
 fn share(tab: BrowserTab) -> Text { tab.texts(css(".share")).join("") }
+fn rows(tab: BrowserTab) -> List<Text> { tab.texts(css(".trial tbody tr")) }
+fn is_out_of_date(tab: BrowserTab) -> Bool { tab.is_visible("Out of date") }
 fn totals(tab: BrowserTab) -> List<Text> { tab.texts(css(".totals dd")) }
 
 // Begins a drag with the keyboard, whose cursor starts in the middle of the town.
@@ -90,6 +93,8 @@ test "a trial of the town shows its progress, and then its figures" {
     "Time held",
     "605 s",
   ]
+  expect rows(tab)[..2] == ["Dynamo 266.51 20 48", "Joule Park 261.34 27 70"]
+  expect rows(tab)[19..] == ["Faraday 19.27 26 72"] and not is_out_of_date(tab)
 }
 
 test "Cancel ends a trial and leaves the last report, and another can start at once" {
@@ -213,4 +218,55 @@ test "on the largest map, play and the tools go on during a trial, until another
 
   wait(2s)
   expect tab.is_disabled(run_button) and share(tab) == ""
+}
+
+// ## The report
+
+test "the largest map has a row for each of its 72 stops" {
+  set_time_limit(240s)
+  tab = open_map(largest_plan())
+  run_trial(tab)
+  expect rows(tab).size == 72
+}
+
+test "a report can be hidden and shown again, and a new one is shown" {
+  set_time_limit(240s)
+  tab = open_map(town.first_plan())
+  run_trial(tab)
+  shown = (share(tab), totals(tab), rows(tab))
+  tab.click("Hide report")
+  expect share(tab) == "" and totals(tab).is_empty() and rows(tab).is_empty()
+  tab.click("Show report")
+  expect (share(tab), totals(tab), rows(tab)) == shown
+
+  tab.click("Hide report")
+  run_trial(tab)
+  expect rows(tab).size == 20
+}
+
+test "a report is out of date just while the finished map or the limit isn't its own" {
+  set_time_limit(240s)
+  (tab, other) = (open_map(town.first_plan()), open_tab("/"))
+  run_trial(tab)
+  editor = if each(true, false) { tab } else { other }
+  var cursor = vec2(0, 0)
+  for gesture in Gesture.all {
+    begin(editor, edit cursor, gesture)
+    expect not is_out_of_date(tab)
+    editor.press("space")
+    expect is_out_of_date(tab)
+    editor.type("Hold limit", "1")
+    editor.click("Undo")
+    expect is_out_of_date(tab)
+    editor.type("Hold limit", "0")
+    expect not is_out_of_date(tab)
+  }
+
+  tab.store(:local, "map", Kept { plan: built_backward(town.first_plan()), limit: 0 }.to_text())
+  expect not is_out_of_date(tab) and rows(tab).size == 20
+
+  // It's this tab's alone, and only until a reload.
+  expect share(other) == ""
+  tab.reload()
+  expect share(tab) == ""
 }

@@ -1,4 +1,5 @@
 // What a trial found, in all and at each stop.
+import fields
 import ./kept { Kept }
 import ./ledger { Ledger }
 import ./plan { Stop }
@@ -7,6 +8,8 @@ import ./plan { Stop }
 pub data Tally { scorched: Size = 0, holds: Size = 0, seconds_held: Size = 0 }
 
 pub data Row { stop: Stop, tally: Tally = Tally {} }
+
+pub Row is fields.Fields
 
 // `tried` is the map and the limit that were played.
 pub type Report {
