@@ -36,8 +36,13 @@ dd { margin: 0; text-align: right; }
 
 .trial { --gap: 0.5rem; padding-top: 0.75rem; border-top: 1px solid var(--border); }
 .trial progress { flex: 1; width: 0; min-width: 1.5rem; }
-.trial [role="status"]:empty { display: none; }
+.trial [role="status"]:not(:empty) { flex: 1 1 7rem; font-size: 12px; line-height: 1.25; }
 .share strong { font-size: 1.75rem; line-height: 1.1; color: #ffd470; }
+.difference { font-size: 12px; color: #9fc4ff; }
+.share .difference { display: inline; font-size: 1rem; font-weight: 600; }
+:is(dd, td) .difference { display: block; line-height: 1.1; }
+.trial .row { --gap: 0.4rem; }
+.trial .small { padding-inline: 0.4rem; }
 .trial table { font-size: 12px; --row-background: #0d1019; }
 .trial :is(th, td) { padding: 0.3rem 0.2rem; white-space: normal; font-size: inherit; }
 

@@ -19,3 +19,12 @@ pub fn Unit.text(self, amount: Int) -> Text { @digits(amount) + @suffix }
 expect Unit.energy.text(1205) == "12.05 kWh"
 expect Unit.share.text(590) == "59.0%"
 expect Unit.seconds.text(0) == "0 s"
+
+pub fn Unit.difference(self, amount: Int, baseline: Int) -> Text {
+  sign = if amount > baseline { "+" } else if amount < baseline { "−" } else { "±" }
+  sign + @digits((amount - baseline).abs())
+}
+
+expect Unit.share.difference(603, 579) == "+2.4"
+expect Unit.energy.difference(100, 105) == "−0.05"
+expect Unit.count.difference(7, 7) == "±0"

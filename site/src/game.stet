@@ -111,6 +111,16 @@ pub fn start_over() {
   finish(@the_town)
 }
 
+// Brings back a map, as one step of Undo unless it's here already, and a limit.
+pub fn restore(wanted: Kept) {
+  catch_up()
+  cancel_any_drag()
+  @world.set_hold_limit(wanted.limit)
+  if @world.railway.plan.is_same_map_as(wanted.plan) { return keeper.keep(@finished) }
+  @history.record(@world.railway.plan)
+  finish(wanted.plan)
+}
+
 // Takes in what another tab has kept. A tab that was frozen isn't told of that, so each change here
 // begins with this too, or it could save an old map over a newer one.
 fn catch_up() {

@@ -14,36 +14,55 @@ pub view TrialPanel() {
         <progress aria-label="Trial" max="100" value={trials.percent_played}></progress>
         <button class="ghost" on.click={trials.cancel(:cancelled)}>"Cancel"</button>
       }
+      <p role="status">{trials.ending?.message else ""}</p>
     </div>
-    <p role="status">{trials.ending?.message else ""}</p>
     if trials.latest is some(report) {
-      if trials.is_shown { <Share report={report}/> }
       <div class="row">
-        <button class="small" aria-expanded={trials.is_shown} on.click={trials.hide_or_show()}>
-          if trials.is_shown { "Hide report" } else { "Show report" }
+        if trials.is_shown { <Share report={report} baseline={trials.compared_with}/> }
+        <button
+          class="small end"
+          aria-label={if trials.is_shown { "Hide report" } else { "Show report" }}
+          on.click={trials.hide_or_show()}
+        >
+          if trials.is_shown { "Hide" } else { "Show report" }
         </button>
       </div>
-      if trials.is_shown {
-        <Totals report={report}/>
-        <Stops report={report}/>
-      }
+      if trials.is_shown { <Details report={report} baseline={trials.compared_with}/> }
     }
   </section>
 }
 
-view Share(report: Report) {
-  <div class="row">
-    <p class="share"><strong>{Unit.share.text(report.share_saved())}</strong>" saved"</p>
-    if not trials.is_current { <span class="badge warning">"Out of date"</span> }
-  </div>
+// In these views, `baseline` is none if the report is the baseline itself.
+view Share(report: Report, baseline: Report?) {
+  <p class="share">
+    <strong>{Unit.share.text(report.share_saved())}</strong>" saved"
+    <Difference unit={:share} amount={report.share_saved()} baseline={baseline?.share_saved()}/>
+  </p>
 }
 
-view Totals(report: Report) {
+view Details(report: Report, baseline: Report?) {
+  <div class="row">
+    <span class="muted">if baseline is none { "This is the baseline" } else { "Against the baseline" }</span>
+    if not trials.is_current { <span class="badge warning">"Out of date"</span> }
+  </div>
+  <div class="row">
+    <button class="small" disabled={baseline is none} on.click={trials.use_as_baseline()}>"Use as baseline"</button>
+    <button class="small" disabled={trials.is_at_baseline} on.click={trials.go_back_to_baseline()}>"Back to baseline"</button>
+  </div>
   <dl class="totals">
     for total in Total.all {
-      <dt>{total.label}</dt><dd>{total.unit.text(total.of(report))}</dd>
+      <dt>{total.label}</dt>
+      <dd>
+        {total.unit.text(total.of(report))}
+        <Difference unit={total.unit} amount={total.of(report)} baseline={baseline.map(other => total.of(other))}/>
+      </dd>
     }
   </dl>
+  <Stops report={report} baseline={baseline}/>
+}
+
+view Difference(unit: Unit, amount: Int, baseline: Int?) {
+  if baseline is some(before) { " " <small class="difference">{unit.difference(amount, before)}</small> }
 }
 
 table Total    | label: Str                   | unit: Unit {
@@ -72,7 +91,7 @@ fn Total.of(self, report: Report) -> Int {
   }
 }
 
-view Stops(report: Report) {
+view Stops(report: Report, baseline: Report?) {
   live columns = [
     data_table.column("stop.name", "Stop", sortable: false),
     data_table.column("tally.scorched", "Scorched kWh", sortable: false),
@@ -85,11 +104,21 @@ view Stops(report: Report) {
 
   <data_table.Table table={@table} label="Stops" cards={false}>
     view cell(row, field) {
+      before = baseline?.tally_for(row.stop)
       match field {
-        "stop.name" => "{row.stop.name}"
-        "tally.scorched" => "{Unit.energy.digits(row.tally.scorched)}"
-        else => "{@table.cell_text(row, field)}"
+        "stop.name" => {
+          {row.stop.name}
+          if baseline is not none and before is none { " " <small class="badge">"new"</small> }
+        }
+        "tally.scorched" => <Cell unit={:energy} amount={row.tally.scorched} baseline={before?.scorched}/>
+        "tally.holds" => <Cell unit={:count} amount={row.tally.holds} baseline={before?.holds}/>
+        else => <Cell unit={:seconds} amount={row.tally.seconds_held} baseline={before?.seconds_held}/>
       }
     }
   </data_table.Table>
+}
+
+view Cell(unit: Unit, amount: Int, baseline: Int?) {
+  {unit.digits(amount)}
+  <Difference unit={unit} amount={amount} baseline={baseline}/>
 }

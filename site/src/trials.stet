@@ -7,17 +7,23 @@ import ./rules/trial { Trial, trial_beats }
 
 // Why the last trial gave no report.
 pub table Ending | message: Str {
-  cancelled      | "The trial was cancelled."
-  changed        | "The trial was cancelled, since the map or the limit changed."
-  unloaded       | "The trial couldn't start. Check your connection, and try again."
+  cancelled      | "Trial cancelled."
+  changed        | "Trial cancelled, since the map or limit changed."
+  unloaded       | "The trial couldn't start. Are you offline?"
 }
 
-pub var latest: Report? = none
+pub var baseline: Report? = none
+
+// This is the latest report, unless that's the baseline.
+var later: Report? = none
 pub var is_shown = true
 pub var percent_played = 0
 pub var ending: Ending? = none
 var tried: Kept? = none
 
+pub live latest = if @later is none { @baseline } else { @later }
+pub live compared_with = if @later is none { none } else { @baseline }
+pub live is_at_baseline = @baseline is some(report) and report.tried.is_same_as(game.finished)
 pub live can_run = not run.running and not game.finished.plan.stops.is_empty()
 pub live is_current = @latest is some(report) and report.tried.is_same_as(game.finished)
 
@@ -35,8 +41,13 @@ pub action run() {
   for percent in 1..=100 {
     found = await trial.run((edit it) => it.play_to(trial_beats * percent / 100))
     @percent_played = percent
-    if found is some(report) { (@latest, @is_shown) = (report, true) }
+    if found is some(report) { add(report) }
   }
+}
+
+fn add(take report: Report) {
+  if @baseline is none { @baseline = report } else { @later = report }
+  @is_shown = true
 }
 
 pub fn cancel(why: Ending) {
@@ -51,3 +62,11 @@ task cancel_on_change {
 }
 
 pub fn hide_or_show() { @is_shown = not @is_shown }
+
+pub fn use_as_baseline() {
+  if @later.take() is some(report) { @baseline = report }
+}
+
+pub fn go_back_to_baseline() {
+  if @baseline is some(report) { game.restore(report.tried) }
+}

@@ -1,11 +1,11 @@
 // Trials and their reports, as the page shows them.
 import shading { Vec2, round, vec2 }
-import test_tabs { BrowserTab, becomes_true, css, open_blank_tab, open_tab, role, wait }
+import test_tabs { BoundingBox, BrowserTab, becomes_true, css, open_blank_tab, open_tab, wait }
 import ./rules/edits { built_backward }
 import ./rules/fleet { HoldLimit }
-import ./rules/place { Line, Place }
+import ./rules/place { Line }
 import ./rules/plan { Plan }
-import ./rules/samples { largest_plan, two_line_plan }
+import ./rules/samples { azure, largest_plan, rose }
 import ./rules/town
 import ./steps { Figures, Gesture, figures, kept_in, open_town, steer }
 import ./world { World }
@@ -13,8 +13,8 @@ import ./world { World }
 with test_tabs
 
 const run_button = "Run a trial"
-const cancelled = "The trial was cancelled."
-const changed = "The trial was cancelled, since the map or the limit changed."
+const cancelled = "Trial cancelled."
+const changed = "Trial cancelled, since the map or limit changed."
 
 // A tab with no GPU is quick, and a trial with no holds is too.
 fn open_map(plan: Plan, limit: HoldLimit = 0) -> BrowserTab {
@@ -38,6 +38,7 @@ fn run_trial(tab: BrowserTab) {
 
 fn status(tab: BrowserTab) -> Text { tab.texts(css(".trial [role=status]")).join("") }
 fn share(tab: BrowserTab) -> Text { tab.texts(css(".share")).join("") }
+fn differences(tab: BrowserTab) -> List<Text> { tab.texts(css(".difference")) }
 fn rows(tab: BrowserTab) -> List<Text> { tab.texts(css(".trial tbody tr")) }
 fn is_out_of_date(tab: BrowserTab) -> Bool { tab.is_visible("Out of date") }
 fn totals(tab: BrowserTab) -> List<Text> { tab.texts(css(".totals dd")) }
@@ -95,6 +96,7 @@ test "a trial of the town shows its progress, and then its figures" {
   ]
   expect rows(tab)[..2] == ["Dynamo 266.51 20 48", "Joule Park 261.34 27 70"]
   expect rows(tab)[19..] == ["Faraday 19.27 26 72"] and not is_out_of_date(tab)
+  expect differences(tab).is_empty()
 }
 
 test "Cancel ends a trial and leaves the last report, and another can start at once" {
@@ -269,4 +271,168 @@ test "a report is out of date just while the finished map or the limit isn't its
   expect share(other) == ""
   tab.reload()
   expect share(tab) == ""
+}
+
+// ## Comparing
+
+const use_button = "Use as baseline"
+const back_button = "Back to baseline"
+
+fn row_of(tab: BrowserTab, name: Str) -> Text {
+  rows(tab).first_where(row => row.starts_with(name)) else panic("each stop has a row")
+}
+
+test "each report is compared with the first, and Back to baseline brings back its map and limit" {
+  set_time_limit(480s)
+  tab = open_tab("/")
+  var cursor = vec2(0, 0), joined = town.first_plan()
+  joined.throw_switch(rose(41))
+  run_trial(tab)
+  expect tab.is_disabled(use_button) and tab.is_disabled(back_button)
+  first = totals(tab)
+
+  make(tab, edit cursor, :throw_switch)
+  run_trial(tab)
+  expect share(tab) == "60.3% saved +2.4" and not is_out_of_date(tab)
+  expect [0, 1, 4, 6, 7, 8].map(index => totals(tab)[index]) == [
+    "3 s ±0",
+    "8875.84 kWh +118.72",
+    "2685.85 kWh −232.85",
+    "5733.04 kWh −126.70",
+    "286 −46",
+    "439 s −166",
+  ]
+  expect rows(tab)[0] == "Coil Lane 234.64 ±0.00 9 ±0 10 ±0"
+  expect row_of(tab, "Joule Park").starts_with("Joule Park 122.40 −138.94 ")
+
+  tab.type("Hold limit", "0")
+  run_trial(tab)
+  expect share(tab) == "40.7% saved −17.2"
+  expect [0, 3, 7, 8].map(index => totals(tab)[index])
+    == ["0 s −3", "6.98 kWh +6.98", "0 −332", "0 s −605"]
+  expect rows(tab)[0] == "Old Mill 404.80 +212.65 0 −6 0 −10"
+
+  ledger = figures(tab)
+  tab.click(back_button)
+  expect kept_in(tab) == Kept { plan: town.first_plan(), limit: 3 }
+    and tab.value("Hold limit") == "3"
+  expect figures(tab) == ledger and tab.is_disabled(back_button) and is_out_of_date(tab)
+  run_trial(tab)
+  expect totals(tab).map(text => copy text.cut_text(" ±").0) == first
+  expect differences(tab).size == 1 + 9 + 20 * 3
+  expect differences(tab).all(text => text is "±0" | "±0.0" | "±0.00")
+
+  tab.click("Undo")
+  tab.reload()
+  expect kept_in(tab) == Kept { plan: joined, limit: 3 } and tab.value("Hold limit") == "3"
+  expect share(tab) == ""
+}
+
+test "Use as baseline replaces the baseline with the latest report, even one that's out of date" {
+  set_time_limit(240s)
+  tab = open_map(town.first_plan())
+  var cursor = vec2(0, 0)
+  run_trial(tab)
+  make(tab, edit cursor, :throw_switch)
+  joined = kept_in(tab)
+  run_trial(tab)
+  tab.click("Undo")
+  expect tab.is_disabled(back_button) and not differences(tab).is_empty()
+
+  tab.click(use_button)
+  expect share(tab) == "40.7% saved" and differences(tab).is_empty() and tab.is_disabled(use_button)
+  tab.click(back_button)
+  expect kept_in(tab) == joined and not is_out_of_date(tab)
+  run_trial(tab)
+  expect share(tab) == "40.7% saved ±0.0"
+}
+
+test "rows are matched by line and name, and not by place" {
+  set_time_limit(240s)
+  var plan = town.first_plan()
+  tab = open_map(plan)
+  run_trial(tab)
+
+  // Faraday's name goes to a stop on another line, and Copper Row slides to another post.
+  plan.remove_stop(0)
+  plan.add_stop(azure(plan.stop_posts(:azure)[0] + 6))
+  plan.move_stop(0, plan.stops[0].place.post + 1)
+  tab.store(:local, "map", Kept { plan, limit: 0 }.to_text())
+  run_trial(tab)
+  expect rows(tab).filter(row => row.contains(" new ")) == [row_of(tab, "Faraday")]
+  expect differences(tab).size == 1 + 9 + 19 * 3
+}
+
+test "Back to baseline makes no step for a limit alone, and is an edit like any other" {
+  set_time_limit(240s)
+  (tab, other) = (open_map(town.first_plan()), open_tab("/"))
+  at_first = Kept { plan: town.first_plan(), limit: 0 }
+  run_trial(tab)
+  tab.store(:local, "map", Kept { plan: built_backward(at_first.plan), limit: 0 }.to_text())
+  expect tab.is_disabled(back_button)
+  tab.type("Hold limit", "2")
+  tab.click(back_button)
+  expect tab.is_disabled("Undo")
+    and tab.is_disabled(back_button)
+    and other.value("Hold limit") == "0"
+
+  // It cancels a trial, takes back a drag, and is one step that leaves the limit alone.
+  var cursor = vec2(0, 0)
+  make(tab, edit cursor, :erase_line)
+  erased = kept_in(tab)
+  tab.type("Hold limit", "2")
+  tab.click(run_button)
+  begin(tab, edit cursor, :shift_stop)
+  tab.fire_event(back_button, "click")
+  tab.press("escape")
+  expect status(tab) == changed and kept_in(tab) == at_first and other.is_disabled("Start over")
+  tab.click("Undo")
+  expect kept_in(tab) == erased
+}
+
+// ## Layout
+
+test "at 1280 by 720 the button, the share and its difference need no scrolling, even with messages" {
+  set_time_limit(240s)
+  tab = open_map(town.first_plan())
+  tab.resize(1280, 720)
+  for _ in 0..2 { run_trial(tab) }
+  tab.set_storage_full(true)
+  tab.click(run_button)
+  tab.type("Hold limit", "1")
+  expect status(tab) == changed and tab.count(css("aside [role=alert]")) == 1
+  expect tab.bounding_box(css("h1")).y > 0.0
+  for target in [
+    copy run_button,
+    css(".share strong"),
+    css(".share .difference"),
+    css(".trial .warning"),
+  ] {
+    box = tab.bounding_box(target)
+    expect box.y + box.height <= 720.0 and box.x + box.width <= 1280.0
+  }
+}
+
+test "a report fits a phone either way up, and neither covers the map nor moves it" {
+  set_time_limit(240s)
+  tab = open_map(town.first_plan())
+  windows = [(390, 800), (800, 390), (320, 480), (1280, 720)]
+  var maps = List<BoundingBox>()
+  for (width, height) in windows {
+    tab.resize(width, height)
+    maps.push(tab.bounding_box(css("canvas")))
+  }
+
+  run_trial(tab)
+  tab.type("Hold limit", "1")
+  run_trial(tab)
+  for index, window in windows {
+    tab.resize(window.0, window.1)
+    (map, panel) = (tab.bounding_box(css("canvas")), tab.bounding_box(css("aside")))
+    expect map == maps[index] and not map.overlaps(panel)
+    expect not tab.overflows_horizontally(css("html, aside"))
+    for cell in tab.bounding_boxes(css(".trial :is(button, dd, td)")) {
+      expect cell.x >= panel.x and cell.x + cell.width <= panel.x + panel.width
+    }
+  }
 }

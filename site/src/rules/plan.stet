@@ -32,6 +32,11 @@ pub table Refusal   | message: Str {
 
 pub data Stop { place: Place, name: Text }
 
+// From one map to another, a stop is known by its line and its name.
+pub fn Stop.is_namesake_of(self, other: Stop) -> Bool {
+  @place.line == other.place.line and @name == other.name
+}
+
 pub type Plan {
   pub readonly network: Network = Network {},
   pub readonly stops: List<Stop> = [],

@@ -34,3 +34,8 @@ pub fn Report.total(self) -> Tally {
 pub fn Report.share_saved(self) -> Int {
   (@ledger.recovered - @ledger.heat()) * 1000 / @ledger.recovered
 }
+
+// This report's tally for a stop of the same line and name, wherever on the line that stood.
+pub fn Report.tally_for(self, stop: Stop) -> Tally? {
+  @rows.first_where(row => row.stop.is_namesake_of(stop))?.tally
+}
