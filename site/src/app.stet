@@ -9,14 +9,17 @@ import ./game
 import ./labels { Labels }
 import ./panel { Panel }
 import ./scene/shapes { Stroke, stroke }
+import ./scene/discs { discs_for }
 import ./scene/fixtures
 import ./scene/movers
 import ./scene/painter { Extent, camera_for }
 import ./tools
+import ./trials
 
 var screen: HTMLCanvasElement? = none
 var has_gpu: Bool? = none
 var camera = camera_for(Extent.of(game.world.railway.plan), 1.0, 1.0)
+live discs = if trials.on_the_map is some(report) { discs_for(report) } else { [] }
 
 // A browser may take its GPU away, as after a long sleep, and then have none for a while.
 task find_gpu {
@@ -52,8 +55,20 @@ task play {
     graphics.resize_to_display(canvas)
     @camera = camera_for(extent, F64(canvas.width), F64(canvas.height))
     ring = if cursor.is_shown { movers.cursor_ring(cursor.at) } else { [] }
-    painter.paint(canvas, @camera, game.world, strokes, pointer_trail() + ring)
+    painter.paint(
+      canvas,
+      @camera,
+      game.world,
+      strokes,
+      @discs,
+      picking_ring() + pointer_trail() + ring,
+    )
   }
+}
+
+fn picking_ring() -> List<Stroke> {
+  stop = trials.picked_out else return []
+  movers.picking_ring(game.world.railway.plan.point_of(stop.place))
 }
 
 // Shows the line or the cable that's being drawn, or the flywheel that's being dragged.

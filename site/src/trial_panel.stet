@@ -27,7 +27,9 @@ pub view TrialPanel() {
           if trials.is_shown { "Hide" } else { "Show report" }
         </button>
       </div>
-      if trials.is_shown { <Details report={report} baseline={trials.compared_with}/> }
+      if trials.is_shown {
+        <Details report={report} baseline={trials.compared_with}/>
+      }
     }
   </section>
 }
@@ -42,27 +44,42 @@ view Share(report: Report, baseline: Report?) {
 
 view Details(report: Report, baseline: Report?) {
   <div class="row">
-    <span class="muted">if baseline is none { "This is the baseline" } else { "Against the baseline" }</span>
+    <span class="muted">
+      if baseline is none { "This is the baseline" } else { "Against the baseline" }
+    </span>
     if not trials.is_current { <span class="badge warning">"Out of date"</span> }
   </div>
   <div class="row">
-    <button class="small" disabled={baseline is none} on.click={trials.use_as_baseline()}>"Use as baseline"</button>
-    <button class="small" disabled={trials.is_at_baseline} on.click={trials.go_back_to_baseline()}>"Back to baseline"</button>
+    <button class="small" disabled={baseline is none} on.click={trials.use_as_baseline()}>
+      "Use as baseline"
+    </button>
+    <button class="small" disabled={trials.is_at_baseline} on.click={trials.go_back_to_baseline()}>
+      "Back to baseline"
+    </button>
   </div>
   <dl class="totals">
     for total in Total.all {
       <dt>{total.label}</dt>
       <dd>
         {total.unit.text(total.of(report))}
-        <Difference unit={total.unit} amount={total.of(report)} baseline={baseline.map(other => total.of(other))}/>
+        <Difference
+          unit={total.unit}
+          amount={total.of(report)}
+          baseline={baseline.map(other => total.of(other))}
+        />
       </dd>
     }
   </dl>
+  <p class="muted">
+    "A stop's disc shows by its area how much scorched there. Choose a row to find its stop."
+  </p>
   <Stops report={report} baseline={baseline}/>
 }
 
 view Difference(unit: Unit, amount: Int, baseline: Int?) {
-  if baseline is some(before) { " " <small class="difference">{unit.difference(amount, before)}</small> }
+  if baseline is some(before) {
+    " " <small class="difference">{unit.difference(amount, before)}</small>
+  }
 }
 
 table Total    | label: Str                   | unit: Unit {
@@ -107,12 +124,26 @@ view Stops(report: Report, baseline: Report?) {
       before = baseline?.tally_for(row.stop)
       match field {
         "stop.name" => {
-          {row.stop.name}
+          <button
+            class="plain row-link"
+            aria-current={trials.is_chosen(row.stop)}
+            on.click={trials.choose(row.stop)}
+          >
+            {row.stop.name}
+          </button>
           if baseline is not none and before is none { " " <small class="badge">"new"</small> }
         }
-        "tally.scorched" => <Cell unit={:energy} amount={row.tally.scorched} baseline={before?.scorched}/>
+        "tally.scorched" => <Cell
+          unit={:energy}
+          amount={row.tally.scorched}
+          baseline={before?.scorched}
+        />
         "tally.holds" => <Cell unit={:count} amount={row.tally.holds} baseline={before?.holds}/>
-        else => <Cell unit={:seconds} amount={row.tally.seconds_held} baseline={before?.seconds_held}/>
+        else => <Cell
+          unit={:seconds}
+          amount={row.tally.seconds_held}
+          baseline={before?.seconds_held}
+        />
       }
     }
   </data_table.Table>

@@ -2,6 +2,7 @@
 import worker
 import ./game
 import ./rules/kept { Kept }
+import ./rules/plan { Stop }
 import ./rules/report { Report }
 import ./rules/trial { Trial, trial_beats }
 
@@ -17,6 +18,7 @@ pub var baseline: Report? = none
 // This is the latest report, unless that's the baseline.
 var later: Report? = none
 pub var is_shown = true
+var chosen: Stop? = none
 pub var percent_played = 0
 pub var ending: Ending? = none
 var tried: Kept? = none
@@ -26,6 +28,12 @@ pub live compared_with = if @later is none { none } else { @baseline }
 pub live is_at_baseline = @baseline is some(report) and report.tried.is_same_as(game.finished)
 pub live can_run = not run.running and not game.finished.plan.stops.is_empty()
 pub live is_current = @latest is some(report) and report.tried.is_same_as(game.finished)
+pub live on_the_map = if @is_shown and @is_current { @latest } else { none }
+
+// The chosen row's stop, as it now stands on the map.
+pub live picked_out = game.world.railway.plan.stops.first_where(
+  stop => @is_shown and is_chosen(stop) and @latest?.tally_for(stop) is not none
+)
 
 // The trial is played in a worker, so however heavy it is, it takes no time from play.
 pub action run() {
@@ -62,6 +70,12 @@ task cancel_on_change {
 }
 
 pub fn hide_or_show() { @is_shown = not @is_shown }
+
+pub fn is_chosen(stop: Stop) -> Bool { @chosen is some(other) and other.is_namesake_of(stop) }
+
+pub fn choose(stop: Stop) {
+  @chosen = if is_chosen(stop) { none } else { stop }
+}
 
 pub fn use_as_baseline() {
   if @later.take() is some(report) { @baseline = report }

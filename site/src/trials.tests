@@ -1,13 +1,18 @@
 // Trials and their reports, as the page shows them.
-import shading { Vec2, round, vec2 }
-import test_tabs { BoundingBox, BrowserTab, becomes_true, css, open_blank_tab, open_tab, wait }
+import shading { Vec2, direction, round, vec2 }
+import test_tabs {
+  BoundingBox, BrowserTab, becomes_true, css, open_blank_tab, open_tab, role, wait,
+}
 import ./rules/edits { built_backward }
 import ./rules/fleet { HoldLimit }
 import ./rules/place { Line }
 import ./rules/plan { Plan }
 import ./rules/samples { azure, largest_plan, rose }
 import ./rules/town
-import ./steps { Figures, Gesture, figures, kept_in, open_town, steer }
+import ./steps {
+  Figures, Gesture, draw, faraday_stop, figures, kept_in, open_town, pixel_of, shows, steer,
+  use_tool,
+}
 import ./world { World }
 
 with test_tabs
@@ -435,4 +440,123 @@ test "a report fits a phone either way up, and neither covers the map nor moves 
       expect cell.x >= panel.x and cell.x + cell.width <= panel.x + panel.width
     }
   }
+}
+
+// ## On the map
+
+// Whether a disc's rim is at this many spans from a stop, in most directions.
+fn shows_rim(tab: BrowserTab, name: Str, spans: F32) -> Bool {
+  around(name, spans)
+      .count(point => shows(tab, point, (r, g, b) => r > 150 and r > g + 50 and g > b))
+    >= 5
+}
+
+fn shows_ring(tab: BrowserTab, name: Str) -> Bool {
+  around(name, 3.15).all(point => shows(tab, point, (r, g, b) => min(r, min(g, b)) > 220))
+}
+
+fn point_of(name: Str) -> Vec2 {
+  plan = town.first_plan()
+  plan.point_of(
+    (plan.stops.first_where(stop => stop.name == name) else panic("the town has it")).place
+  )
+}
+
+fn around(name: Str, spans: F32) -> List<Vec2> {
+  List.filled_by(6, turn => point_of(name) + direction(F32(turn) + 0.5) * spans)
+}
+
+fn open_tried_town() -> BrowserTab {
+  tab = open_town()
+  tab.set_gpu_drawing(false)
+  tab.set_frame_rate(10)
+  run_trial(tab)
+  tab.set_frame_rate(60)
+  wait(100ms)
+  draw(tab)
+  tab
+}
+
+// At 10 kWh to a square span, 266.51 kWh has a radius of 2.91 spans, 48.23 of 1.24 and 404.80 of
+// 3.59. A rim is just inside that.
+test "discs have one scale, take no clicks, and show only while their report is current and shown" {
+  set_time_limit(480s)
+  tab = open_tried_town()
+  expect shows_rim(tab, "Dynamo", 2.83) and not shows_rim(tab, "Dynamo", 3.1)
+  expect shows_rim(tab, "Lamplight", 1.16) and not shows_rim(tab, "Lamplight", 2.83)
+  for (button, has_discs) in [("Hide report", false), ("Show report", true)] {
+    tab.click(button)
+    draw(tab)
+    expect shows_rim(tab, "Dynamo", 2.83) == has_discs
+  }
+
+  // This is inside Dynamo's disc, and within reach of the switch.
+  use_tool(tab, "Shift", [vec2(3.5, -2)])
+  expect is_out_of_date(tab) and not shows_rim(tab, "Dynamo", 2.83)
+  tab.click("Undo")
+  draw(tab)
+  expect shows_rim(tab, "Dynamo", 2.83)
+
+  tab.set_gpu_drawing(false)
+  tab.type("Hold limit", "0")
+  run_trial(tab)
+  draw(tab)
+  expect shows_rim(tab, "Old Mill", 3.51)
+}
+
+test "a train looks the same on a disc as off it" {
+  set_time_limit(240s)
+  tab = open_tried_town()
+  var twin = World(town.first_plan(), 3)
+  while twin.railway.ledger.recovered < figures(tab).recovered { twin.pass(0.1) }
+
+  // Sparks and embers move between the two pictures, so this train is clear of them.
+  plan = twin.railway.plan
+  glows = twin.scorches.values().filter(mark => mark.ember > 0.05).map(mark => mark.at)
+    + twin.sparks.flat_map(spark => spark.route).map(place => plan.point_of(place))
+  beats = twin.railway.fleet.trains.map(train => twin.railway.beat_of(train))
+  beat = beats.first_where(
+    beat => beat.motion is :standing(left)
+      and 1 < left < 34
+      and glows.all(glow => (glow - plan.point_of(beat.place)).length() > 5)
+  ) else panic("one is standing")
+  car = plan.network.track(beat.place.line).beside(beat.along, F32(beat.direction) * 2.1)
+  (x, y) = pixel_of(car)
+  on_disc = tab.color_at(css("canvas"), x, y)
+  tab.click("Hide report")
+  draw(tab)
+  expect max(on_disc.r, on_disc.g) > 190 and tab.color_at(css("canvas"), x, y) == on_disc
+}
+
+test "choosing a row picks out its stop, by pointer or keyboard, even once the stop has moved" {
+  set_time_limit(480s)
+  tab = open_tried_town()
+  expect not shows_ring(tab, "Dynamo")
+  row = css("tbody tr", showing: "Dynamo")
+  tab.hover(row)
+  tab.click(row)
+  draw(tab)
+  expect shows_ring(tab, "Dynamo") and tab.texts(css("[aria-current=true]")) == ["Dynamo"]
+
+  for key in ["tab", "enter"] { tab.press(key) }
+  draw(tab)
+  expect shows_ring(tab, "Joule Park") and not shows_ring(tab, "Dynamo")
+  tab.press("space")
+  draw(tab)
+  expect not shows_ring(tab, "Joule Park")
+
+  tab.click(role(:button, "Faraday"))
+  use_tool(tab, "Shift", [faraday_stop, faraday_stop + vec2(3, 0)])
+  expect shows(tab, faraday_stop + vec2(3, -3.15), (r, g, b) => min(r, min(g, b)) > 220)
+  tab.click("Undo")
+  draw(tab)
+  expect shows_ring(tab, "Faraday")
+  tab.click("Hide report")
+  draw(tab)
+  expect not shows_ring(tab, "Faraday")
+
+  // A row whose stop has gone picks out nothing.
+  tab.click("Show report")
+  use_tool(tab, "Erase", [vec2(-24, -16)])
+  expect not shows_ring(tab, "Faraday") and rows(tab).size == 20
 }

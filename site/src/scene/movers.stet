@@ -67,6 +67,13 @@ pub fn cursor_ring(at: Vec2) -> List<Stroke> {
   ring.solids
 }
 
+// The stop of a report's chosen row has a thick ring, wider than the cursor or a hold's dial.
+pub fn picking_ring(at: Vec2) -> List<Stroke> {
+  var ring = Movers {}
+  for radius in [F32(3), 3.15, 3.3] { ring.add_dial(at, radius, 1, white * 2) }
+  ring.solids
+}
+
 // An arc that runs clockwise from the top, for this share of a circle.
 fn Movers.add_dial(edit self, at: Vec2, radius: F32, share: F32, color: Rgb) {
   for piece in 0..(share * 36).ceil().to_int_clamped(0, 36) {

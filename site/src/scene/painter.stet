@@ -6,6 +6,7 @@ import shading { Camera2d, Quad, Vec2, black, tanh, transparent, vec2 }
 import ../rules/plan { Plan }
 import ../world { World }
 import ./city
+import ./discs { Disc }
 import ./movers { Movers }
 import ./shapes { Stroke }
 
@@ -19,6 +20,7 @@ pub fn paint(
   camera: Camera2d,
   world: World,
   fixtures: gpu.Buffer<Stroke>,
+  discs: [Disc],
   overlay: List<Stroke>,
 ) {
   var frame = Frame.new(canvas)
@@ -34,6 +36,12 @@ pub fn paint(
       (pixel, scorch) => city.scorch_at(scorch, pixel.position_2d()),
     )
     paint_solids(edit pass, fixtures, pixel_size)
+    pass.draw_quads(
+      gpu.Buffer.of(discs),
+      :alpha,
+      disc => Quad.square(disc.at, disc.radius + pixel_size),
+      (pixel, disc) => disc.color_at(pixel.position_2d(), pixel_size),
+    )
     paint_solids(edit pass, gpu.Buffer.of(movers.solids + overlay), pixel_size)
     pass.draw_quads(
       gpu.Buffer.of(movers.glows),
