@@ -115,8 +115,8 @@ view Stops(report: Report, baseline: Report?) {
     data_table.column("tally.holds", "Holds", sortable: false),
     data_table.column("tally.seconds_held", "Seconds held", sortable: false),
   ]
-  live table = data_table.table(report.rows, row => row.stop.name, @columns, Query {
-    page_size: report.rows.size,
+  live table = data_table.table(report.ranked(), row => row.stop.name, @columns, Query {
+    page_size: report.tried.plan.stops.size,
   })
 
   <data_table.Table table={@table} label="Stops" cards={false}>

@@ -39,6 +39,8 @@ pub live picked_out = game.world.railway.plan.stops.first_where(
 pub action run() {
   skip if running
 
+  claim never uses Storage
+
   kept = copy game.finished
   (@tried, @percent_played, @ending) = (kept, 0, none)
   var trial = await worker.keep(() => Trial(kept)) else {

@@ -1,7 +1,7 @@
 // What's kept from one visit to the next, as text. It may have been damaged, or written by hand.
 import json { Json }
 import ./fleet { HoldLimit }
-import ./lawful { is_lawful }
+import ./lawful { are_same_map, is_lawful }
 import ./network { Cable, Contact, Network }
 import ./place { Line, Place }
 import ./plan { Plan, Stop }
@@ -10,6 +10,8 @@ import ./track { Track }
 pub data Kept { plan: Plan, limit: HoldLimit }
 
 pub fn Kept.is_same_as(self, other: Kept) -> Bool {
+  claim result == (@limit == other.limit and are_same_map(@plan, other.plan))
+
   @limit == other.limit and @plan.is_same_map_as(other.plan)
 }
 

@@ -1,5 +1,6 @@
 // The rules of a map that a Plan's own claims leave out, apart from those about lengths on the
-// ground. Only claims use this, and it shares no code with the plan's checks.
+// ground, and when two maps are the same. Only claims use this, and it shares no code with the
+// plan's checks.
 import ./network { Cable, Contact, Network }
 import ./place { Line, Place }
 import ./plan { Plan, Stop }
@@ -33,6 +34,26 @@ pub spec fn are_lawful_switches(tracks: Map<Line, Track>, switches: Map<Place, C
 pub spec fn are_lawful_cables(tracks: Map<Line, Track>, cables: [Cable]) -> Bool {
   cables.size <= 6
     and every cable in cables { is_post(tracks, cable.from) and is_post(tracks, cable.to) }
+}
+
+// Whether each has just the things that the other has. A cable is the same from either end.
+pub spec fn are_same_map(a: Plan, b: Plan) -> Bool {
+  has_same_stops = every stop: Stop { a.stops.has(stop) == b.stops.has(stop) }
+  has_same_flywheels = every place: Place { a.flywheels.has(place) == b.flywheels.has(place) }
+  has_same_cables = every cable: Cable { has_cable(a, cable) == has_cable(b, cable) }
+  a.network.tracks == b.network.tracks
+    and a.network.switches == b.network.switches
+    and has_same_stops
+    and has_same_flywheels
+    and has_same_cables
+}
+
+spec fn has_cable(plan: Plan, cable: Cable) -> Bool {
+  any laid in plan.network.cables {
+    laid.contact == cable.contact
+      and ((laid.from, laid.to) == (cable.from, cable.to)
+        or (laid.to, laid.from) == (cable.from, cable.to))
+  }
 }
 
 spec fn is_post(tracks: Map<Line, Track>, place: Place) -> Bool {

@@ -1,7 +1,9 @@
 // What a person has built, and the changes that they can make. A change that's refused does
 // nothing.
 import shading { Vec2 }
-import ./lawful { are_lawful_cables, are_lawful_stops, are_lawful_switches, is_lawful }
+import ./lawful {
+  are_lawful_cables, are_lawful_stops, are_lawful_switches, are_same_map, is_lawful,
+}
 import ./names { unused_name }
 import ./network { Cable, Contact, Network }
 import ./place { Line, Place }
@@ -57,6 +59,8 @@ pub fn Plan.point_of(self, place: Place) -> Vec2 { @network.point_of(place) }
 
 // Unlike `==`, this ignores the order in which things were built, and which way a cable was laid.
 pub fn Plan.is_same_map_as(self, other: Plan) -> Bool {
+  claim result == are_same_map(self, other)
+
   @is_part_of(other) and other.is_part_of(self)
 }
 

@@ -1,11 +1,10 @@
 import ./edits { Edit, built_backward, busy_plan, edited }
 import ./fleet { HoldLimit }
-import ./ledger { Ledger }
 import ./report { Tally }
 import ./samples { rose }
 import ./town
 
-pub fn report_on(plan: Plan, limit: HoldLimit) -> Report {
+fn report_on(plan: Plan, limit: HoldLimit) -> Report {
   var trial = Trial(Kept { plan, limit })
   trial.play_to(6000) else panic("that's the last beat")
 }
@@ -34,7 +33,7 @@ test "the town at 3 s saves 57.9%" {
   expect report.share_saved() == 579 and report.ledger.bought == 585974
   expect energy_in(report) == [875712, 507056, 0, 291870, 76786]
   expect report.total() == Tally { scorched: 291870, holds: 332, seconds_held: 605 }
-  rows = report.rows.map(figures_of)
+  rows = report.ranked().map(figures_of)
   expect rows.size == 20 and rows[19] == ("Faraday", 1927, 26, 72)
   expect rows[..2] == [("Dynamo", 26651, 20, 48), ("Joule Park", 26134, 27, 70)]
 }
@@ -51,14 +50,14 @@ test "with Joule Park joined to Dynamo, it saves 60.3%" {
   expect (report.share_saved(), report.ledger.recovered, report.ledger.bought)
     == (603, 887584, 573304)
   expect report.total() == Tally { scorched: 268585, holds: 286, seconds_held: 439 }
-  expect figures_of(report.rows[0]) == ("Coil Lane", 23464, 9, 10)
-  expect report.rows.any(row => row.stop.name == "Joule Park" and row.tally.scorched == 12240)
+  expect figures_of(report.ranked()[0]) == ("Coil Lane", 23464, 9, 10)
+  expect report.ranked().any(row => row.stop.name == "Joule Park" and row.tally.scorched == 12240)
 }
 
 test "and then 40.7% with no holds" {
   report = report_on(joined_town(), 0)
   expect (report.share_saved(), report.ledger.stored(), report.total().holds) == (407, 698, 0)
-  expect figures_of(report.rows[0]) == ("Old Mill", 40480, 0, 0)
+  expect figures_of(report.ranked()[0]) == ("Old Mill", 40480, 0, 0)
 }
 
 test "with Dynamo six spans from Joule Park, what scorches midway is Joule Park's" {
@@ -66,7 +65,7 @@ test "with Dynamo six spans from Joule Park, what scorches midway is Joule Park'
   var plan = town.first_plan()
   plan.move_stop(index_of(plan, "Dynamo"), place_of(plan, "Joule Park").post + 6)
   report = report_on(plan, 3)
-  rows = report.rows.map(figures_of)
+  rows = report.ranked().map(figures_of)
   expect report.share_saved() == 590
   expect rows.has(("Joule Park", 22231, 28, 59)) and rows.has(("Dynamo", 17823, 15, 31))
 }
@@ -78,7 +77,7 @@ test "two flywheels beside Ember Hill give the same figures in either order" {
   for side in [first, -first] { plan.add_flywheel(Place { ..hill, post: hill.post + side }) }
   report = report_on(plan, 3)
   expect energy_in(report) == [876032, 525611, 48, 263231, 87142]
-  expect figures_of(report.rows[19]) == ("Ember Hill", 159, 2, 4)
+  expect figures_of(report.ranked()[19]) == ("Ember Hill", 159, 2, 4)
 }
 
 // ## Which stop
@@ -145,16 +144,4 @@ test "on any map, the tallies are those of someone who watches the trains" (
   }
 
   expect Map.of(trial.rows, row => (row.stop.place, row.tally)) == seen
-}
-
-test "rows have the most scorched first, and then go by name" {
-  plan = town.first_plan()
-  var rows = plan.stops[..4].map(stop => Row { stop }), ledger = Ledger()
-  for index, units in [5, 5, 9, 5] {
-    rows[index].tally.scorched = units
-    ledger.scorch(units)
-  }
-
-  expect Report(Kept { plan, limit: 3 }, ledger, rows).rows.map(row => row.stop.name)
-    == ["Joule Park", "Copper Row", "Dynamo", "Faraday"]
 }

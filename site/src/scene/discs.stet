@@ -9,7 +9,7 @@ const units_per_square_span = 1000
 pub data Disc { at: Vec2, radius: F32 }
 
 pub fn discs_for(report: Report) -> List<Disc> {
-  report.rows.map(row => Disc {
+  report.ranked().map(row => Disc {
     at: report.tried.plan.point_of(row.stop.place),
     radius: (F32(row.tally.scorched) / units_per_square_span / pi).sqrt(),
   })
