@@ -61,14 +61,15 @@ task play {
       game.world,
       strokes,
       @discs,
-      picking_ring() + pointer_trail() + ring,
+      picking_ring(),
+      pointer_trail() + ring,
     )
   }
 }
 
 fn picking_ring() -> List<Stroke> {
   stop = trials.picked_out else return []
-  movers.picking_ring(game.world.railway.plan.point_of(stop.place))
+  movers.picking_ring(game.world.railway.plan, stop.place)
 }
 
 // Shows the line or the cable that's being drawn, or the flywheel that's being dragged.

@@ -560,3 +560,45 @@ test "choosing a row picks out its stop, by pointer or keyboard, even once the s
   use_tool(tab, "Erase", [vec2(-24, -16)])
   expect not shows_ring(tab, "Faraday") and rows(tab).size == 20
 }
+
+fn wait_for_train(tab: BrowserTab, point: Vec2) {
+  var twin = World(town.first_plan(), 3), beats = 0
+  while twin.railway.ledger.recovered < figures(tab).recovered { twin.pass(0.1) }
+  while twin.railway.fleet.trains.all(
+    train => (twin.railway.plan.point_of(twin.railway.beat_of(train).place) - point).length() > 0.5
+  ) {
+    twin.pass(0.1)
+    beats += 1
+    expect beats < 600
+  }
+
+  tab.set_gpu_drawing(false)
+  tab.set_frame_rate(10)
+  wait(100ms * beats)
+  tab.set_frame_rate(60)
+  wait(100ms)
+  draw(tab)
+}
+
+test "the whole of a switch shows over the ring, and so does a train" {
+  set_time_limit(240s)
+  tab = open_tried_town()
+  tab.click(role(:button, "Dynamo"))
+  draw(tab)
+  expect shows_ring(tab, "Dynamo")
+
+  // An open switch has a red rim, and is dark on each side of its blade.
+  switch = town.first_plan().network.track(:rose).point_at(41.5)
+  for turn in 0..12 {
+    expect shows(tab, switch + direction(F32(turn) * 0.52) * 0.79, (r, g, _) => r > g + 60)
+  }
+
+  expect shows(tab, switch + vec2(0.5, 0), (r, _, _) => r < 100)
+
+  // The ring crosses the track here, on the side that has no switch.
+  crossing = point_of("Dynamo") + vec2(3.15, 0)
+  across = List.filled_by(15, step => crossing + vec2(0, F32(step - 7) * 0.1))
+  expect across.all(point => shows(tab, point, (_, g, _) => g > 220))
+  wait_for_train(tab, crossing)
+  expect across.any(point => shows(tab, point, (_, g, _) => g < 180))
+}

@@ -15,16 +15,29 @@ pub fn strokes(plan: Plan) -> List<Stroke> {
   for cable in plan.network.cables {
     (from, to) = (plan.point_of(cable.from), plan.point_of(cable.to))
     all.extend([stroke(from, to, 0.22, ink), stroke(from, to, 0.09, copper)])
+  }
+
+  all + switches_and_stops(plan, _ => true)
+}
+
+// `is_wanted` is asked about the middle of each.
+pub fn switches_and_stops(plan: Plan, is_wanted: fn(Vec2) -> Bool) -> List<Stroke> {
+  var all = List<Stroke>()
+  for cable in plan.network.cables {
+    (from, to) = (plan.point_of(cable.from), plan.point_of(cable.to))
+    if not is_wanted(from.mix(to, 0.5)) { continue }
     add_switch(edit all, from.mix(to, 0.5), (to - from).normalize_or_zero(), cable.contact)
   }
 
   for span, contact in plan.network.switches {
     (track, along) = (plan.network.track(span.line), F32(span.post) + 0.5)
+    if not is_wanted(track.point_at(along)) { continue }
     add_switch(edit all, track.point_at(along), track.heading_at(along), contact)
   }
 
   for stop in plan.stops {
     (track, along) = (plan.network.track(stop.place.line), F32(stop.place.post))
+    if not is_wanted(track.point_at(along)) { continue }
     (left, right) = (track.beside(along, -2), track.beside(along, 2))
     all.extend([stroke(left, right, 0.68, ink), stroke(left, right, 0.5, rgb(1.3, 1.3, 1.3))])
   }

@@ -67,11 +67,13 @@ pub fn cursor_ring(at: Vec2) -> List<Stroke> {
   ring.solids
 }
 
-// The stop of a report's chosen row has a thick ring, wider than the cursor or a hold's dial.
-pub fn picking_ring(at: Vec2) -> List<Stroke> {
+// The stop of a report's chosen row has a thick ring, wider than the cursor or a hold's dial. The
+// switches and stops that it reaches are drawn again, over it.
+pub fn picking_ring(plan: Plan, place: Place) -> List<Stroke> {
+  at = plan.point_of(place)
   var ring = Movers {}
   for radius in [F32(3), 3.15, 3.3] { ring.add_dial(at, radius, 1, white * 2) }
-  ring.solids
+  ring.solids + fixtures.switches_and_stops(plan, point => 1.55 < (point - at).length() < 4.75)
 }
 
 // An arc that runs clockwise from the top, for this share of a circle.

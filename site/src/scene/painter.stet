@@ -21,6 +21,7 @@ pub fn paint(
   world: World,
   fixtures: gpu.Buffer<Stroke>,
   discs: [Disc],
+  picking_ring: List<Stroke>,
   overlay: List<Stroke>,
 ) {
   var frame = Frame.new(canvas)
@@ -42,7 +43,7 @@ pub fn paint(
       disc => Quad.square(disc.at, disc.radius + pixel_size),
       (pixel, disc) => disc.color_at(pixel.position_2d(), pixel_size),
     )
-    paint_solids(edit pass, gpu.Buffer.of(movers.solids + overlay), pixel_size)
+    paint_solids(edit pass, gpu.Buffer.of(picking_ring + movers.solids + overlay), pixel_size)
     pass.draw_quads(
       gpu.Buffer.of(movers.glows),
       :add,
