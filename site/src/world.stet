@@ -2,6 +2,7 @@
 import shading { Vec2 }
 import ./rules/dispatch { Flow }
 import ./rules/fleet { HoldLimit, is_fair_to_all }
+import ./rules/meter { Meter }
 import ./rules/place { Place }
 import ./rules/plan { Plan }
 import ./rules/railway { Railway }
@@ -18,9 +19,10 @@ pub data Spark { route: List<Place>, hops: F32 = 0, units: Int, is_for_flywheel:
 pub data Scorch { at: Vec2, soot: F32 = 0, ember: F32 = 0 }
 
 // `fraction` is how much of the current beat has passed. `history` has the energy recovered and
-// the heat, as they stood at each recent beat.
+// the heat, as they stood at each recent beat. `meter` has the panel's figures.
 pub type World {
   pub readonly railway: Railway,
+  pub readonly meter: Meter,
   pub readonly sparks: List<Spark> = [],
   pub readonly scorches: Map<Place, Scorch> = Map(),
   pub readonly fraction: F32 = 0,
@@ -36,10 +38,13 @@ pub type World {
 pub fn World.new(take plan: Plan, limit: HoldLimit) -> World {
   claim identical(result.railway.plan, plan) and result.railway.fleet.limit == limit
 
-  var world = World { railway: Railway(plan, limit) }
+  railway = Railway(plan, limit)
+  var world = World { meter: Meter(railway.ledger), railway }
   for _ in 0..60 { world.pass(0.1) }
   world
 }
+
+pub fn World.reset_meter(edit self) { @meter = Meter(@railway.ledger) }
 
 pub fn World.set_hold_limit(edit self, limit: HoldLimit) {
   claim @railway.fleet.limit == limit
@@ -66,6 +71,10 @@ pub fn World.replan(edit self, plan: Plan) {
   if plan == @railway.plan { return }
   @sparks.retain(spark => is_unbroken(plan, spark.route))
   @scorches.retain((place, _) => plan.network.tracks.has(place.line))
+  for place in @railway.plan.flywheels {
+    if not plan.flywheels.has(place) { @meter.stop_flywheel(place) }
+  }
+
   @railway.replan(plan)
 }
 
@@ -124,6 +133,7 @@ fn World.beat(edit self) {
   if @history.size > remembered_beats { _ = @history.remove(0) }
 
   outcome = @railway.step()
+  @meter.count_beat(outcome, @railway.plan.flywheels)
   @add_sparks(outcome.handed_over, false)
   @add_sparks(outcome.stored + outcome.released, true)
   for _, edit scorch in @scorches {

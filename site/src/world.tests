@@ -1,5 +1,6 @@
 import ./rules/dispatch { Outcome }
 import ./rules/edits { Edit, busy_plan, edited }
+import ./rules/ledger { Ledger }
 import ./rules/network { Network }
 import ./rules/samples { azure, level_track, rose }
 import ./rules/sketch
@@ -152,4 +153,76 @@ test "from any map, the town comes back with its 22 trains" (changes: [Edit; 8])
   world.replace_plan(town.first_plan())
   world.pass(1)
   expect world.railway.plan == town.first_plan() and world.railway.fleet.trains.size == 22
+}
+
+// ## The meter
+
+fn figures_of(ledger: Ledger) -> [Int; 4] {
+  [ledger.recovered, ledger.used, ledger.stored(), ledger.heat()]
+}
+
+fn play(edit world: World, beats: Int) {
+  for _ in 0..beats { world.pass(0.1) }
+}
+
+test "a reset lets no held train go, and the railway runs on as it would have" {
+  set_time_limit(120s)
+  var world = World(town.first_plan(), 3)
+  play(edit world, 1140)
+  expect world.railway.fleet.trains.count(train => train.hold is not none) == 2
+  var twin = copy world
+  world.reset_meter()
+  for _ in 0..300 {
+    play(edit world, 1)
+    play(edit twin, 1)
+    expect world.railway.fleet == twin.railway.fleet
+  }
+
+  expect world == World { ..twin, meter: world.meter }
+  expect figures_of(world.meter.ledger) == [42472, 25082, 0, 17390] and world.meter.beats == 300
+}
+
+type Beats = Int where 0 <= it <= 25
+type Doing = reset | change(Edit) | move_flywheel(u8) | start_over | set_limit(HoldLimit)
+
+fn World.take_turn(edit self, doing: Doing) {
+  match doing {
+    :reset => @reset_meter()
+    :change(change) => @replace_plan(edited(@railway.plan, change))
+    :move_flywheel(to) => @replace_plan(edited(@railway.plan, :move_flywheel(0, to)))
+    :start_over => @replace_plan(busy_plan())
+    :set_limit(limit) => @set_hold_limit(limit)
+  }
+}
+
+test "through any resets and edits, the meter is the ledger's gain, less only the earlier charge" (
+  turns: [(Doing, Beats); 10],
+) {
+  set_time_limit(120s)
+  var world = World(busy_plan(), 3), never_reset = World(busy_plan(), 3)
+  var at_reset = Ledger(), beats = 60
+  for (doing, then) in turns {
+    world.take_turn(doing)
+    if doing == :reset {
+      (at_reset, beats) = (world.railway.ledger, 0)
+      expect figures_of(world.meter.ledger) == [0, 0, 0, 0]
+    } else {
+      never_reset.take_turn(doing)
+    }
+
+    play(edit world, then)
+    play(edit never_reset, then)
+    beats += then
+    expect world == World { ..never_reset, meter: world.meter } and world.meter.beats == beats
+    expect figures_of(never_reset.meter.ledger) == figures_of(world.railway.ledger)
+
+    (counted, whole) = (world.meter.ledger, world.railway.ledger)
+    left_out = [
+      whole.used - at_reset.used - counted.used,
+      whole.stored() - counted.stored(),
+      whole.heat() - at_reset.heat() - counted.heat(),
+    ]
+    expect counted.recovered == whole.recovered - at_reset.recovered
+    expect left_out.all(units => units >= 0) and left_out.sum() == at_reset.stored()
+  }
 }

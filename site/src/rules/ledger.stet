@@ -9,6 +9,14 @@ pub type Charge = Int where 0 <= it <= flywheel_capacity
 // Energy on its way somewhere. The part that doesn't arrive warms the rails.
 pub data Parcel { sent: Size, arrived: Size } where arrived <= sent
 
+// Some of what was sent, with its share of what arrived, rounded down.
+pub fn Parcel.part(self, sent: Size) -> Parcel {
+  require sent <= @sent
+
+  if sent == @sent { return self }
+  Parcel { sent, arrived: @arrived * sent / @sent }
+}
+
 // There are two kinds of heat: `scorched` is what nothing took, and `lost` went in rails and
 // bearings. `bought` is what trains drew from the city's mains, and so was never recovered.
 pub type Ledger {
