@@ -19,7 +19,7 @@ main { display: flex; height: 100dvh; max-width: none; padding: 0; font-size: 14
 .name { --dx: 1.2em; --dy: -2.3em; color: #c9d2ea; text-shadow: 0 0 3px black, 0 0 3px black; }
 .hold { --dx: -50%; --dy: 3em; padding: 0 0.6em; border-radius: 1em; color: #201400; background: #ffd470; }
 
-aside { --gap: 0.75rem; flex: 0 0 min(17rem, 70%); padding: 1.25rem; overflow: auto; background: #0d1019; }
+aside { --gap: 0.5rem; flex: 0 0 min(17rem, 70%); padding: 0.75rem 1.25rem; overflow: auto; background: #0d1019; }
 aside > * { flex: none; }
 aside .alert { position: sticky; top: 0; z-index: 1; background: #33250f; }
 h1 { font-size: 1.25rem; }
@@ -34,7 +34,12 @@ dd { margin: 0; text-align: right; }
 .stored { color: #7fd8ff; }
 .heat { color: #ff7a55; }
 
-.trial { --gap: 0.5rem; padding-top: 0.75rem; border-top: 1px solid var(--border); }
+/* The row has room for two lines, so nothing moves when the words change. */
+.meter { display: flex; align-items: center; gap: 0.4rem; min-height: 2lh; line-height: 1.1; }
+.meter p { flex: 1; margin: 0; font-size: 13px; font-variant-numeric: tabular-nums; }
+.meter button { padding-inline: 0.4rem; }
+
+.trial { --gap: 0.5rem; padding-top: 0.5rem; border-top: 1px solid var(--border); }
 .trial progress { flex: 1; width: 0; min-width: 1.5rem; }
 .trial [role="status"]:not(:empty) { flex: 1 1 7rem; font-size: 12px; line-height: 1.25; }
 .share strong { font-size: 1.75rem; line-height: 1.1; color: #ffd470; }

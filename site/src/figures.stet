@@ -1,4 +1,5 @@
 // How the page writes its figures. Each is a whole number of its last digit, so none is rounded.
+import ./rules/timetable { beats_per_second }
 
 // Energy is counted in ten watt-hours, and a share in tenths of a percent.
 pub table Unit | decimals: Int | suffix: Str {
@@ -28,3 +29,14 @@ pub fn Unit.difference(self, amount: Int, baseline: Int) -> Text {
 expect Unit.share.difference(603, 579) == "+2.4"
 expect Unit.energy.difference(100, 105) == "−0.05"
 expect Unit.count.difference(7, 7) == "±0"
+
+// Minutes and whole seconds, rounded down.
+pub fn time_of(beats: Size) -> Text {
+  seconds = beats / beats_per_second
+  "{seconds / 60}:{(seconds % 60).zero_pad(2)}"
+}
+
+expect time_of(9) == "0:00"
+expect time_of(599) == "0:59"
+expect time_of(600) == "1:00"
+expect time_of(36050) == "60:05"

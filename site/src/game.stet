@@ -35,6 +35,8 @@ live other_tabs = storage.watch(keeper.key, on.outside_change: catch_up())
 
 pub fn pass(seconds: F32) { @world.pass(seconds) }
 
+pub fn reset_figures() { @world.reset_meter() }
+
 pub fn choose(chosen: Tool) { @tool = chosen }
 
 pub fn set_hold_limit(limit: HoldLimit) {

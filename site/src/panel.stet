@@ -1,5 +1,5 @@
 // The panel beside the map: the score, the ledger and the controls.
-import ./figures { Unit }
+import ./figures { Unit, time_of }
 import ./game
 import ./keeper
 import ./tools { Tool }
@@ -51,7 +51,12 @@ pub view Panel() {
 }
 
 view Accounts() {
-  live ledger = game.world.railway.ledger
+  live ledger = game.world.meter.ledger
+  live summary = if @ledger.recovered == 0 {
+    "Nothing recovered"
+  } else {
+    "{Unit.share.text(@ledger.share_saved())} saved"
+  }
 
   <dl>
     <dt>"Recovered"</dt><dd>{Unit.energy.text(@ledger.recovered)}</dd>
@@ -59,4 +64,8 @@ view Accounts() {
     <dt class="stored">"In flywheels"</dt><dd>{Unit.energy.text(@ledger.stored())}</dd>
     <dt class="heat">"Heat"</dt><dd>{Unit.energy.text(@ledger.heat())}</dd>
   </dl>
+  <div class="meter">
+    <p>"{@summary} in {time_of(game.world.meter.beats)}"</p>
+    <button class="small" on.click={game.reset_figures()}>"Reset figures"</button>
+  </div>
 }

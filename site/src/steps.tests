@@ -107,6 +107,8 @@ pub fn figures(tab: BrowserTab) -> Figures {
   Figures { recovered: units[0], used: units[1], stored: units[2], heat: units[3] }
 }
 
+pub fn summary(tab: BrowserTab) -> Text { tab.texts(css(".meter p")).join("") }
+
 pub fn kept_in(tab: BrowserTab) -> Kept? {
   Kept.from_text(try tab.stored(:local, "map")) else panic("the page keeps only what it can read")
 }

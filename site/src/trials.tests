@@ -406,7 +406,11 @@ test "at 1280 by 720 the button, the share and its difference need no scrolling,
   tab.click(run_button)
   tab.type("Hold limit", "1")
   expect status(tab) == changed and tab.count(css("aside [role=alert]")) == 1
-  expect tab.bounding_box(css("h1")).y > 0.0
+
+  // The figures' line is at its longest just after a reset, and that moves nothing.
+  button = tab.bounding_box(run_button)
+  tab.click("Reset figures")
+  expect tab.bounding_box(run_button) == button and tab.bounding_box(css("h1")).y > 0.0
   for target in [
     copy run_button,
     css(".share strong"),
@@ -436,7 +440,7 @@ test "a report fits a phone either way up, and neither covers the map nor moves 
     (map, panel) = (tab.bounding_box(css("canvas")), tab.bounding_box(css("aside")))
     expect map == maps[index] and not map.overlaps(panel)
     expect not tab.overflows_horizontally(css("html, aside"))
-    for cell in tab.bounding_boxes(css(".trial :is(button, dd, td)")) {
+    for cell in tab.bounding_boxes(css(".meter > *, .trial :is(button, dd, td)")) {
       expect cell.x >= panel.x and cell.x + cell.width <= panel.x + panel.width
     }
   }

@@ -41,6 +41,15 @@ pub fn Ledger.heat(self) -> Int {
   @scorched + @lost
 }
 
+// The share of the recovered energy that didn't become heat, in whole tenths of a percent.
+pub fn Ledger.share_saved(self) -> Int {
+  spec saved = @used + @stored()
+  claim result * @recovered <= saved * 1000 < (result + 1) * @recovered
+  claim 0 <= result <= 1000
+
+  (@recovered - @heat()) * 1000 / @recovered
+}
+
 pub fn Ledger.charge(self, flywheel: Place) -> Charge { @charges.get(flywheel) else 0 }
 
 // A braking train feeds one that's pulling away.

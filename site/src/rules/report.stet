@@ -61,7 +61,7 @@ pub fn Report.share_saved(self) -> Int {
   spec saved = @ledger.used + @ledger.stored()
   claim result * @ledger.recovered <= saved * 1000 < (result + 1) * @ledger.recovered
 
-  (@ledger.recovered - @ledger.heat()) * 1000 / @ledger.recovered
+  @ledger.share_saved()
 }
 
 // This report's tally for a stop of the same line and name, wherever on the line that stood.
