@@ -66,6 +66,15 @@ view Accounts() {
   </dl>
   <div class="meter">
     <p>"{@summary} in {time_of(game.world.meter.beats)}"</p>
-    <button class="small" on.click={game.reset_figures()}>"Reset figures"</button>
+    // A keyboard's drag would be taken back if the map lost the focus. And while one finger is
+    // dragging, a browser makes no click of another's tap.
+    <button
+      class="small"
+      on.click={game.reset_figures()}
+      on.mousedown={if game.drag is not none { event.prevent_default() }}
+      on.pointerup={if event.touch and game.drag is not none { game.reset_figures() }}
+    >
+      "Reset figures"
+    </button>
   </div>
 }

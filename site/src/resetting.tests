@@ -1,8 +1,9 @@
 // The four figures, their line, and the button that resets them.
-import shading { vec2 }
+import shading { round, vec2 }
 import test_tabs { BrowserTab, css, open_tab, wait }
 import ./steps {
   Figures, by_faraday, click_at, drag_without_letting_go, figures, on_lime, open_town, summary,
+  Gesture, kept_in, pixel_of, steer,
 }
 
 with test_tabs
@@ -101,5 +102,55 @@ test "a flywheel's earlier charge is in no figure, whether it's spent or moved" 
     wait(100ms)
     Figures { recovered, used, stored, heat } = figures(tab)
     expect recovered == used + stored + heat and min(used, min(stored, heat)) >= 0
+  }
+}
+
+// ## During a drag
+
+// The gesture makes a change when it's let go, and that's the only step of Undo.
+fn expect_drag_goes_on(tab: BrowserTab, let_go: fn()) {
+  expect figures(tab) == zeros and tab.is_disabled("Undo")
+  let_go()
+  tab.press_in("Undo", "enter")
+  expect tab.is_disabled("Undo")
+}
+
+test "a click or a tap on the button doesn't end a keyboard's drag" {
+  set_time_limit(240s)
+  tab = open_quick_town()
+  tab.resize(1280, 720)
+  is_tap = each(false, true)
+  var cursor = vec2(0, 0)
+  for gesture in [Gesture.shift_stop, :draw_line] {
+    wait(200ms)
+    tab.press_in(gesture.tool.label, "enter")
+    tab.focus(css("canvas"))
+    steer(tab, edit cursor, gesture.from.map(round))
+    tab.press("space")
+    steer(tab, edit cursor, gesture.to.map(round))
+    if is_tap { tab.tap(reset) } else { tab.click(reset) }
+    expect tab.is_focused(css("canvas"))
+    expect_drag_goes_on(tab, () => tab.press("space"))
+  }
+}
+
+test "a key or a second finger resets the figures during a finger's drag, and doesn't end it" {
+  set_time_limit(240s)
+  tab = open_quick_town()
+  is_key = each(false, true)
+  for gesture in [Gesture.shift_stop, :draw_line] {
+    wait(200ms)
+    tab.press_in(gesture.tool.label, "enter")
+    (from, to) = (pixel_of(gesture.from), pixel_of(gesture.to))
+    tab.finger_down(css("canvas"), from.0, from.1)
+    tab.finger_move(css("canvas"), to.0, to.1)
+    if is_key {
+      tab.press_in(reset, "enter")
+    } else {
+      tab.finger_down(reset, 10.0, 10.0, finger: 2)
+      tab.finger_up(finger: 2)
+    }
+
+    expect_drag_goes_on(tab, () => tab.finger_up())
   }
 }
