@@ -2,8 +2,8 @@
 import shading { round, vec2 }
 import test_tabs { BrowserTab, css, open_tab, wait }
 import ./steps {
-  Figures, by_faraday, click_at, drag_without_letting_go, figures, on_lime, open_town, summary,
-  Gesture, kept_in, pixel_of, steer,
+  Figures, by_faraday, click_at, drag_without_letting_go, figures, on_lime, open_quick_town, play,
+  summary, Gesture, pixel_of, steer,
 }
 
 with test_tabs
@@ -11,21 +11,6 @@ with test_tabs
 const reset = "Reset figures"
 const zeros = Figures { recovered: 0, used: 0, stored: 0, heat: 0 }
 const at_first = Figures { recovered: 8724, used: 4073, stored: 152, heat: 4499 }
-
-// It has a frame for each beat, and draws nothing.
-fn open_quick_town() -> BrowserTab {
-  tab = open_town()
-  tab.set_gpu_drawing(false)
-  tab.set_frame_rate(10)
-  tab
-}
-
-// Plays for about this long, and stops on the first beat at which the line shows this time.
-fn play(tab: BrowserTab, about: Duration, time: Str) {
-  wait(about - 500ms)
-  expect not summary(tab).ends_with(" in {time}")
-  expect test_tabs.becomes_true(1s, () => summary(tab).ends_with(" in {time}"))
-}
 
 fn score(tab: BrowserTab) -> Text { tab.texts(css(".score strong")).join("") }
 

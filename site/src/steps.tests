@@ -1,6 +1,6 @@
 // Ways for the page's tests to use the map, and to read what it shows.
 import shading { Vec2, vec2 }
-import test_tabs { BrowserTab, css, open_blank_tab, wait }
+import test_tabs { BrowserTab, becomes_true, css, open_blank_tab, wait }
 import ./rules/kept { Kept }
 import ./rules/plan { Plan }
 import ./tools { Tool }
@@ -108,6 +108,21 @@ pub fn figures(tab: BrowserTab) -> Figures {
 }
 
 pub fn summary(tab: BrowserTab) -> Text { tab.texts(css(".meter p")).join("") }
+
+// It has a frame for each beat, and draws nothing.
+pub fn open_quick_town() -> BrowserTab {
+  tab = open_town()
+  tab.set_gpu_drawing(false)
+  tab.set_frame_rate(10)
+  tab
+}
+
+// Plays for about this long, and stops on the first beat at which the line shows this time.
+pub fn play(tab: BrowserTab, about: Duration, time: Str) {
+  wait(about - 500ms)
+  expect not summary(tab).ends_with(" in {time}")
+  expect becomes_true(1s, () => summary(tab).ends_with(" in {time}"))
+}
 
 pub fn kept_in(tab: BrowserTab) -> Kept? {
   Kept.from_text(try tab.stored(:local, "map")) else panic("the page keeps only what it can read")

@@ -11,7 +11,7 @@ import ./rules/samples { azure, largest_plan, rose }
 import ./rules/town
 import ./steps {
   Figures, Gesture, draw, faraday_stop, figures, kept_in, open_town, pixel_of, shows, steer,
-  use_tool,
+  use_tool, open_quick_town, play, summary,
 }
 import ./world { World }
 
@@ -173,9 +173,7 @@ test "a refused edit, or a drag that's in progress or taken back, makes no diffe
 
 test "trials leave play's first ten minutes, its Undo and what's kept just as they'd have been" {
   set_time_limit(900s)
-  tab = open_town()
-  tab.set_gpu_drawing(false)
-  tab.set_frame_rate(10)
+  tab = open_quick_town()
   for _ in 0..2 {
     run_trial(tab)
     expect share(tab).starts_with("57.9%")
@@ -395,6 +393,50 @@ test "Back to baseline makes no step for a limit alone, and is an edit like any 
   expect kept_in(tab) == erased
 }
 
+// ## Resetting the figures
+
+test "a reset during a trial changes no report, keeps nothing, and is only this tab's" {
+  set_time_limit(900s)
+  other = open_tab("/")
+  (others_figures, tab) = (figures(other), open_quick_town())
+  play(tab, 293s, "4:59")
+  wait(500ms)
+  tab.click(run_button)
+  expect becomes_true(1s, () => summary(tab).ends_with(" in 5:00"))
+  tab.click("Reset figures")
+  finish_trial(tab)
+  expect share(tab) == "57.9% saved" and totals(tab)[1] == "8757.12 kWh" and not is_out_of_date(tab)
+  expect tab.is_disabled("Undo") and tab.stored_keys(:local).is_empty()
+  expect others_figures.recovered > 0 and figures(other) == others_figures
+
+  tab.click("Hide report")
+  play(tab, 299s, "5:00")
+  expect figures(tab) == Figures { recovered: 438232, used: 255460, stored: 0, heat: 182772 }
+  expect summary(tab) == "58.2% saved in 5:00"
+}
+
+test "a reset before a trial changes no report, and no change resets the figures or undoes that" {
+  set_time_limit(240s)
+  tab = open_quick_town()
+  tab.type("Hold limit", "0")
+  run_trial(tab)
+  tab.click("Reset figures")
+  expect not is_out_of_date(tab)
+  run_trial(tab)
+  expect differences(tab).size == 1 + 9 + 20 * 3
+  expect differences(tab).all(text => text is "±0" | "±0.0" | "±0.00")
+
+  var cursor = vec2(0, 0)
+  counted = (figures(tab), summary(tab))
+  expect counted.0.recovered > 0
+  for index, button in ["Undo", "Start over", back_button] {
+    make(tab, edit cursor, :throw_switch)
+    tab.type("Hold limit", "{index + 1}")
+    tab.click(button)
+    expect (figures(tab), summary(tab)) == counted
+  }
+}
+
 // ## Layout
 
 test "at 1280 by 720 the button, the share and its difference need no scrolling, even with messages" {
@@ -471,9 +513,7 @@ fn around(name: Str, spans: F32) -> List<Vec2> {
 }
 
 fn open_tried_town() -> BrowserTab {
-  tab = open_town()
-  tab.set_gpu_drawing(false)
-  tab.set_frame_rate(10)
+  tab = open_quick_town()
   run_trial(tab)
   tab.set_frame_rate(60)
   wait(100ms)
