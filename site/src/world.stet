@@ -2,10 +2,12 @@
 import shading { Vec2 }
 import ./rules/dispatch { Flow }
 import ./rules/fleet { HoldLimit, is_fair_to_all }
+import ./rules/ledger { Ledger }
 import ./rules/meter { Meter }
 import ./rules/place { Place }
 import ./rules/plan { Plan }
 import ./rules/railway { Railway }
+import ./rules/tallying { stepped }
 import ./rules/timetable { beats_per_second }
 import ./rules/wiring { is_route }
 
@@ -33,10 +35,23 @@ pub type World {
   claim every spark in @sparks {
     spark.route.size > 1 and is_route(@railway.plan.network, spark.route)
   }
+  // Each unit in a flywheel is either in the figures, or was there before the last reset.
+  claim every place: Place { @meter.held_at(place) == @railway.ledger.charge(place) }
+
+// Whether the figures have followed the railway since `before`, with no reset made or taken back.
+spec fn World.has_counted_on(self, before: World) -> Bool {
+  (now, then) = (@railway.ledger, before.railway.ledger)
+  @meter.has_counted(before.meter, now.recovered - then.recovered, now.used - then.used)
+}
 
 // The trains have already been running a while, so the first picture has sparks and marks in it.
 pub fn World.new(take plan: Plan, limit: HoldLimit) -> World {
   claim identical(result.railway.plan, plan) and result.railway.fleet.limit == limit
+
+  // Until the first reset, the figures are the railway's own.
+  claim result.meter.ledger.recovered == result.railway.ledger.recovered
+  claim result.meter.ledger.used == result.railway.ledger.used
+  claim every place: Place { result.meter.earlier_at(place) == 0 }
 
   railway = Railway(plan, limit)
   var world = World { meter: Meter(railway.ledger), railway }
@@ -44,10 +59,16 @@ pub fn World.new(take plan: Plan, limit: HoldLimit) -> World {
   world
 }
 
-pub fn World.reset_meter(edit self) { @meter = Meter(@railway.ledger) }
+pub fn World.reset_meter(edit self) {
+  // The figures and their time start from zero, and nothing else changes.
+  claim @meter.beats == 0 and identical(@meter.ledger, Ledger())
+  claim identical(self, World { ..old self, meter: @meter })
+
+  @meter = Meter(@railway.ledger)
+}
 
 pub fn World.set_hold_limit(edit self, limit: HoldLimit) {
-  claim @railway.fleet.limit == limit
+  claim @railway.fleet.limit == limit and identical(@meter, old @meter)
   claim identical(@railway.plan, old @railway.plan)
     and identical(@railway.ledger, old @railway.ledger)
 
@@ -59,6 +80,7 @@ pub fn World.replan(edit self, plan: Plan) {
   claim @railway.fleet.limit == old @railway.fleet.limit
   claim @railway.ledger.recovered == old @railway.ledger.recovered
   claim @railway.ledger.used == old @railway.ledger.used
+  claim @has_counted_on(old self) and @meter.beats == old @meter.beats
 
   // If the map stays the same then so does everything else, and no held train is let go.
   claim if plan == old @railway.plan {
@@ -71,10 +93,7 @@ pub fn World.replan(edit self, plan: Plan) {
   if plan == @railway.plan { return }
   @sparks.retain(spark => is_unbroken(plan, spark.route))
   @scorches.retain((place, _) => plan.network.tracks.has(place.line))
-  for place in @railway.plan.flywheels {
-    if not plan.flywheels.has(place) { @meter.stop_flywheel(place) }
-  }
-
+  @meter.stop_flywheels(@railway.plan.flywheels.filter(place => not plan.flywheels.has(place)))
   @railway.replan(plan)
 }
 
@@ -83,6 +102,7 @@ pub fn World.replan(edit self, plan: Plan) {
 pub fn World.replace_plan(edit self, plan: Plan) {
   claim plan == @railway.plan or identical(@railway.plan, plan)
   claim @railway.fleet.limit == old @railway.fleet.limit
+  claim @has_counted_on(old self) and @meter.beats == old @meter.beats
 
   // No energy is made or lost. All that can happen is that stored energy becomes heat.
   spec before = old @railway.ledger
@@ -113,6 +133,7 @@ fn is_unbroken(plan: Plan, route: [Place]) -> Bool {
 pub fn World.pass(edit self, seconds: F32) {
   claim identical(@railway.plan, old @railway.plan)
     and @railway.fleet.limit == old @railway.fleet.limit
+  claim @has_counted_on(old self)
 
   @time = shading.modulo(@time + seconds, 600)
   for edit spark in @sparks { spark.hops += seconds * spark_hops_per_second }
@@ -128,6 +149,10 @@ fn World.beat(edit self) {
   claim @railway.ledger.recovered == old @railway.ledger.recovered + @railway.recovering()
   claim identical(@railway.plan, old @railway.plan)
     and is_fair_to_all(old @railway.fleet, @railway.fleet)
+  claim @has_counted_on(old self) and @meter.beats == old @meter.beats + 1
+
+  // What the railway does next depends on the railway alone, so no reset can change it.
+  claim stepped(old @railway) is some(next) and identical(@railway, next.0)
 
   @history.push((@railway.ledger.recovered, @railway.ledger.heat()))
   if @history.size > remembered_beats { _ = @history.remove(0) }
@@ -151,7 +176,7 @@ fn World.beat(edit self) {
 }
 
 fn World.add_sparks(edit self, flows: [Flow], is_for_flywheel: Bool) {
-  claim identical(@railway, old @railway)
+  claim identical(@railway, old @railway) and identical(@meter, old @meter)
 
   for flow in flows {
     route = @railway.wiring.route(flow.from, flow.to) else panic("every flow has a route")

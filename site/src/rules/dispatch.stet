@@ -27,6 +27,11 @@ pub data Outcome {
 
 pub spec fn total(loads: [Load]) -> Int { loads.sum(load => load.units) }
 
+// All that braking trains gave up, wherever it went.
+pub spec fn given_up(outcome: Outcome) -> Int {
+  sent(outcome.handed_over) + sent(outcome.stored) + total(outcome.unclaimed)
+}
+
 pub spec fn are_connected(wiring: Wiring, flows: [Flow]) -> Bool {
   every flow in flows { wiring.distance(flow.from, flow.to) is not none }
 }
@@ -40,6 +45,7 @@ pub fn share(
 ) -> Outcome {
   // All that the braking trains made goes in the ledger, and every train gets just what it needs.
   claim ledger.recovered == old ledger.recovered + total(braking)
+  claim given_up(result) == total(braking)
   claim ledger.used + ledger.bought == old ledger.used + old ledger.bought + total(pulling)
 
   // Energy counts as used only if a flow delivered it, and flows stay in connected sections.
@@ -110,14 +116,14 @@ spec fn grew_by(after: Ledger, before: Ledger, recovered: Int, used: Int) -> Boo
     and after.scorched == before.scorched
 }
 
-fn enter_handed_over(edit ledger: Ledger, flows: [Flow]) {
+pub fn enter_handed_over(edit ledger: Ledger, flows: [Flow]) {
   claim grew_by(ledger, old ledger, sent(flows), arrived(flows))
   claim every place: Place { ledger.charge(place) == (old ledger).charge(place) }
 
   for flow in flows { ledger.hand_over(flow.parcel) }
 }
 
-fn enter_stored(edit ledger: Ledger, flows: [Flow]) {
+pub fn enter_stored(edit ledger: Ledger, flows: [Flow]) {
   claim grew_by(ledger, old ledger, sent(flows), 0)
   claim every place: Place {
     ledger.charge(place) == (old ledger).charge(place) + arrived_at(flows, place)
@@ -152,7 +158,7 @@ fn at_flywheel(place: Place, units: Size) -> Load {
 }
 
 spec fn sent(flows: [Flow]) -> Int { flows.sum(flow => flow.parcel.sent) }
-spec fn arrived(flows: [Flow]) -> Int { flows.sum(flow => flow.parcel.arrived) }
+pub spec fn arrived(flows: [Flow]) -> Int { flows.sum(flow => flow.parcel.arrived) }
 
 // Moves as much as it can from givers to takers, over the shortest distances first.
 fn send(wiring: Wiring, edit givers: List<Load>, edit takers: List<Load>) -> List<Flow> {

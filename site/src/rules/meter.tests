@@ -49,7 +49,7 @@ test "charge from before a reset leaves first, and is in no figure" {
 
 test "a flywheel that's stopped sheds only its counted charge as heat" {
   var meter = charged_meter()
-  meter.stop_flywheel(wheels[0])
+  meter.stop_flywheels([wheels[0]])
   expect meter.figures() == (40, 0, 18, 22) and meter.earlier_at(wheels[0]) == 0
 }
 

@@ -138,6 +138,7 @@ pub fn Railway.step(edit self) -> ignorable Outcome {
   // The ledger gets just what the trains recover in this beat, and each gets just what it needs.
   spec before = old @ledger
   claim @ledger.recovered == before.recovered + @recovering()
+  claim dispatch.given_up(result) == @recovering()
   claim @ledger.used + @ledger.bought
     == before.used + before.bought + needed(@timetables, @fleet.trains, 0, none)
 

@@ -19,7 +19,7 @@ pub spec fn played(tried: Kept, beats: Int) -> Railway? {
 // To a proof, these two are none if the railway doesn't return.
 fn started(tried: Kept) -> Railway? { Railway(tried.plan, tried.limit) }
 
-fn stepped(take railway: Railway) -> (Railway, Outcome)? {
+pub fn stepped(take railway: Railway) -> (Railway, Outcome)? {
   outcome = railway.step()
   (railway, outcome)
 }
