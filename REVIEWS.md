@@ -34,3 +34,37 @@ I saw each of these, and README.md allows it or doesn't rule it out.
 - **The keyboard alone can't reset the figures during its own drag.** Tabbing to the button takes the drag back, though the ticket says that a reset works at any time and doesn't end a drag.
 - **A trial can rank two limits the wrong way round for longer play.** The town saves 57.9% at 3 s and 57.6% at 4 s in a trial, but 58.4% and 58.7% in an hour.
 - **A refusal's toast covers Run a trial** while it shows, at 1032 by 560. At 1280 by 720 it takes three of them.
+
+## 2027-01-09, a second review, of f0e52a4
+I read the code that runs, and drove the built page in Chromium where the first review hadn't: two lines in one place, touch, and faults of the browser. Touch and phones were emulated, and the GPU was in software. The code is as it was, so the first review's two bugs are still open.
+
+These went right:
+- Trials of 40 random maps, built with the tools, at every limit, and half of them after a reload. Every total and row matched a plain model in JavaScript. I wrote that after reading the code, so it would share a mistaken rule.
+- Taps, drags, long presses and cancelled touches. A phone that's turned during a drag, a drag that leaves the window, and a right click during one.
+- A crash of the GPU's process, a frozen tab, Back to a cached page after another tab's edit, and a browser that forbids storage.
+- A trial whose worker can't be fetched, and another once it can. Thirty cancelled trials left no worker behind.
+- The report on phones either way up, and at 1280 by 720 with a touch screen's larger buttons.
+- On six rings of 153 spans, each step of a stop's drag showed within 140 ms. A scribble of 3,000 points was refused in 0.2 s.
+
+### Bugs
+Both start from the town, in a window of 1032 by 560, where a span is ten pixels. Points are pixels from the map's top left corner. Neither needs a track that lies on itself.
+
+**1. Where two lines cross or share a stretch, the tools often take the hidden one. So Erase removes the wrong line.**
+- Input: with Erase, click (360, 260), the very middle of the crossing where Azure passes over Rose. By keyboard, that's Left, Left, Up, Up and Enter.
+- Right answer: Azure is erased. README.md says that where two things are at one point, every tool takes the one that's drawn on top.
+- What it did: it erased Rose, and left Azure. Undo brings it back.
+- It's worse along a shared stretch. With Line, drag from (160, 440) to (600, 440), so that Violet hides the bottom of the Lime ring. Erase at (380, 440) takes Violet, but at (383, 440) it takes the whole Lime ring, with its eight stops and four switches. Of the 81 pixels from (340, 440) to (420, 440), 40 erase Lime.
+- The other tools do it too, where it's harder to notice. At (382, 440), Stop, Switch and Flywheel each build on Lime, though only Violet shows there. And Violet's Gasworks covers Lime's Amber Quay, which is under a pixel away: at (313, 440), on Gasworks, Shift drags Amber Quay and Erase removes it.
+
+**2. On a shared stretch, the line on top can be shown in the hidden line's tint.**
+- Input: draw Violet as above. With Cable, drag from (160, 440) to (120, 400), which joins it to Azure.
+- Right answer: Violet has no switch, so it has one tint from end to end, as it did before the cable. The panel and README.md say that joined sections share a tint.
+- What it did: Violet is purple at both ends, but blue for about 20 spans in the middle, which is the tint of the Lime section under it. So Violet looks cut in two places, and its middle looks joined to Lime. It's neither. The proved rule is about the tints that are given, and this is in what's drawn.
+
+### For the owner to decide
+I saw each of these, and README.md allows it or doesn't rule it out.
+- **A double click with Erase on a stop takes its whole line.** At Amber Quay, the first click erases the stop and the second the Lime ring. Pressing on the stop and sliding four spans along the track before letting go erases the ring too.
+- **Scrolling the panel by touch can change the hold limit.** At 390 by 800, a swipe upward that began on the slider scrolled the panel, but also set the limit from 3 s to 7 s. That was kept, it cancelled the running trial, and Undo doesn't cover it.
+- **A circle that overshoots its start looks like a ring, and isn't one.** Draw one of radius 100 about (380, 280), clockwise from (480, 280), and go on for 24 degrees past the start. It's a line whose two end stops lie on each other. No train or spark crosses the join, and the page says nothing.
+- **On a phone, a hold's label can seem to belong to another stop.** At 390 by 800, Tesla's is about eight spans below Tesla, beyond Tinkers Yard, and lies against Dynamo. It names no stop.
+- **Without WebGPU, the tools still edit the map that can't be seen.** Under "This page needs WebGPU.", a click with Erase removed the Lime ring, and that was kept.
