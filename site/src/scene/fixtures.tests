@@ -4,6 +4,7 @@ import vectors
 import ../rules/sketch
 import ../rules/town
 import ../rules/track { Track, max_posts }
+import ./pictures { Pile, strokes_at }
 import ./tinting { Tint }
 
 // How different two colors look, by their distance in Oklab. About 0.02 is just noticeable.
@@ -147,3 +148,23 @@ fn largest_plan() -> Plan {
 }
 
 test "the largest map's tints are honest" { expect_honest_tints(largest_plan().network) }
+
+test "the tint that shows beside a line's rails is its own, unless a later line is there too" (
+  pile: Pile,
+) {
+  plan = pile.plan()
+  (picture, tints) = (strokes(plan), tinting.tints_of(plan.network))
+  places = plan.network.places()
+  for index, place in places {
+    track = plan.network.track(place.line)
+    if place.post == track.span_count() or plan.network.is_cut(place) { continue }
+    above = places[index..].filter(other => other.line != place.line)
+    for side in [F32(-2.4), 2.4] {
+      point = track.beside(F32(place.post) + 0.5, side)
+      if above.any(other => (plan.point_of(other) - point).length() < 1.1) { continue }
+      shown = strokes_at(picture, point).last() else panic("a track has a band")
+      is_band = Tint.all.any(tint => srgb(tint.hex) == shown.color)
+      if is_band { expect shown.color == srgb(tints[place].hex) }
+    }
+  }
+}
