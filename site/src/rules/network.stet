@@ -50,7 +50,7 @@ fn Cable.leads_from(self, place: Place) -> Place? {
 // Whether the span that begins here has an open switch.
 pub fn Network.is_cut(self, span: Place) -> Bool { @switches.get(span) is some(:open) }
 
-fn Network.post_after(self, place: Place) -> Place? {
+pub fn Network.post_after(self, place: Place) -> Place? {
   track = try @tracks.get(place.line)
   last = track.posts.size - 1
   if 0 <= place.post < last { return Place { ..place, post: place.post + 1 } }

@@ -45,17 +45,21 @@ pub fn switches_and_stops(plan: Plan, is_wanted: fn(Vec2) -> Bool) -> List<Strok
   all
 }
 
-// Each span and closed cable is drawn once, in its section's tint.
+// Each closed cable and uncut span has a band in its section's tint. The cables' lie lowest, and
+// the lines' are in the order of their rails, so the tint that shows is the top line's.
 fn section_bands(network: Network) -> List<Stroke> {
-  var bands = List<Stroke>(), seen = Set<Place>()
-  for place, tint in tinting.tints_of(network) {
-    seen.add(place)
-    for next in network.neighbors(place).filter(other => not seen.has(other)) {
-      bands.push(stroke(network.point_of(place), network.point_of(next), 0.9, srgb(tint.hex)))
+  var joins =
+    network.cables.filter(cable => cable.contact == :closed).map(cable => (cable.from, cable.to))
+  for place in network.places() {
+    if network.post_after(place) is some(next) and not network.is_cut(place) {
+      joins.push((place, next))
     }
   }
 
-  bands
+  tints = tinting.tints_of(network)
+  joins.map(
+    ((from, to)) => stroke(network.point_of(from), network.point_of(to), 0.9, srgb(tints[from].hex))
+  )
 }
 
 fn add_rails(edit all: List<Stroke>, network: Network) {
