@@ -2,7 +2,8 @@
 import shading { Vec2, srgb, vec2 }
 import test_tabs { BrowserTab, css }
 import ./scene/tinting { Tint }
-import ./steps { drag_over, draw, open_town }
+import ./rules/town
+import ./steps { drag_over, draw, map_in, open_town }
 
 with test_tabs
 
@@ -11,6 +12,38 @@ fn open_town_with_violet() -> BrowserTab {
   tab = open_town()
   drag_over(tab, "Line", [(160.0, 440.0), (600.0, 440.0)])
   tab
+}
+
+// ## Tools
+
+test "where Azure passes over Rose, Erase takes Azure, by pointer or keyboard" {
+  set_time_limit(240s)
+  tab = open_town()
+  if each(true, false) {
+    drag_over(tab, "Erase", [(360.0, 260.0)])
+    tab.set_gpu_drawing(false)
+  } else {
+    tab.set_gpu_drawing(false)
+    tab.click("Erase")
+    tab.focus(css("canvas"))
+    for key in ["left", "left", "up", "up", "enter"] { tab.press(key) }
+  }
+
+  left = map_in(tab)
+  expect left.network.tracks.keys() == [:rose, :lime] and left.network.cables.is_empty()
+  expect tab.count(css(".name")) == 14
+  tab.click("Undo")
+  expect map_in(tab) == town.first_plan()
+}
+
+test "Shift drags Gasworks, and not Amber Quay from under it" {
+  set_time_limit(240s)
+  tab = open_town_with_violet()
+  var moved = map_in(tab)
+  gasworks = moved.stops.find_where(stop => stop.name == "Gasworks") else panic("it's Violet's")
+  moved.move_stop(gasworks, moved.stops[gasworks].place.post + 3)
+  drag_over(tab, "Shift", [(313.0, 440.0), (343.0, 440.0)])
+  expect map_in(tab) == moved
 }
 
 // ## Tints
