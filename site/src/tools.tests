@@ -1,7 +1,10 @@
 import shading { vec2 }
+import ./rules/place { Line }
 import ./rules/samples { azure, level_track, rose }
 import ./rules/town
 import ./scene/fixtures
+import ./scene/pictures { Pile, strokes_at }
+import ./scene/shapes { Stroke }
 
 // An offset is up to two spans each way.
 type Tenths = Int where -20 <= it <= 20
@@ -204,5 +207,85 @@ test "Erase takes the stop that shows, even if it's the hidden line's" {
   for (x, name) in [(313, "Gasworks"), (461, "Sprague")] {
     expect after(plan, :erase, [pixel(x, 440)]).0.stops
       == plan.stops.filter(stop => stop.name != name)
+  }
+}
+
+// ## Against the picture
+
+fn shape_of(stroke: Stroke) -> (Vec2, Vec2, F32) { (stroke.from, stroke.to, stroke.radius) }
+
+// What's drawn for these lines' tracks, with nothing standing on them.
+fn bare_tracks(plan: Plan, lines: [Line]) -> List<Stroke> {
+  var bare = Plan()
+  for line in lines { bare.add_line(plan.network.track(line)) }
+  all = fixtures.strokes(bare)
+  all[..all.size - fixtures.switches_and_stops(bare, _ => true).size]
+}
+
+// The line that has the uppermost stroke of track at a point.
+fn line_in_picture(plan: Plan, point: Vec2) -> Line? {
+  lines = plan.network.tracks.keys()
+  top = try strokes_at(bare_tracks(plan, lines), point).last()
+  lines.last_where(line => bare_tracks(plan, [line]).map(shape_of).has(shape_of(top)))
+}
+
+fn places_of_things(plan: Plan) -> List<Place> {
+  plan.stops.map(stop => stop.place)
+    + plan.network.switches.keys()
+    + plan.flywheels
+    + plan.network.cables.map(cable => cable.from)
+}
+
+test "wherever a track shows, the tools build on that line, and Erase takes no other" (
+  pile: Pile,
+  aims: [(u16, (Tenths, Tenths)); 4],
+) {
+  plan = pile.plan()
+  if plan.stops.is_empty() { return }
+  for (number, aim) in aims {
+    place = any_place(plan, number)
+    point = plan.point_of(place) + offset(aim) * 0.47
+    shown = line_in_picture(plan, point) else continue
+    expect place_at(plan, point)?.line == shown
+
+    var changed = [Tool.stop, :switch, :flywheel].map(tool => after(plan, tool, [point]).0)
+    changed.push(after(plan, :cable, [point, plan.point_of(any_place(plan, number / 2))]).0)
+    for flywheel in plan.flywheels {
+      changed.push(after(plan, :hand, [flywheel_center(plan, flywheel), point]).0)
+    }
+
+    for built in changed.flat_map(places_of_things) {
+      expect built.line == shown or places_of_things(plan).has(built)
+    }
+
+    left = after(plan, :erase, [point]).0.network.tracks
+    expect plan.network.tracks.all((line, _) => line == shown or left.has(line))
+  }
+}
+
+test "Erase never takes a line from under a cable" (slant: Slant, aim: (Tenths, Tenths)) {
+  var plan = lines_apart(7)
+  plan.add_line(level_track(60, 1))
+  plan.add_cable(rose(22), azure(22 + slant))
+  point = vec2(22 + F32(slant) / 7, 1) + offset(aim) / 14
+  expect after(plan, :erase, [point]).0.network.tracks == plan.network.tracks
+}
+
+test "where one stop covers another, Shift and Erase take the one that shows" (
+  pile: Pile,
+  aim: (Tenths, Tenths),
+) {
+  var plan = pile.plan()
+  for _ in 0..plan.flywheels.size { plan.remove_flywheel(0) }
+
+  // The stops are drawn last, with two strokes each.
+  picture = fixtures.strokes(plan)
+  stops = picture[picture.size - 2 * plan.stops.size..].chunks(2)
+  for stop in plan.stops {
+    point = plan.point_of(stop.place) + offset(aim) * 0.37
+    is_there = stops.map(strokes => not strokes_at(strokes, point).is_empty())
+    if is_there.count(it => it) < 2 { continue }
+    top = is_there.find_last_where(it => it) else panic("there are two")
+    expect target_at(plan, point) == some(Target.stop(top))
   }
 }
