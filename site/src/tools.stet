@@ -3,6 +3,7 @@ import shading { Vec2 }
 import ./rules/place { Place }
 import ./rules/plan { Plan, Refusal }
 import ./rules/sketch
+import ./scene/fixtures
 import ./scene/movers { flywheel_center }
 
 pub table Tool | label: Str | hint: Str {
@@ -50,7 +51,8 @@ pub fn landing(plan: Plan, from: Vec2, to: Vec2) -> Place? {
   posts = plan.network.places()
   points = posts.map(place => plan.point_of(place))
     + plan.flywheels.map(place => flywheel_center(plan, place))
-  (posts + plan.flywheels)[try nearest(points, to)]
+  index = try nearest(points, to)
+  if index < posts.size { place_at(plan, to) } else { plan.flywheels[index - posts.size] }
 }
 
 // A track that couldn't be read back after a reload isn't drawn.
@@ -85,12 +87,18 @@ pub fn target_at(plan: Plan, point: Vec2) -> Target? {
     targets.push((:flywheel(index), flywheel_center(plan, place)))
   }
 
-  targets[try nearest(targets.map(target => target.1), point)].0
+  target = targets[try nearest(targets.map(it => it.1), point)].0
+
+  // Where one stop covers another, only a flywheel can lie over them.
+  is_on = plan.stops.map(stop => fixtures.stop_outline(plan, stop).covers(point))
+  if is_on.count(it => it) < 2 or target is :flywheel(_) { return target }
+  :stop(try is_on.find_last_where(it => it))
 }
 
-// The cable that passes nearest to a point, unless a track is nearer.
+// The cable that passes nearest to a point, unless a track is nearer and no cable hides it.
 fn cable_at(plan: Plan, point: Vec2) -> Target? {
-  posts = plan.network.places().map(place => plan.point_of(place))
+  is_hidden = plan.network.cables.any(cable => fixtures.cable_outline(plan, cable).covers(point))
+  posts = if is_hidden { [] } else { plan.network.places().map(place => plan.point_of(place)) }
   cables = plan.network.cables.map(
     cable => sketch.nearest_on_segment(point, plan.point_of(cable.from), plan.point_of(cable.to))
   )
@@ -98,8 +106,20 @@ fn cable_at(plan: Plan, point: Vec2) -> Target? {
   if index < posts.size { none } else { :cable(index - posts.size) }
 }
 
+// The nearest place on the line that shows at a point. Beside the tracks, that's the nearest line,
+// unless another hides its near edge.
 fn place_at(plan: Plan, point: Vec2) -> Place? {
   places = plan.network.places()
+  near = try nearest_place(plan, places, point)
+  post = plan.point_of(near)
+  edge = post + (point - post).normalize_or_zero() * (fixtures.band_radius - too_fine_to_see)
+  line = fixtures.line_shown_at(plan.network, point)
+    else fixtures.line_shown_at(plan.network, edge)
+    else near.line
+  nearest_place(plan, places.filter(place => place.line == line), point)
+}
+
+fn nearest_place(plan: Plan, places: [Place], point: Vec2) -> Place? {
   places[try nearest(places.map(place => plan.point_of(place)), point)]
 }
 

@@ -1,20 +1,25 @@
-// The parts of the picture that change only when the plan does.
+// The parts of the picture that change only when the plan does, and which of them shows at a point.
 import shading { Rgb, Vec2, rgb, srgb }
-import ../rules/network { Contact, Network }
-import ../rules/place { Place }
-import ../rules/plan { Plan }
+import ../rules/network { Cable, Contact, Network }
+import ../rules/place { Line, Place }
+import ../rules/plan { Plan, Stop }
+import ../rules/track { Track }
 import ./shapes { Stroke, disc, stroke }
 import ./tinting
 
 pub const ink = rgb(0.004, 0.005, 0.01)
 const copper = rgb(0.8, 0.3, 0.1)
 
+// A track is a band of its section's tint, with a narrower bed for the rails.
+pub const band_radius: F32 = 0.9
+const bed_radius: F32 = 0.52
+
 pub fn strokes(plan: Plan) -> List<Stroke> {
   var all = section_bands(plan.network)
   add_rails(edit all, plan.network)
   for cable in plan.network.cables {
-    (from, to) = (plan.point_of(cable.from), plan.point_of(cable.to))
-    all.extend([stroke(from, to, 0.22, ink), stroke(from, to, 0.09, copper)])
+    outline = cable_outline(plan, cable)
+    all.extend([outline, Stroke { ..outline, radius: 0.09, color: copper }])
   }
 
   all + switches_and_stops(plan, _ => true)
@@ -36,13 +41,38 @@ pub fn switches_and_stops(plan: Plan, is_wanted: fn(Vec2) -> Bool) -> List<Strok
   }
 
   for stop in plan.stops {
-    (track, along) = (plan.network.track(stop.place.line), F32(stop.place.post))
-    if not is_wanted(track.point_at(along)) { continue }
-    (left, right) = (track.beside(along, -2), track.beside(along, 2))
-    all.extend([stroke(left, right, 0.68, ink), stroke(left, right, 0.5, rgb(1.3, 1.3, 1.3))])
+    if not is_wanted(plan.point_of(stop.place)) { continue }
+    outline = stop_outline(plan, stop)
+    all.extend([outline, Stroke { ..outline, radius: 0.5, color: rgb(1.3, 1.3, 1.3) }])
   }
 
   all
+}
+
+pub fn cable_outline(plan: Plan, cable: Cable) -> Stroke {
+  stroke(plan.point_of(cable.from), plan.point_of(cable.to), 0.22, ink)
+}
+
+pub fn stop_outline(plan: Plan, stop: Stop) -> Stroke {
+  (track, along) = (plan.network.track(stop.place.line), F32(stop.place.post))
+  stroke(track.beside(along, -2), track.beside(along, 2), 0.68, ink)
+}
+
+// The line whose track is uppermost at a point. Every bed lies over every band.
+pub fn line_shown_at(network: Network, point: Vec2) -> Line? {
+  var by_band: Line? = none, by_bed: Line? = none
+  for place in network.places() {
+    if (network.point_of(place) - point).length() > 2 { continue }  // No span reaches so far.
+    next = network.post_after(place) else continue
+    if band(network, place, next, ink).covers(point) { by_band = place.line }
+    for half in [place.post * 2, place.post * 2 + 1] {
+      if rail(network.track(place.line), half, 0, bed_radius, ink).covers(point) {
+        by_bed = place.line
+      }
+    }
+  }
+
+  if by_bed is none { by_band } else { by_bed }
 }
 
 // Each closed cable and uncut span has a band in its section's tint. The cables' lie lowest, and
@@ -57,25 +87,30 @@ fn section_bands(network: Network) -> List<Stroke> {
   }
 
   tints = tinting.tints_of(network)
-  joins.map(
-    ((from, to)) => stroke(network.point_of(from), network.point_of(to), 0.9, srgb(tints[from].hex))
-  )
+  joins.map(((from, to)) => band(network, from, to, srgb(tints[from].hex)))
+}
+
+fn band(network: Network, from: Place, to: Place, color: Rgb) -> Stroke {
+  stroke(network.point_of(from), network.point_of(to), band_radius, color)
 }
 
 fn add_rails(edit all: List<Stroke>, network: Network) {
   for line, track in network.tracks {
     layers: List<(F32, F32, Rgb)> = [
-      (0, 0.52, ink),
+      (0, bed_radius, ink),
       (-1, 0.09, srgb(line.hex)),
       (1, 0.09, srgb(line.hex)),
     ]
     for (side, radius, color) in layers {
-      for half in 0..track.span_count() * 2 {
-        along = F32(half) / 2
-        all.push(stroke(track.beside(along, side), track.beside(along + 0.5, side), radius, color))
-      }
+      for half in 0..track.span_count() * 2 { all.push(rail(track, half, side, radius, color)) }
     }
   }
+}
+
+// Rails and their beds are drawn half a span at a time.
+fn rail(track: Track, half: Int, side: F32, radius: F32, color: Rgb) -> Stroke {
+  along = F32(half) / 2
+  stroke(track.beside(along, side), track.beside(along + 0.5, side), radius, color)
 }
 
 // A closed switch's blade is green and lies along the conductor. An open one's is red and across

@@ -18,6 +18,8 @@ fn Stroke.distance(self, point: Vec2) -> F32 {
   (point - nearest_on_segment(point, @from, @to)).length()
 }
 
+pub fn Stroke.covers(self, point: Vec2) -> Bool { @distance(point) < @radius }
+
 pub fn Stroke.solid_at(self, point: Vec2, pixel_size: F32) -> Rgba {
   @color.with_alpha(saturate((@radius - @distance(point)) / pixel_size + 0.5))
 }
