@@ -1,0 +1,93 @@
+// The lines that strokes make.
+import math { tau }
+import shading { Vec2, direction, vec2 }
+import ./rules/kept { Kept }
+import ./rules/place { Place }
+import ./rules/plan { Plan }
+import ./rules/sketch
+import ./rules/town
+import ./rules/track { Track }
+import ./tools
+
+const along_itself = "A line can't run along itself."
+
+// The points are pixels, in a window of 1032 by 560.
+fn through(pixels: [(Int, Int)]) -> List<Vec2> {
+  pixels.map(((x, y)) => vec2(F32(x - 380), F32(y - 280)) / 10)
+}
+
+fn drawn(stroke: [Vec2]) -> Plan {
+  var plan = Plan()
+  tools.apply(edit plan, :line, stroke)
+  plan
+}
+
+fn refusal_of(stroke: [Vec2]) -> Text? {
+  var plan = Plan()
+  tools.apply(edit plan, :line, stroke) catch refusal {
+    expect plan == Plan()
+    return refusal.message
+  }
+
+  none
+}
+
+// How near two posts come that are more than five spans apart along the line.
+fn least_gap(track: Track) -> F32 {
+  var least: F32 = 100
+  for later, post in track.posts {
+    for earlier, other in track.posts[..later] {
+      if track.spans_between(earlier, later) > 5 { least = min(least, (post - other).length()) }
+    }
+  }
+
+  least
+}
+
+// Clockwise from its rightmost point, by steps of this many degrees.
+fn circle(radius: F32, degrees: Int, step: Int) -> List<Vec2> {
+  List.filled_by(degrees / step + 1, count => direction(F32(count * step) * tau / 360) * radius)
+}
+
+test "a V has two arms, and a stop that's dragged along one stays on it" {
+  plan = drawn(through([(180, 280), (480, 280), (180, 380)]))
+  track = plan.network.track(:rose)
+  expect not track.is_ring and least_gap(track) > 2
+  for stop in plan.stops {
+    for spans in [-2, 2] {
+      along = F32(stop.place.post)
+      pointer = track.point_at(along) + track.heading_at(along) * F32(spans)
+      expect town.nearest(plan, :rose, pointer).post == stop.place.post + spans
+    }
+  }
+}
+
+test "a Z has its three strokes apart" {
+  plan = drawn(through([(60, 100), (300, 100), (60, 200), (300, 200)]))
+  expect least_gap(plan.network.track(:rose)) > 2
+}
+
+test "a stroke out and straight back is refused" {
+  expect refusal_of(through([(180, 480), (480, 480), (180, 480)])) == along_itself
+}
+
+test "a circle that overshoots its start is a ring" {
+  expect drawn(circle(10, 384, each(1, 2, 3, 4, 6, 8, 12, 24))).network.track(:rose).is_ring
+}
+
+test "a line may cross itself and turn sharply" {
+  crossed = drawn(through([(400, 120), (640, 360), (640, 120), (400, 360)]))
+  expect crossed.stop_posts(:rose) == [2, 16, 30, 44, 58, 72, 87]
+  bent = drawn(through([(60, 300), (300, 300), (300, 400), (60, 400)]))
+  expect bent.stop_posts(:rose) == [2, 15, 28, 41, 54]
+}
+
+test "a kept line that runs along itself is read back unchanged" {
+  var plan = Plan()
+  corners = through([(180, 280), (480, 280), (180, 380)])
+  plan.add_line(sketch.track_through(corners, false) else panic("it's long enough"))
+  expect least_gap(plan.network.track(:rose)) < 0.5
+  expect plan.stop_posts(:rose) == [2, 16, 31, 45, 60]
+  kept = Kept { plan, limit: 3 }
+  expect Kept.from_text(kept.to_text()) == kept
+}
