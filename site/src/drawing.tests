@@ -91,3 +91,69 @@ test "a kept line that runs along itself is read back unchanged" {
   kept = Kept { plan, limit: 3 }
   expect Kept.from_text(kept.to_text()) == kept
 }
+
+// ## Any stroke
+
+// Whether a post is on the rails of a part of the line that's three spans or more away.
+fn is_on_other_part(track: Track, post: Int) -> Bool {
+  point = track.posts[post]
+  for span in 0..track.span_count() {
+    next = (span + 1) % track.posts.size
+    if min(track.spans_between(post, span), track.spans_between(post, next)) < 3 { continue }
+    nearest = sketch.nearest_on_segment(point, track.posts[span], track.posts[next])
+    if (nearest - point).length() < 0.3 { return true }
+  }
+
+  false
+}
+
+// A crossing has a post or two on another part, but never three in a row.
+fn hides_itself(track: Track) -> Bool {
+  is_on = List.filled_by(track.posts.size, post => is_on_other_part(track, post))
+  for post in 2..is_on.size {
+    if is_on[post - 2] and is_on[post - 1] and is_on[post] { return true }
+  }
+
+  false
+}
+
+// Strokes in so small a patch often come back to where they've been.
+type Coordinate = Int where 0 <= it <= 24
+
+fn point_of(point: (Coordinate, Coordinate)) -> Vec2 { vec2(F32(point.0), F32(point.1)) }
+
+test "no stroke makes a line that hides a stretch of itself" (
+  points: [(Coordinate, Coordinate); 7],
+  is_closed: Bool,
+) {
+  for count in 3..=points.size {
+    var stroke = points[..count].map(point_of)
+    if is_closed { stroke.push(stroke[0]) }
+    if refusal_of(stroke) is none { expect not hides_itself(drawn(stroke).network.track(:rose)) }
+  }
+}
+
+type Degrees = Int where 0 <= it < 360
+type Arm = Int where 16 <= it <= 40
+type Opening = Int where 15 <= it <= 90
+
+test "a V that points any way is drawn, with two arms" (way: Degrees, opening: Opening, arm: Arm) {
+  (left, right) = (F32(way) * tau / 360, F32(way + opening) * tau / 360)
+  plan = drawn([direction(left) * F32(arm), vec2(0, 0), direction(right) * F32(arm)])
+  expect not hides_itself(plan.network.track(:rose))
+}
+
+type Radius = Int where 5 <= it <= 22
+type Overshoot = Int where 0 <= it <= 180
+
+test "a circle of any size is a ring, wherever it starts and however far it overshoots" (
+  radius: Radius,
+  start: Degrees,
+  overshoot: Overshoot,
+  middle: (Coordinate, Coordinate),
+) {
+  stroke = circle(F32(radius), 360 + overshoot, 3)
+    .map(point => point.rotate(direction(F32(start) * tau / 360)) + point_of(middle) / 12)
+  track = drawn(stroke).network.track(:rose)
+  expect track.is_ring and not hides_itself(track)
+}
