@@ -94,27 +94,35 @@ test "a kept line that runs along itself is read back unchanged" {
 
 // ## Any stroke
 
-// Whether a post is on the rails of a part of the line that's three spans or more away.
-fn is_on_other_part(track: Track, post: Int) -> Bool {
-  point = track.posts[post]
-  for span in 0..track.span_count() {
-    next = (span + 1) % track.posts.size
-    if min(track.spans_between(post, span), track.spans_between(post, next)) < 3 { continue }
-    nearest = sketch.nearest_on_segment(point, track.posts[span], track.posts[next])
-    if (nearest - point).length() < 0.3 { return true }
+// Whether two stretches each have three posts in a row on the other's rails.
+fn hides_itself(track: Track) -> Bool {
+  stretches = runs_of(5, track.posts)
+  for later, stretch in stretches {
+    for earlier, other in stretches[..later] {
+      if track.spans_between(earlier, later) > 4
+          and lies_on(stretch, other)
+          and lies_on(other, stretch) {
+        return true
+      }
+    }
   }
 
   false
 }
 
-// A crossing has a post or two on another part, but never three in a row.
-fn hides_itself(track: Track) -> Bool {
-  is_on = List.filled_by(track.posts.size, post => is_on_other_part(track, post))
-  for post in 2..is_on.size {
-    if is_on[post - 2] and is_on[post - 1] and is_on[post] { return true }
-  }
+fn runs_of(size: Size, posts: [Vec2]) -> List<List<Vec2>> {
+  List.filled_by(posts.size - size + 1, first => posts[first..first + size])
+}
 
-  false
+// A crossing has only a post or two on the other stretch, and a sharp turn has its three bunched
+// up.
+fn lies_on(stretch: [Vec2], other: [Vec2]) -> Bool {
+  (stretch[3] - stretch[1]).length() > 1.5 and stretch[1..4].all(post => is_on(other, post))
+}
+
+fn is_on(stretch: [Vec2], point: Vec2) -> Bool {
+  runs_of(2, stretch)
+    .any(span => (sketch.nearest_on_segment(point, span[0], span[1]) - point).length() < 0.3)
 }
 
 // Strokes in so small a patch often come back to where they've been.
@@ -156,4 +164,14 @@ test "a circle of any size is a ring, wherever it starts and however far it over
     .map(point => point.rotate(direction(F32(start) * tau / 360)) + point_of(middle) / 12)
   track = drawn(stroke).network.track(:rose)
   expect track.is_ring and not hides_itself(track)
+}
+
+test "a turn may cross the line twice, and two may meet at their tips" {
+  strokes: List<List<(Coordinate, Coordinate)>> = [
+    [(17, 5), (11, 1), (20, 17), (3, 22), (1, 16), (6, 22), (22, 5)],
+    [(22, 11), (17, 21), (16, 2), (8, 20), (16, 21), (19, 21), (7, 5), (22, 11)],
+  ]
+  for stroke in strokes {
+    expect not hides_itself(drawn(stroke.map(point_of)).network.track(:rose))
+  }
 }

@@ -59,6 +59,7 @@ pub fn landing(plan: Plan, from: Vec2, to: Vec2) -> Place? {
 fn draw(edit plan: Plan, path: [Vec2]) {
   track = sketch.track_from(path) else fail Refusal.bad_length
   if not track.is_unbroken() { fail Refusal.bad_length }
+  if sketch.doubled_spans(track) > 0 { fail Refusal.along_itself }
   plan.add_line(track)
 }
 

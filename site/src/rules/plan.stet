@@ -25,6 +25,7 @@ pub table Refusal   | message: Str {
   no_flywheels_left | "All three flywheels are in use. Move one, or erase it."
   no_stops_left     | "A line has at most twelve stops."
   bad_length        | "That's too short or too long for a line."
+  along_itself      | "A line can't run along itself."
   cable_too_long    | "A cable doesn't stretch that far."
   cable_not_needed  | "A cable has to go to another line, or a distant part of this one."
   stop_too_close    | "That's too close to another stop, or to the end of the line."

@@ -12,19 +12,114 @@ const wobble: F32 = 1.8
 // A stroke that ends this near its start makes a ring.
 const closing_distance: F32 = 3.5
 
-// Returns none if the stroke is too short or too long for a line.
-pub fn track_from(stroke: [Vec2]) -> Track? {
-  if stroke.size < 2 { return none }
-  var corners = simplified(stroke).map(point => (point / grid).map(round) * grid)
-  is_ring = corners.size > 3 and (stroke[0] - stroke[stroke.size - 1]).length() < closing_distance
-  if is_ring { corners[corners.size - 1] = corners[0] }
-  track_through(corners, is_ring)
+// Two spans lie along each other if they're within this gap, at less than 25 degrees. That's let
+// pass if they're near neighbors along the line, as they are in the tip of a sharp turn.
+const along_gap: F32 = 0.5
+const cosine_of_25_degrees: F32 = 0.9063
+const tip_spans = 3
+
+// From one corner to the next is a level or upright run and a diagonal one. The diagonal may come
+// last, first or at both ends, and this is the share of it that comes first.
+table Bend | lead: F32 {
+  late     | 0
+  early    | 1
+  both     | 0.5
 }
 
-// A ring's last corner has to be the same as its first.
-pub fn track_through(corners: [Vec2], is_ring: Bool) -> Track? {
-  angular = with_elbows(corners)
+// Returns none if the stroke is too short or too long for a line. The track may still run along
+// itself, if no way was found to part it.
+pub fn track_from(stroke: [Vec2]) -> Track? {
+  if stroke.size < 2 { return none }
+  if ring_corners(stroke) is some(corners) { return parted_track(corners, true) }
+  parted_track(corners_of(stroke), false)
+}
 
+// Every leg bends late. A ring's last corner has to be the same as its first.
+pub fn track_through(corners: [Vec2], is_ring: Bool) -> Track? {
+  rounded(with_elbows(corners, List.filled(corners.size, Bend.late)), is_ring)
+}
+
+// How many times one span of a track lies along another. It runs along itself unless this is 0.
+pub fn doubled_spans(track: Track) -> Int {
+  spans = List.filled_by(
+    track.span_count(),
+    span => (track.posts[span], track.posts[(span + 1) % track.posts.size]),
+  )
+  var count = 0
+  for index, (from, to) in spans {
+    (middle, heading) = (from.mix(to, 0.5), (to - from).normalize_or_zero())
+    for other, (start, end) in spans {
+      if track.spans_between(index, other) > tip_spans
+          and distance_to_segment(middle, start, end) < along_gap
+          and heading.dot((end - start).normalize_or_zero()).abs() > cosine_of_25_degrees {
+        count += 1
+      }
+    }
+  }
+
+  count
+}
+
+fn corners_of(stroke: [Vec2]) -> List<Vec2> { simplified(stroke).map(on_grid) }
+
+fn on_grid(point: Vec2) -> Vec2 { (point / grid).map(round) * grid }
+
+// This is none unless the stroke makes a ring.
+fn ring_corners(stroke: [Vec2]) -> List<Vec2>? {
+  is_closed = (stroke[0] - stroke[stroke.size - 1]).length() < closing_distance
+  var corners = if is_closed {
+    corners_of(stroke)
+  } else {
+    corners_of(try without_overshoot(stroke))
+  }
+
+  if corners.size <= 3 { return none }
+  corners[corners.size - 1] = corners[0]
+  corners
+}
+
+// The stroke as far as it last passes its start, if from there on it only goes over itself again.
+fn without_overshoot(stroke: [Vec2]) -> List<Vec2>? {
+  var back = stroke.size - 1
+  while back > 1 and not passes(stroke[back - 1..back + 1], stroke[0]) { back -= 1 }
+  lap = stroke[..back] + [stroke[0]]
+  is_retraced = evenly_spaced([stroke[0]] + stroke[back..], 32).all(point => passes(lap, point))
+  if is_retraced { lap } else { none }
+}
+
+// Whether a path comes within a wobble of a point.
+fn passes(path: [Vec2], point: Vec2) -> Bool {
+  for index in 1..path.size {
+    if distance_to_segment(point, path[index - 1], path[index]) < wobble { return true }
+  }
+
+  false
+}
+
+// Each leg bends late, unless bending it another way leaves less of the track along itself.
+fn parted_track(corners: [Vec2], is_ring: Bool) -> Track? {
+  var bends = List.filled(corners.size, Bend.late), best = try track_through(corners, is_ring)
+  var least = doubled_spans(best)
+  while least > 0 {
+    before = least
+    for leg in 1..corners.size {
+      for bend in Bend.all {
+        if bend == bends[leg] { continue }
+        var tried = copy bends
+        tried[leg] = bend
+        track = rounded(with_elbows(corners, tried), is_ring) else continue
+        doubled = doubled_spans(track)
+        if doubled < least { (bends, best, least) = (tried, track, doubled) }
+      }
+    }
+
+    if least == before { break }
+  }
+
+  best
+}
+
+fn rounded(angular: [Vec2], is_ring: Bool) -> Track? {
   // Rounding the corners only shortens a path a little, so a hopeless one is refused beforehand.
   rough_spans = spans_in(angular)
   if not (min_posts <= rough_spans <= 2 * max_posts) { return none }
@@ -45,12 +140,16 @@ pub fn nearest_on_segment(point: Vec2, from: Vec2, to: Vec2) -> Vec2 {
   from + run * saturate((point - from).dot(run) / max(run.length_squared(), 1e-6))
 }
 
+fn distance_to_segment(point: Vec2, from: Vec2, to: Vec2) -> F32 {
+  (point - nearest_on_segment(point, from, to)).length()
+}
+
 // Keeps only the points at which a stroke really turns, by the method of Douglas and Peucker.
 fn simplified(stroke: [Vec2]) -> List<Vec2> {
   (first, last) = (stroke[0], stroke[stroke.size - 1])
   var turn = 0, widest = wobble
   for index, point in stroke {
-    swing = (point - nearest_on_segment(point, first, last)).length()
+    swing = distance_to_segment(point, first, last)
     if swing > widest { (turn, widest) = (index, swing) }
   }
 
@@ -60,13 +159,15 @@ fn simplified(stroke: [Vec2]) -> List<Vec2> {
   corners
 }
 
-// Goes from each corner to the next by a level or upright run, and then a diagonal one.
-fn with_elbows(corners: [Vec2]) -> List<Vec2> {
+// Each corner has the bend of the leg that leads to it.
+fn with_elbows(corners: [Vec2], bends: [Bend]) -> List<Vec2> {
   var path = List<Vec2>()
   for index, corner in corners {
     if index > 0 {
       run = corner - corners[index - 1]
-      path.push(corner - vec2(sign(run.x), sign(run.y)) * min(run.x.abs(), run.y.abs()))
+      diagonal = vec2(sign(run.x), sign(run.y)) * min(run.x.abs(), run.y.abs())
+      lead = on_grid(diagonal * bends[index].lead)
+      path.extend([corners[index - 1] + lead, corner - (diagonal - lead)])
     }
 
     path.push(corner)

@@ -32,3 +32,19 @@ test "no scribble leaves a long jump between posts" (points: List<(u8, u8)>) {
     expect (track.posts[span] - track.posts[(span + 1) % track.posts.size]).length() < 1.1
   }
 }
+
+test "a stroke that's open, and clear of itself when every leg bends late, is drawn just so" (
+  points: [(u8, u8); 4],
+) {
+  stroke = points.map(((x, y)) => vec2(F32(x), F32(y)) / 6)
+  plain = track_through(corners_of(stroke), false) else return
+  is_open =
+    (stroke[3] - stroke[0]).length() > closing_distance and not passes(stroke[..3], stroke[3])
+  if is_open and doubled_spans(plain) == 0 { expect track_from(stroke) == plain }
+}
+
+test "a stroke that passes its start and then goes its own way isn't a ring" {
+  square = [vec2(0, 0), vec2(20, 0), vec2(20, 20), vec2(0, 20), vec2(0, 0)]
+  expect track_from(square + [vec2(12, 0)])?.is_ring == true
+  expect track_from(square + [each(vec2(20, 20), vec2(0, -8))])?.is_ring == false
+}
