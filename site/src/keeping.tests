@@ -270,6 +270,39 @@ test "with the storage full, play goes on, and the page says so until a save suc
   expect shows_closed(tab, red_switch)
 }
 
+// ## An unsaved map
+
+const replaced = "Another tab has changed the map. Undo brings back your unsaved map."
+
+// A tab that's frozen, or that wipes the storage itself, isn't told of that.
+type Mishap = storage_full | wiped | wiped_unheard
+
+test "one Undo brings back an unsaved map, after any number of another tab's changes" {
+  set_time_limit(240s)
+  mishap = each(Mishap.storage_full, :wiped, :wiped_unheard)
+  first = open_town()
+  first.set_storage_full(mishap == :storage_full)
+  use_tool(first, "Line", [vec2(-14, 22), vec2(10, 22)])
+  first.set_gpu_drawing(false)
+  first.set_storage_full(false)
+  if mishap != :storage_full { first.store(:local, "map", none, is_heard: mishap == :wiped) }
+
+  second = open_town()
+  second.set_gpu_drawing(false)
+  second.type("Hold limit", "4")
+  click_at(second, red_switch)
+  second.click("Erase")
+  click_at(second, on_azure)
+  expect first.count(css(".name")) == 14 and alerts(first) == [replaced]
+
+  first.click("Undo")
+  expect alerts(first).is_empty() and first.is_disabled("Undo")
+  first.reload()
+  wait(50ms)
+  expect first.count(css(".name")) == 22 and first.value("Hold limit") == "4"
+  expect kept_in(first) == Kept { plan: after(town.first_plan(), :draw_line), limit: 4 }
+}
+
 // ## Against a model
 // These tabs have no GPU, so they're quick, and their worlds stay as they were when they opened.
 
