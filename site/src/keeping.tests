@@ -306,17 +306,22 @@ test "one Undo brings back an unsaved map, after any number of another tab's cha
 // ## Against a model
 // These tabs have no GPU, so they're quick, and their worlds stay as they were when they opened.
 
-// A tab, with all that it should have.
+const untouched = Kept { plan: town.first_plan(), limit: 3 }
+
+// A tab, with all that it should have. `known` is what was kept when it last looked.
 type Visit {
   tab: BrowserTab,
-  own: Kept,
+  own: Kept = untouched,
+  known: Kept = untouched,
   history: List<Plan> = [],
   is_saved: Bool = true,
+  is_wiped: Bool = false,
+  is_replaced: Bool = false,
   cursor: Vec2 = vec2(0, 0),
   gesture: Gesture? = none,
 }
 
-type Browser { visits: List<Visit>, kept: Kept, is_full: Bool = false }
+type Browser { visits: List<Visit>, kept: Kept? = none, is_full: Bool = false }
 
 type Action =
   | make(Gesture)
@@ -327,6 +332,7 @@ type Action =
   | set_limit(HoldLimit)
   | reload
   | fill_or_free_storage
+  | wipe
 
 // The plan after a gesture that's made with the keyboard, which aims to the nearest span.
 fn after(plan: Plan, gesture: Gesture) -> Plan {
@@ -362,6 +368,7 @@ fn Visit.begin(edit self, gesture: Gesture) {
 fn Visit.change_to(edit self, plan: Plan) -> Bool {
   if plan == @own.plan { return false }
   @history.push(replace(edit @own.plan, plan))
+  @is_replaced = false
   true
 }
 
@@ -374,7 +381,7 @@ fn Visit.let_go(edit self) -> Bool {
 // The ledger of a world that's just begun depends on nearly all of its map, and on its limit.
 fn Visit.reload(edit self, kept: Kept) {
   @tab.reload()
-  self = Visit { tab: @tab, own: kept }
+  self = Visit { tab: @tab, own: kept, known: kept }
   ledger = World(kept.plan, kept.limit).railway.ledger
   (recovered, used) = (ledger.recovered, ledger.used)
   expect figures(@tab) == Figures { recovered, used, stored: ledger.stored(), heat: ledger.heat() }
@@ -392,6 +399,7 @@ fn Browser.act(edit self, who: Size, action: Action) {
     :undo => {
       visit.own.plan = visit.history.pop() else return
       visit.press("Undo")
+      visit.is_replaced = false
     }
     :start_over => {
       if visit.own.plan.is_same_map_as(town.first_plan()) { return }
@@ -404,10 +412,19 @@ fn Browser.act(edit self, who: Size, action: Action) {
       visit.tab.type("Hold limit", "{limit}")
       (visit.own.limit, visit.gesture) = (limit, none)
     }
-    :reload => return visit.reload(@kept)
+    :reload => return visit.reload(@kept else untouched)
     :fill_or_free_storage => {
       @is_full = not @is_full
       for each_visit in @visits { each_visit.tab.set_storage_full(@is_full) }
+      return
+    }
+    :wipe => {
+      if @kept.take() is none { return }
+      for edit each_visit in @visits {
+        each_visit.tab.store(:local, "map", none)
+        (each_visit.is_saved, each_visit.is_wiped) = (false, true)
+      }
+
       return
     }
   }
@@ -419,20 +436,34 @@ fn Browser.keep(edit self, who: Size) {
   @visits[who].is_saved = not @is_full
   if @is_full { return }
   now = copy @visits[who].own
-  before = replace(edit @kept, now)
-  edit other = @visits[1 - who]
-  if now.plan != before.plan {
-    (other.own.plan, other.history, other.gesture) = (now.plan, [], none)
+  (@visits[who].known, @visits[who].is_wiped) = (now, false)
+  if replace(edit @kept, now) != now { @visits[1 - who].hear_of(now) }
+}
+
+fn Visit.hear_of(edit self, now: Kept) {
+  if now.plan != @known.plan {
+    was_kept = not @is_wiped and @own.plan.is_same_map_as(@known.plan)
+    if not @is_replaced {
+      @is_replaced = not was_kept and not @own.plan.is_same_map_as(now.plan)
+      @history = if @is_replaced { [@own.plan] } else { [] }
+    }
+
+    (@own.plan, @gesture) = (now.plan, none)
   }
 
-  if now.limit != before.limit { other.own.limit = now.limit }
-  if now != before { other.is_saved = other.own == now }
+  if now.limit != @known.limit { @own.limit = now.limit }
+  (@known, @is_wiped, @is_saved) = (now, false, @own == now)
 }
 
 fn Visit.expect_shown(self) {
   expect @tab.is_disabled("Undo") == @history.is_empty()
   expect @tab.value("Hold limit") == "{@own.limit}"
-  expect alerts(@tab) == (if @is_saved { [] } else { [unsaved] })
+  said = alerts(@tab).join(" ")
+  expect said
+    == [(@is_replaced, replaced), (not @is_saved, unsaved)]
+      .filter(it => it.0)
+      .map(it => it.1)
+      .join(" ")
   if @gesture is none {
     expect @tab.is_disabled("Start over") == @own.plan.is_same_map_as(town.first_plan())
   }
@@ -442,21 +473,47 @@ test "whatever two tabs do in turn, a reload begins afresh on the map that was l
   turns: [(Bool, Action); 8],
 ) {
   set_time_limit(240s)
-  first = Kept { plan: town.first_plan(), limit: 3 }
-  visits = List.filled_by(2, _ => Visit { tab: open_tab("/"), own: first })
-  var browser = Browser { visits, kept: first }
+  var browser = Browser { visits: List.filled_by(2, _ => Visit { tab: open_tab("/") }) }
   for (is_second, action) in turns {
     browser.act(if is_second { 1 } else { 0 }, action)
-    expect (kept_in(browser.visits[0].tab) else first) == browser.kept
+    expect kept_in(browser.visits[0].tab) == browser.kept
     for visit in browser.visits { visit.expect_shown() }
   }
 
   browser.act(0, :reload)
 }
 
+// The model only drives the other tab here, and has no say in what's right.
+test "whatever another tab does, an unsaved map is still there, or the page offers it by one Undo" (
+  mishap: Mishap,
+  actions: [Action; 4],
+) {
+  set_time_limit(240s)
+  var first = Visit { tab: open_tab("/") }
+  first.tab.set_storage_full(mishap == :storage_full)
+  first.begin(:add_stop)
+  _ = first.let_go()
+  first.tab.set_storage_full(false)
+  if mishap != :storage_full {
+    first.tab.store(:local, "map", none, is_heard: mishap == :wiped)
+  }
+
+  var browser = Browser { visits: [first, Visit { tab: open_tab("/") }] }
+  for action in actions {
+    // If the other tab made the very same map, it would be saved after all.
+    if action is not :make(:add_stop) | :begin(:add_stop) { browser.act(1, action) }
+  }
+
+  tab = browser.visits[0].tab
+  tab.set_storage_full(false)
+  if alerts(tab).any(alert => alert.contains(replaced)) { tab.press_in("Undo", "enter") }
+  tab.type("Hold limit", if tab.value("Hold limit") == "0" { "1" } else { "0" })
+  expect kept_in(tab)?.plan == after(untouched.plan, :add_stop)
+}
+
 test "a drag that's taken back by Escape or Tab leaves nothing, with any tool" {
   set_time_limit(240s)
-  var visit = Visit { tab: open_tab("/"), own: Kept { plan: town.first_plan(), limit: 3 } }
+  var visit = Visit { tab: open_tab("/") }
   for gesture in Gesture.all {
     for key in ["escape", "tab"] {
       visit.begin(gesture)
