@@ -19,6 +19,10 @@ pub var world = World(keeper.kept.plan, keeper.kept.limit)
 pub var tool = Tool.hand
 pub var drag: Drag? = none
 pub var history = undo.History<Plan>.new(max_steps: 100)
+
+// Whether Undo's one step is to an unsaved map that another tab's has replaced.
+pub var is_replaced = false
+
 live the_town = town.first_plan()
 pub live is_town = @world.railway.plan.is_same_map_as(@the_town)
 
@@ -46,6 +50,7 @@ pub fn set_hold_limit(limit: HoldLimit) {
 }
 
 fn finish(plan: Plan) {
+  @is_replaced = false
   @world.replace_plan(plan)
   keeper.keep(@finished)
 }
@@ -128,9 +133,13 @@ pub fn restore(wanted: Kept) {
 fn catch_up() {
   news = keeper.read_news(@finished)
   if news.limit is some(limit) { @world.set_hold_limit(limit) }
-  if news.plan is some(plan) {
-    @drag = none
+  plan = news.plan else return
+  if not @is_replaced {
     @history.clear()
-    @world.replace_plan(plan)
+    @is_replaced = not news.was_saved and not @finished.plan.is_same_map_as(plan)
+    if @is_replaced { @history.record(@finished.plan) }
   }
+
+  @drag = none
+  @world.replace_plan(plan)
 }

@@ -1,8 +1,10 @@
 // What outlasts a reload, and what one tab sees of another.
+import clock { FakeRandom }
 import shading { Vec2, round, vec2 }
 import test_tabs { BrowserTab, css, open_tab, role, wait }
 import ./rules/fleet { HoldLimit }
 import ./rules/kept { Kept }
+import ./rules/place { Line }
 import ./rules/plan { Plan }
 import ./rules/samples { level_track }
 import ./rules/town
@@ -303,6 +305,43 @@ test "one Undo brings back an unsaved map, after any number of another tab's cha
   expect kept_in(first) == Kept { plan: after(town.first_plan(), :draw_line), limit: 4 }
 }
 
+fn town_without(line: Line) -> Kept {
+  var plan = town.first_plan()
+  plan.remove_line(line)
+  Kept { plan, limit: 3 }
+}
+
+test "an unsaved map is still offered after a new limit or a second wipe, but not after an edit" {
+  tab = open_tab("/")
+  tab.store(:local, "map", town_without(:rose).to_text())
+  tab.store(:local, "map", none)
+  tab.store(:local, "map", town_without(:azure).to_text())
+  tab.type("Hold limit", "5")
+  tab.store(:local, "map", none)
+  expect alerts(tab) == ["{replaced} {unsaved}"]
+  tab.store(:local, "map", town_without(:lime).to_text())
+  expect alerts(tab) == [replaced]
+  if each(true, false) {
+    tab.click("Undo")
+    expect kept_in(tab) == town_without(:rose)
+  } else {
+    tab.click("Start over")
+    expect alerts(tab).is_empty()
+    tab.store(:local, "map", town_without(:azure).to_text())
+    expect tab.is_disabled("Undo")
+  }
+}
+
+test "a map is replaced as usual if only its limit wasn't saved" {
+  tab = open_tab("/")
+  tab.store(:local, "map", town_without(:rose).to_text())
+  tab.set_storage_full(true)
+  tab.type("Hold limit", "5")
+  tab.set_storage_full(false)
+  tab.store(:local, "map", town_without(:azure).to_text())
+  expect tab.is_disabled("Undo") and alerts(tab) == [unsaved]
+}
+
 // ## Against a model
 // These tabs have no GPU, so they're quick, and their worlds stay as they were when they opened.
 
@@ -483,11 +522,12 @@ test "whatever two tabs do in turn, a reload begins afresh on the map that was l
   browser.act(0, :reload)
 }
 
-// The model only drives the other tab here, and has no say in what's right.
+// The model only drives the other tab here, and has no say in what's right. Without the fake, a
+// test with parameters may give both tabs the same random bytes, as no browser would.
 test "whatever another tab does, an unsaved map is still there, or the page offers it by one Undo" (
   mishap: Mishap,
   actions: [Action; 4],
-) {
+) with Random = FakeRandom() {
   set_time_limit(240s)
   var first = Visit { tab: open_tab("/") }
   first.tab.set_storage_full(mishap == :storage_full)

@@ -10,8 +10,11 @@ pub view Panel() {
 
   <aside class="stack">
     <h1>"One Train Brakes, Another Starts"</h1>
-    if keeper.trouble is some(trouble) {
-      <p class="alert warning" role="alert">{trouble.message}</p>
+    if game.is_replaced or keeper.trouble is not none {
+      <p class="alert warning" role="alert">
+        if game.is_replaced { "Another tab has changed the map. Undo brings back your unsaved map. " }
+        if keeper.trouble is some(trouble) { "{trouble.message}" }
+      </p>
     }
     <p class="score">
       <strong>"{game.world.percent_saved()}%"</strong>"of braking energy saved lately"
