@@ -2,12 +2,11 @@
 import ./figures { Unit, time_of }
 import ./game
 import ./keeper
+import ./limit_slider { LimitSlider }
 import ./tools { Tool }
 import ./trial_panel { TrialPanel }
 
 pub view Panel() {
-  live limit = game.world.railway.fleet.limit
-
   <aside class="stack">
     <h1>"One Train Brakes, Another Starts"</h1>
     if game.is_replaced or keeper.trouble is not none {
@@ -31,17 +30,7 @@ pub view Panel() {
       </button>
     </div>
     <p class="hint">{game.tool.hint}</p>
-    <label>
-      "Stations may hold a train for {@limit} s"
-      <input
-        type="range"
-        aria-label="Hold limit"
-        min="0"
-        max="8"
-        value={@limit}
-        on.input={game.set_hold_limit(value)}
-      />
-    </label>
+    <LimitSlider/>
     <Accounts/>
     <TrialPanel/>
     <p class="muted">

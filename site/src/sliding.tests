@@ -53,11 +53,14 @@ test "a touch that scrolls changes nothing else, wherever on the panel it begins
   tab.press_in("Run a trial", "enter")
   expect becomes_true(5s, () => tab.count(css(".share")) == 1)
   var starts = List.filled_by(9, step => (copy slider, 15.0 + 40.0 * F64(step)))
-  for label in tab.texts(css("aside button:enabled:not(table *)")) { starts.push((label, 10.0)) }
+  for label in tab.texts(css("aside button:enabled:not(table *)")) {
+    starts.push((css("aside button", text: label), 10.0))
+  }
+
   starts.push((css("tbody tr:first-child"), 10.0))
   before = tab.screen()
   for (target, x) in starts {
-    for (right, down) in [(0.0, -128.0), (0.0, 60.0), (50.0, -80.0), (-10.0, -30.0)] {
+    for (right, down) in [(0.0, -128.0), (0.0, 60.0), (30.0, -40.0), (-10.0, -30.0)] {
       tab.finger_down(target, x, 10.0)
       tab.finger_move(target, x + right, 10.0 + down)
       expect tab.stored_keys(:local).is_empty()
