@@ -274,7 +274,7 @@ test "with the storage full, play goes on, and the page says so until a save suc
 
 // ## An unsaved map
 
-const replaced = "Another tab has changed the map. Undo brings back your unsaved map."
+const replaced = "Undo brings back your unsaved map, replaced by another tab."
 
 // A tab that's frozen, or that wipes the storage itself, isn't told of that.
 type Mishap = storage_full | wiped | wiped_unheard
@@ -330,6 +330,16 @@ test "an unsaved map is still offered after a new limit or a second wipe, but no
     tab.store(:local, "map", town_without(:azure).to_text())
     expect tab.is_disabled("Undo")
   }
+}
+
+test "the offer takes no more of the panel than the warning did, so a trial's figures stay in view" {
+  tab = open_tab("/")
+  tab.resize(1280, 720)
+  tab.store(:local, "map", town_without(:rose).to_text())
+  tab.store(:local, "map", none)
+  warning = tab.bounding_box(css("aside [role=alert]"))
+  tab.store(:local, "map", town_without(:azure).to_text())
+  expect alerts(tab) == [replaced] and tab.bounding_box(css("aside [role=alert]")) == warning
 }
 
 test "a map is replaced as usual if only its limit wasn't saved" {
