@@ -11,7 +11,9 @@ pub view Panel() {
     <h1>"One Train Brakes, Another Starts"</h1>
     if game.is_replaced or keeper.trouble is not none {
       <p class="alert warning" role="alert">
-        if game.is_replaced { "Undo brings back your unsaved map, replaced by another tab. " }
+        if game.is_replaced {
+          "Undo brings back your unsaved map, replaced by another tab. "
+        }
         if keeper.trouble is some(trouble) { "{trouble.message}" }
       </p>
     }
