@@ -6,7 +6,8 @@ import ./scene/movers
 import ./scene/painter
 import ./steps {
   Figures, Gesture, map_in, beside_lime, by_faraday, click_at, drag_over, drag_without_letting_go,
-  draw, faraday_stop, figures, on_lime, open_town, pixel_of, shows, shows_flywheel, steer, use_tool,
+  draw, faraday_stop, figures, on_lime, open_town, pixel_of, shows, shows_flywheel, Keyboard,
+  use_tool,
 }
 import ./tools
 import ./world { World }
@@ -123,38 +124,33 @@ test "with only a keyboard, a switch can be thrown" {
   expect shows(tab, vec2(2.3, -2), (r, g, _) => g > r + 60)
 }
 
-// What use_tool does with a pointer, this does with keys.
-fn use_keys(tab: BrowserTab, edit cursor: Vec2, tool: Str, path: [Vec2]) {
-  tab.set_gpu_drawing(false)
-  tab.press_in(tool, "enter")
-  tab.focus(css("canvas"))
-  for index, point in path {
-    steer(tab, edit cursor, point)
-    if index == 0 and path.size > 1 { tab.press("space") }
-  }
-
-  tab.press("enter")
-  draw(tab)
+// What use_tool does with a pointer, this does with keys. Enter both clicks and ends a drag.
+fn use_keys(edit keys: Keyboard, tool: Str, path: [Vec2]) {
+  keys.tab.set_gpu_drawing(false)
+  keys.choose(tool)
+  if path.size == 1 { keys.steer(path[0]) } else { keys.begin_drag(path) }
+  keys.tab.press("enter")
+  draw(keys.tab)
 }
 
 test "every tool does with keys what it does with a pointer" {
   set_time_limit(480s)
   tab = open_town()
-  var cursor = vec2(0, 0)
-  use_keys(tab, edit cursor, "Line", [vec2(-14, 22), vec2(10, 22)])
-  use_keys(tab, edit cursor, "Stop", [vec2(2, 22)])
+  var keys = Keyboard { tab }
+  use_keys(edit keys, "Line", [vec2(-14, 22), vec2(10, 22)])
+  use_keys(edit keys, "Stop", [vec2(2, 22)])
   expect tab.count(css(".name")) == 23
-  use_keys(tab, edit cursor, "Shift", [vec2(2, 22), vec2(-2, 22)])
+  use_keys(edit keys, "Shift", [vec2(2, 22), vec2(-2, 22)])
   expect shows(tab, vec2(-2, 22), (r, g, _) => min(r, g) > 220)
-  use_keys(tab, edit cursor, "Switch", [vec2(3, 22)])
+  use_keys(edit keys, "Switch", [vec2(3, 22)])
   expect shows(tab, vec2(3.5, 22), (r, g, _) => r > g + 80)
-  use_keys(tab, edit cursor, "Cable", [vec2(0, 22), vec2(0, 16)])
+  use_keys(edit keys, "Cable", [vec2(0, 22), vec2(0, 16)])
   expect shows(tab, vec2(0, 19), (r, g, _) => g > r + 60)
-  use_keys(tab, edit cursor, "Flywheel", [vec2(6, 22)])
+  use_keys(edit keys, "Flywheel", [vec2(6, 22)])
   expect shows_flywheel(tab, vec2(6, 24.7))
-  use_keys(tab, edit cursor, "Shift", [vec2(6, 25), on_lime])
+  use_keys(edit keys, "Shift", [vec2(6, 25), on_lime])
   expect shows_flywheel(tab, beside_lime)
-  use_keys(tab, edit cursor, "Erase", [vec2(-7, 22)])
+  use_keys(edit keys, "Erase", [vec2(-7, 22)])
   expect tab.count(css(".name")) == 20
 }
 
@@ -169,10 +165,8 @@ test "the cursor shows only for the keyboard, and Escape, Tab or a click takes b
 
   tab.set_gpu_drawing(false)
   (dynamo, at_first) = (css(".name", text: "Dynamo"), tab.bounding_boxes(css(".name")))
-  var cursor = vec2(0, 0)
-  steer(tab, edit cursor, vec2(6, -2))
-  tab.press("space")
-  steer(tab, edit cursor, vec2(9, -2))
+  var keys = Keyboard { tab }
+  keys.begin_drag([vec2(6, -2), vec2(9, -2)])
   expect not at_first.has(tab.bounding_box(dynamo))
   match each("escape", "tab", "click") {
     "click" => {

@@ -9,7 +9,7 @@ import ./rules/plan { Plan }
 import ./rules/samples { level_track }
 import ./rules/town
 import ./steps {
-  Figures, Gesture, map_in, kept_in, pixel_of, click_at, use_tool, figures, steer, beside_lime,
+  Figures, Gesture, map_in, kept_in, pixel_of, click_at, use_tool, figures, Keyboard, beside_lime,
   by_faraday, drag_without_letting_go, draw, faraday_stop, on_lime, open_town, shows,
   shows_flywheel,
 }
@@ -359,16 +359,19 @@ const untouched = Kept { plan: town.first_plan(), limit: 3 }
 
 // A tab, with all that it should have. `known` is what was kept when it last looked.
 type Visit {
-  tab: BrowserTab,
+  keys: Keyboard,
   own: Kept = untouched,
   known: Kept = untouched,
   history: List<Plan> = [],
   is_saved: Bool = true,
   is_wiped: Bool = false,
   is_replaced: Bool = false,
-  cursor: Vec2 = vec2(0, 0),
   gesture: Gesture? = none,
 }
+
+fn Visit.open() -> Visit { Visit { keys: Keyboard { tab: open_tab("/") } } }
+
+fn Visit.tab(self) -> BrowserTab { @keys.tab }
 
 type Browser { visits: List<Visit>, kept: Kept? = none, is_full: Bool = false }
 
@@ -400,16 +403,12 @@ fn after(plan: Plan, gesture: Gesture) -> Plan {
 
 // The map takes back a drag when it loses the focus, so this ends any that was begun before.
 fn Visit.press(edit self, button: Str) {
-  @tab.press_in(button, "enter")
+  @tab().press_in(button, "enter")
   @gesture = none
 }
 
 fn Visit.begin(edit self, gesture: Gesture) {
-  @press(gesture.tool.label)
-  @tab.focus(css("canvas"))
-  steer(@tab, edit @cursor, gesture.from.map(round))
-  @tab.press("space")
-  steer(@tab, edit @cursor, gesture.to.map(round))
+  @keys.begin(gesture)
   @gesture = gesture
 }
 
@@ -423,17 +422,18 @@ fn Visit.change_to(edit self, plan: Plan) -> Bool {
 
 fn Visit.let_go(edit self) -> Bool {
   gesture = @gesture.take() else return false
-  @tab.press("space")
+  @keys.let_go()
   @change_to(after(@own.plan, gesture))
 }
 
 // The ledger of a world that's just begun depends on nearly all of its map, and on its limit.
 fn Visit.reload(edit self, kept: Kept) {
-  @tab.reload()
-  self = Visit { tab: @tab, own: kept, known: kept }
+  @tab().reload()
+  self = Visit { keys: Keyboard { tab: @tab() }, own: kept, known: kept }
   ledger = World(kept.plan, kept.limit).railway.ledger
   (recovered, used) = (ledger.recovered, ledger.used)
-  expect figures(@tab) == Figures { recovered, used, stored: ledger.stored(), heat: ledger.heat() }
+  expect figures(@tab())
+    == Figures { recovered, used, stored: ledger.stored(), heat: ledger.heat() }
 }
 
 fn Browser.act(edit self, who: Size, action: Action) {
@@ -457,20 +457,20 @@ fn Browser.act(edit self, who: Size, action: Action) {
     }
     :set_limit(limit) => {
       if limit == visit.own.limit { return }
-      visit.tab.focus("Hold limit")
-      visit.tab.type("Hold limit", "{limit}")
+      visit.tab().focus("Hold limit")
+      visit.tab().type("Hold limit", "{limit}")
       (visit.own.limit, visit.gesture) = (limit, none)
     }
     :reload => return visit.reload(@kept else untouched)
     :fill_or_free_storage => {
       @is_full = not @is_full
-      for each_visit in @visits { each_visit.tab.set_storage_full(@is_full) }
+      for each_visit in @visits { each_visit.tab().set_storage_full(@is_full) }
       return
     }
     :wipe => {
       if @kept.take() is none { return }
       for edit each_visit in @visits {
-        each_visit.tab.store(:local, "map", none)
+        each_visit.tab().store(:local, "map", none)
         (each_visit.is_saved, each_visit.is_wiped) = (false, true)
       }
 
@@ -505,16 +505,16 @@ fn Visit.hear_of(edit self, now: Kept) {
 }
 
 fn Visit.expect_shown(self) {
-  expect @tab.is_disabled("Undo") == @history.is_empty()
-  expect @tab.value("Hold limit") == "{@own.limit}"
-  said = alerts(@tab).join(" ")
+  expect @tab().is_disabled("Undo") == @history.is_empty()
+  expect @tab().value("Hold limit") == "{@own.limit}"
+  said = alerts(@tab()).join(" ")
   expect said
     == [(@is_replaced, replaced), (not @is_saved, unsaved)]
       .filter(it => it.0)
       .map(it => it.1)
       .join(" ")
   if @gesture is none {
-    expect @tab.is_disabled("Start over") == @own.plan.is_same_map_as(town.first_plan())
+    expect @tab().is_disabled("Start over") == @own.plan.is_same_map_as(town.first_plan())
   }
 }
 
@@ -522,10 +522,10 @@ test "whatever two tabs do in turn, a reload begins afresh on the map that was l
   turns: [(Bool, Action); 8],
 ) {
   set_time_limit(240s)
-  var browser = Browser { visits: List.filled_by(2, _ => Visit { tab: open_tab("/") }) }
+  var browser = Browser { visits: List.filled_by(2, _ => Visit.open()) }
   for (is_second, action) in turns {
     browser.act(if is_second { 1 } else { 0 }, action)
-    expect kept_in(browser.visits[0].tab) == browser.kept
+    expect kept_in(browser.visits[0].tab()) == browser.kept
     for visit in browser.visits { visit.expect_shown() }
   }
 
@@ -539,22 +539,22 @@ test "whatever another tab does, an unsaved map is still there, or the page offe
   actions: [Action; 4],
 ) with Random = FakeRandom() {
   set_time_limit(240s)
-  var first = Visit { tab: open_tab("/") }
-  first.tab.set_storage_full(mishap == :storage_full)
+  var first = Visit.open()
+  first.tab().set_storage_full(mishap == :storage_full)
   first.begin(:add_stop)
   _ = first.let_go()
-  first.tab.set_storage_full(false)
+  first.tab().set_storage_full(false)
   if mishap != :storage_full {
-    first.tab.store(:local, "map", none, is_heard: mishap == :wiped)
+    first.tab().store(:local, "map", none, is_heard: mishap == :wiped)
   }
 
-  var browser = Browser { visits: [first, Visit { tab: open_tab("/") }] }
+  var browser = Browser { visits: [first, Visit.open()] }
   for action in actions {
     // If the other tab made the very same map, it would be saved after all.
     if action is not :make(:add_stop) | :begin(:add_stop) { browser.act(1, action) }
   }
 
-  tab = browser.visits[0].tab
+  tab = browser.visits[0].tab()
   tab.set_storage_full(false)
   if alerts(tab).any(alert => alert.contains(replaced)) { tab.press_in("Undo", "enter") }
   tab.type("Hold limit", if tab.value("Hold limit") == "0" { "1" } else { "0" })
@@ -563,12 +563,13 @@ test "whatever another tab does, an unsaved map is still there, or the page offe
 
 test "a drag that's taken back by Escape or Tab leaves nothing, with any tool" {
   set_time_limit(240s)
-  var visit = Visit { tab: open_tab("/") }
+  tab = open_tab("/")
+  var keys = Keyboard { tab }
   for gesture in Gesture.all {
     for key in ["escape", "tab"] {
-      visit.begin(gesture)
-      visit.tab.press(key)
-      expect map_in(visit.tab) == town.first_plan() and visit.tab.is_disabled("Undo")
+      keys.begin(gesture)
+      tab.press(key)
+      expect map_in(tab) == town.first_plan() and tab.is_disabled("Undo")
     }
   }
 }

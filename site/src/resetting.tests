@@ -1,9 +1,9 @@
 // The four figures, their line, and the button that resets them.
-import shading { round, vec2 }
+import shading { vec2 }
 import test_tabs { BrowserTab, css, open_tab, wait }
 import ./steps {
   Figures, by_faraday, click_at, drag_without_letting_go, figures, on_lime, open_quick_town, play,
-  summary, Gesture, pixel_of, steer,
+  summary, Gesture, pixel_of, Keyboard,
 }
 
 with test_tabs
@@ -105,17 +105,13 @@ test "a click or a tap on the button doesn't end a keyboard's drag" {
   tab = open_quick_town()
   tab.resize(1280, 720)
   is_tap = each(false, true)
-  var cursor = vec2(0, 0)
+  var keys = Keyboard { tab }
   for gesture in [Gesture.shift_stop, :draw_line] {
     wait(200ms)
-    tab.press_in(gesture.tool.label, "enter")
-    tab.focus(css("canvas"))
-    steer(tab, edit cursor, gesture.from.map(round))
-    tab.press("space")
-    steer(tab, edit cursor, gesture.to.map(round))
+    keys.begin(gesture)
     if is_tap { tab.tap(reset) } else { tab.click(reset) }
     expect tab.is_focused(css("canvas"))
-    expect_drag_goes_on(tab, () => tab.press("space"))
+    expect_drag_goes_on(tab, () => keys.let_go())
   }
 }
 

@@ -1,5 +1,5 @@
 // Ways for the page's tests to use the map, and to read what it shows.
-import shading { Vec2, vec2 }
+import shading { Vec2, round, vec2 }
 import test_tabs { BrowserTab, becomes_true, css, open_blank_tab, wait }
 import ./rules/kept { Kept }
 import ./rules/plan { Plan }
@@ -86,16 +86,43 @@ pub fn click_at(tab: BrowserTab, point: Vec2) {
   tab.pointer_up()
 }
 
-// Takes the cursor to a point, five spans at a time where it can.
-pub fn steer(tab: BrowserTab, edit cursor: Vec2, to: Vec2) {
-  run = to - cursor
+// A tab's keys. `cursor` follows the page's own, which starts in the middle of the town.
+pub data Keyboard { tab: BrowserTab, cursor: Vec2 = vec2(0, 0) }
+
+// This leaves the focus on the map.
+pub fn Keyboard.choose(self, tool: Str) {
+  @tab.press_in(tool, "enter")
+  @tab.focus(css("canvas"))
+}
+
+// Takes the cursor to the span that's nearest a point, five at a time where it can.
+pub fn Keyboard.steer(edit self, to: Vec2) {
+  run = to.map(round) - @cursor
   for (spans, back, on) in [(run.x, "left", "right"), (run.y, "up", "down")] {
     (count, key) = (spans.abs().round().to_int_clamped(), if spans < 0 { back } else { on })
-    for _ in 0..count / 5 { tab.press("shift+{key}") }
-    for _ in 0..count % 5 { tab.press(key) }
+    for _ in 0..count / 5 { @tab.press("shift+{key}") }
+    for _ in 0..count % 5 { @tab.press(key) }
   }
 
-  cursor = to
+  @cursor += run
+}
+
+pub fn Keyboard.begin_drag(edit self, path: [Vec2]) {
+  @steer(path[0])
+  @tab.press("space")
+  for point in path[1..] { @steer(point) }
+}
+
+pub fn Keyboard.let_go(self) { @tab.press("space") }
+
+pub fn Keyboard.begin(edit self, gesture: Gesture) {
+  @choose(gesture.tool.label)
+  @begin_drag([gesture.from, gesture.to])
+}
+
+pub fn Keyboard.make(edit self, gesture: Gesture) {
+  @begin(gesture)
+  @let_go()
 }
 
 // The ledger's four figures, in hundredths of a kilowatt-hour.

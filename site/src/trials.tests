@@ -1,5 +1,5 @@
 // Trials and their reports, as the page shows them.
-import shading { Vec2, direction, round, vec2 }
+import shading { Vec2, direction, vec2 }
 import test_tabs {
   BoundingBox, BrowserTab, becomes_true, css, open_blank_tab, open_tab, role, wait,
 }
@@ -10,7 +10,7 @@ import ./rules/plan { Plan }
 import ./rules/samples { azure, largest_plan, rose }
 import ./rules/town
 import ./steps {
-  Figures, Gesture, draw, faraday_stop, figures, kept_in, open_town, pixel_of, shows, steer,
+  Figures, Gesture, draw, faraday_stop, figures, kept_in, open_town, pixel_of, shows, Keyboard,
   use_tool, open_quick_town, play, summary,
 }
 import ./world { World }
@@ -47,24 +47,6 @@ fn differences(tab: BrowserTab) -> List<Text> { tab.texts(css(".difference")) }
 fn rows(tab: BrowserTab) -> List<Text> { tab.texts(css(".trial tbody tr")) }
 fn is_out_of_date(tab: BrowserTab) -> Bool { tab.is_visible("Out of date") }
 fn totals(tab: BrowserTab) -> List<Text> { tab.texts(css(".totals dd")) }
-
-// Begins a drag with the keyboard, whose cursor starts in the middle of the town.
-fn begin_drag(tab: BrowserTab, edit cursor: Vec2, tool: Str, from: Vec2, to: Vec2) {
-  tab.press_in(tool, "enter")
-  tab.focus(css("canvas"))
-  steer(tab, edit cursor, from.map(round))
-  tab.press("space")
-  steer(tab, edit cursor, to.map(round))
-}
-
-fn begin(tab: BrowserTab, edit cursor: Vec2, gesture: Gesture) {
-  begin_drag(tab, edit cursor, gesture.tool.label, gesture.from, gesture.to)
-}
-
-fn make(tab: BrowserTab, edit cursor: Vec2, gesture: Gesture) {
-  begin(tab, edit cursor, gesture)
-  tab.press("space")
-}
 
 // ## Running
 
@@ -126,13 +108,13 @@ test "any finished change cancels a trial, in this tab or another" {
   set_time_limit(240s)
   (tab, other) = (open_map(town.first_plan()), open_tab("/"))
   editor = if each(true, false) { tab } else { other }
-  var cursor = vec2(0, 0)
+  var keys = Keyboard { tab: editor }
   for gesture in Gesture.all {
-    expect_cancels(tab, () => make(editor, edit cursor, gesture))
+    expect_cancels(tab, () => keys.make(gesture))
     expect_cancels(tab, () => editor.click("Undo"))
   }
 
-  make(editor, edit cursor, :throw_switch)
+  keys.make(:throw_switch)
   expect_cancels(tab, () => editor.click("Start over"))
   expect_cancels(tab, () => editor.type("Hold limit", "1"))
 }
@@ -155,17 +137,18 @@ test "a refused edit, or a drag that's in progress or taken back, makes no diffe
 
   // The next trial starts while a stop is on the move.
   tab.reload()
-  var cursor = vec2(0, 0)
-  begin(tab, edit cursor, :shift_stop)
+  var keys = Keyboard { tab }
+  keys.begin(:shift_stop)
   tab.fire_event(run_button, "click")
   for gesture in Gesture.all {
-    begin(tab, edit cursor, gesture)
+    keys.begin(gesture)
     wait(20ms)
     tab.press("escape")
   }
 
-  begin_drag(tab, edit cursor, "Line", cursor, cursor)
-  tab.press("space")
+  keys.choose("Line")
+  keys.begin_drag([copy keys.cursor])
+  keys.let_go()
   expect tab.is_visible("That's too short or too long for a line.")
   finish_trial(tab)
   expect totals(tab) == undisturbed and status(tab) == ""
@@ -174,11 +157,11 @@ test "a refused edit, or a drag that's in progress or taken back, makes no diffe
 test "a stroke out and straight back is refused, and a trial goes on" {
   set_time_limit(240s)
   tab = open_tab("/")
-  var cursor = vec2(0, 0)
+  var keys = Keyboard { tab }
   tab.click(run_button)
-  begin_drag(tab, edit cursor, "Line", vec2(-20, 20), vec2(10, 20))
-  steer(tab, edit cursor, vec2(-20, 20))
-  tab.press("space")
+  keys.choose("Line")
+  keys.begin_drag([vec2(-20, 20), vec2(10, 20), vec2(-20, 20)])
+  keys.let_go()
   expect tab.is_visible("A line can't run along itself.")
   expect tab.is_disabled("Undo") and kept_in(tab) is none and is_running(tab)
 }
@@ -211,17 +194,19 @@ test "on the largest map, play and the tools go on during a trial, until another
   wait(50ms)
 
   // The page is a frame or two into its 61st beat.
-  var twin = World(plan, 8), cursor = vec2(0, 0)
+  var twin = World(plan, 8), keys = Keyboard { tab }
   tab.click(run_button)
   wait(110ms)
   twin.pass(0.1)
   expect figures(tab).recovered == twin.railway.ledger.recovered
 
-  begin_drag(tab, edit cursor, "Flywheel", cursor, cursor)
-  tab.press("space")
+  keys.choose("Flywheel")
+  keys.begin_drag([copy keys.cursor])
+  keys.let_go()
   expect tab.is_visible("All three flywheels are in use. Move one, or erase it.")
   at_first = tab.bounding_boxes(css(".name"))
-  begin_drag(tab, edit cursor, "Shift", vec2(2, 0), vec2(7, 0))
+  keys.choose("Shift")
+  keys.begin_drag([vec2(2, 0), vec2(7, 0)])
   expect tab.bounding_boxes(css(".name")) != at_first
   tab.press("escape")
   expect is_running(tab)
@@ -266,11 +251,11 @@ test "a report is out of date just while the finished map or the limit isn't its
   (tab, other) = (open_map(town.first_plan()), open_tab("/"))
   run_trial(tab)
   editor = if each(true, false) { tab } else { other }
-  var cursor = vec2(0, 0)
+  var keys = Keyboard { tab: editor }
   for gesture in Gesture.all {
-    begin(editor, edit cursor, gesture)
+    keys.begin(gesture)
     expect not is_out_of_date(tab)
-    editor.press("space")
+    keys.let_go()
     expect is_out_of_date(tab)
     editor.type("Hold limit", "1")
     editor.click("Undo")
@@ -300,13 +285,13 @@ fn row_of(tab: BrowserTab, name: Str) -> Text {
 test "each report is compared with the first, and Back to baseline brings back its map and limit" {
   set_time_limit(480s)
   tab = open_tab("/")
-  var cursor = vec2(0, 0), joined = town.first_plan()
+  var keys = Keyboard { tab }, joined = town.first_plan()
   joined.throw_switch(rose(41))
   run_trial(tab)
   expect tab.is_disabled(use_button) and tab.is_disabled(back_button)
   first = totals(tab)
 
-  make(tab, edit cursor, :throw_switch)
+  keys.make(:throw_switch)
   run_trial(tab)
   expect share(tab) == "60.3% saved +2.4" and not is_out_of_date(tab)
   expect [0, 1, 4, 6, 7, 8].map(index => totals(tab)[index]) == [
@@ -346,9 +331,9 @@ test "each report is compared with the first, and Back to baseline brings back i
 test "Use as baseline replaces the baseline with the latest report, even one that's out of date" {
   set_time_limit(240s)
   tab = open_map(town.first_plan())
-  var cursor = vec2(0, 0)
+  var keys = Keyboard { tab }
   run_trial(tab)
-  make(tab, edit cursor, :throw_switch)
+  keys.make(:throw_switch)
   joined = kept_in(tab)
   run_trial(tab)
   tab.click("Undo")
@@ -392,12 +377,12 @@ test "Back to baseline makes no step for a limit alone, and is an edit like any 
     and other.value("Hold limit") == "0"
 
   // It cancels a trial, takes back a drag, and is one step that leaves the limit alone.
-  var cursor = vec2(0, 0)
-  make(tab, edit cursor, :erase_line)
+  var keys = Keyboard { tab }
+  keys.make(:erase_line)
   erased = kept_in(tab)
   tab.type("Hold limit", "2")
   tab.click(run_button)
-  begin(tab, edit cursor, :shift_stop)
+  keys.begin(:shift_stop)
   tab.fire_event(back_button, "click")
   tab.press("escape")
   expect status(tab) == changed and kept_in(tab) == at_first and other.is_disabled("Start over")
@@ -438,11 +423,11 @@ test "a reset before a trial changes no report, and no change resets the figures
   expect differences(tab).size == 1 + 9 + 20 * 3
   expect differences(tab).all(text => text is "±0" | "±0.0" | "±0.00")
 
-  var cursor = vec2(0, 0)
+  var keys = Keyboard { tab }
   counted = (figures(tab), summary(tab))
   expect counted.0.recovered > 0
   for index, button in ["Undo", "Start over", back_button] {
-    make(tab, edit cursor, :throw_switch)
+    keys.make(:throw_switch)
     tab.type("Hold limit", "{index + 1}")
     tab.click(button)
     expect (figures(tab), summary(tab)) == counted
