@@ -5,9 +5,9 @@ import ./rules/town
 import ./scene/movers
 import ./scene/painter
 import ./steps {
-  Figures, Gesture, map_in, beside_lime, by_faraday, click_at, drag_over, drag_without_letting_go,
-  draw, faraday_stop, figures, on_lime, open_town, pixel_of, shows, shows_flywheel, Keyboard,
-  use_tool,
+  Figures, Gesture, map_in, beside_lime, by_faraday, mouse_drag, begin_finger_drag, slide_finger,
+  begin_mouse_drag_in_pixels, click_at, use_tool_in_pixels, begin_mouse_drag, draw, faraday_stop,
+  figures, on_lime, open_town, pixel_of, shows, shows_flywheel, Keyboard, use_tool,
 }
 import ./tools
 import ./world { World }
@@ -169,10 +169,7 @@ test "the cursor shows only for the keyboard, and Escape, Tab or a click takes b
   keys.begin_drag([vec2(6, -2), vec2(9, -2)])
   expect not at_first.has(tab.bounding_box(dynamo))
   match each("escape", "tab", "click") {
-    "click" => {
-      drag_without_letting_go(tab, [vec2(-26.5, -8)])
-      tab.pointer_up()
-    }
+    "click" => click_at(tab, vec2(-26.5, -8))
     key => tab.press(key)
   }
 
@@ -200,19 +197,19 @@ fn new_stops_in_view(tab: BrowserTab) -> List<(F64, F64)> {
 test "a line that's drawn above the town on an upright phone is in reach when it's turned" {
   set_time_limit(120s)
   tab = open_town(width: 390, height: 800)
-  drag_over(tab, "Line", [(60.0, 30.0), (330.0, 30.0)])
+  use_tool_in_pixels(tab, "Line", [(60.0, 30.0), (330.0, 30.0)])
   resize(tab, 800, 390)
   stops = new_stops_in_view(tab)
   expect stops.size == 4
-  drag_over(tab, "Erase", [((stops[0].0 + stops[1].0) / 2.0, stops[0].1)])
+  use_tool_in_pixels(tab, "Erase", [((stops[0].0 + stops[1].0) / 2.0, stops[0].1)])
   expect tab.count(css(".name")) == 20
 }
 
 test "a line that Undo brings back is in view, though the phone has been turned" {
   set_time_limit(120s)
   tab = open_town(width: 390, height: 800)
-  drag_over(tab, "Line", [(60.0, 30.0), (330.0, 30.0)])
-  drag_over(tab, "Erase", [(195.0, 30.0)])
+  use_tool_in_pixels(tab, "Line", [(60.0, 30.0), (330.0, 30.0)])
+  use_tool_in_pixels(tab, "Erase", [(195.0, 30.0)])
   resize(tab, 800, 390)
   expect tab.count(css(".name")) == 20
   tab.click("Undo")
@@ -227,9 +224,7 @@ test "the view keeps still during a drag, and makes room for a line once it's le
   faraday = css(".name", text: "Faraday")
   at_first = tab.bounding_box(faraday)
   tab.click("Line")
-  tab.point_at(css("canvas"), 100.0, 1.0)
-  tab.pointer_down()
-  tab.point_at(css("canvas"), 400.0, 1.0)
+  begin_mouse_drag_in_pixels(tab, [(100.0, 1.0), (400.0, 1.0)])
   wait(35ms)
   expect tab.bounding_box(faraday) == at_first
   tab.pointer_up()
@@ -257,7 +252,7 @@ test "Shift moves a flywheel, its charge becomes heat, and one Undo puts it back
   set_time_limit(120s)
   tab = open_charged_town()
   before = figures(tab)
-  drag_without_letting_go(tab, [by_faraday, on_lime])
+  begin_mouse_drag(tab, [by_faraday, on_lime])
   expect figures(tab) == before
   tab.pointer_up()
   expect figures(tab) == Figures { ..before, stored: 0, heat: before.heat + before.stored }
@@ -296,7 +291,7 @@ test "a flywheel's drag shows where it would land, and the view keeps still" {
   names = tab.bounding_boxes(css(".name"))
   outline = beside_lime + vec2(0, -1.35)
   expect not shows(tab, outline, (r, _, _) => r > 180)
-  drag_without_letting_go(tab, [by_faraday, on_lime])
+  begin_mouse_drag(tab, [by_faraday, on_lime])
   draw(tab)
   expect shows(tab, outline, (r, _, _) => r > 180) and shows_flywheel(tab, by_faraday)
   expect tab.bounding_boxes(css(".name")) == names
@@ -318,14 +313,11 @@ test "a flywheel that's clicked, put back, dropped in the park or interrupted ch
     [by_faraday, on_rose, by_faraday, park],
   ]
   for path in paths {
-    drag_without_letting_go(tab, path)
-    tab.pointer_up()
+    mouse_drag(tab, path)
     expect_nothing_changed(tab, before)
   }
 
-  (from, to) = (pixel_of(by_faraday), pixel_of(on_lime))
-  tab.finger_down(css("canvas"), from.0, from.1)
-  tab.finger_move(css("canvas"), to.0, to.1)
+  begin_finger_drag(tab, [by_faraday, on_lime])
   tab.cancel_touch()
   expect_nothing_changed(tab, before)
   draw(tab)
@@ -336,8 +328,7 @@ test "a stop that's touched and never moved changes nothing, even if the touch i
   set_time_limit(120s)
   tab = open_charged_town()
   before = figures(tab)
-  (x, y) = pixel_of(faraday_stop)
-  tab.finger_down(css("canvas"), x, y)
+  begin_finger_drag(tab, [faraday_stop])
   if each(true, false) { tab.finger_up() } else { tab.cancel_touch() }
   expect_nothing_changed(tab, before)
 }
@@ -345,11 +336,10 @@ test "a stop that's touched and never moved changes nothing, even if the touch i
 test "a second finger doesn't take over a drag" {
   set_time_limit(120s)
   tab = open_charged_town()
-  (from, switch, park) = (pixel_of(by_faraday), pixel_of(vec2(2.2, -2)), pixel_of(vec2(-26, -8)))
-  tab.finger_down(css("canvas"), from.0, from.1)
-  tab.finger_down(css("canvas"), park.0, park.1, finger: 2)
-  tab.finger_move(css("canvas"), switch.0, switch.1)
-  tab.finger_move(css("canvas"), park.0, park.1 + 10.0, finger: 2)
+  begin_finger_drag(tab, [by_faraday])
+  begin_finger_drag(tab, [vec2(-26, -8)], finger: 2)
+  slide_finger(tab, [vec2(2.2, -2)])
+  slide_finger(tab, [vec2(-26, -7)], finger: 2)
   tab.finger_up(finger: 2)
   expect tab.is_disabled("Undo")
   tab.finger_up()
@@ -360,7 +350,7 @@ test "a second finger doesn't take over a drag" {
 test "choosing Erase while a flywheel is being dragged doesn't erase the line that it lands on" {
   set_time_limit(120s)
   tab = open_charged_town()
-  drag_without_letting_go(tab, [by_faraday, on_lime])
+  begin_mouse_drag(tab, [by_faraday, on_lime])
   tab.press_in("Erase", "enter")
   tab.pointer_up()
   expect tab.count(css(".name")) == 20
@@ -374,20 +364,14 @@ fn after_drag(
 ) -> (List<BoundingBox>, Figures, Bool, Plan) {
   tab = open_charged_town()
   tab.click(tool)
-  for index, point in path {
-    (x, y) = pixel_of(point)
-    if index == 0 {
-      tab.finger_down(css("canvas"), x, y)
-    } else {
-      tab.finger_move(css("canvas"), x, y)
-    }
-
-    if stray_after != index + 1 { continue }
-    tab.finger_down(css("canvas"), 700.0, 500.0, finger: 2)
-    tab.finger_move(css("canvas"), 600.0, 520.0, finger: 2)
+  points = stray_after else path.size
+  begin_finger_drag(tab, path[..points])
+  if stray_after is not none {
+    begin_finger_drag(tab, [vec2(32, 22), vec2(22, 24)], finger: 2)
     tab.finger_up(finger: 2)
   }
 
+  slide_finger(tab, path[points..])
   tab.finger_up()
   left = (tab.bounding_boxes(css(".name")), figures(tab), tab.is_disabled("Undo"), map_in(tab))
 
@@ -424,7 +408,7 @@ test "a drag whose end the page never hears of leaves nothing that Undo can't ta
   set_time_limit(120s)
   tab = open_charged_town()
   at_first = tab.bounding_boxes(css(".name"))
-  drag_without_letting_go(tab, [faraday_stop, vec2(-29, -16)])
+  begin_mouse_drag(tab, [faraday_stop, vec2(-29, -16)])
   expect tab.bounding_boxes(css(".name")) != at_first
   press_again(tab)
   expect tab.bounding_boxes(css(".name")) == at_first
@@ -435,9 +419,7 @@ test "a cable or a flywheel whose touch is interrupted isn't built, even after a
   tab = open_charged_town()
   for gesture in [Gesture.lay_cable, :add_flywheel] {
     tab.click(gesture.tool.label)
-    (from, to) = (pixel_of(gesture.from), pixel_of(gesture.to))
-    tab.finger_down(css("canvas"), from.0, from.1)
-    tab.finger_move(css("canvas"), to.0, to.1)
+    begin_finger_drag(tab, [gesture.from, gesture.to])
     tab.cancel_touch()
   }
 
@@ -458,12 +440,10 @@ fn try_out(
   interruption: Interruption?,
 ) -> (Plan, List<BoundingBox>, Bool) {
   tab.press_in(gesture.tool.label, "enter")
-  (from, to) = (pixel_of(gesture.from), pixel_of(gesture.to))
   if interruption == some(Interruption.release_lost) {
-    drag_without_letting_go(tab, [gesture.from, gesture.to])
+    begin_mouse_drag(tab, [gesture.from, gesture.to])
   } else {
-    tab.finger_down(css("canvas"), from.0, from.1)
-    tab.finger_move(css("canvas"), to.0, to.1)
+    begin_finger_drag(tab, [gesture.from, gesture.to])
   }
 
   match interruption {
@@ -472,7 +452,7 @@ fn try_out(
       tab.finger_up()
     }
     some(:other_finger) => {
-      tab.finger_down(css("canvas"), 700.0, 500.0, finger: 2)
+      begin_finger_drag(tab, [vec2(32, 22)], finger: 2)
       tab.finger_up(finger: 2)
       tab.finger_up()
     }
@@ -545,7 +525,11 @@ test "in a window of any shape, every label is wholly inside the map and beside 
   // These two lines run round the map's edges, so there are stops in its corners.
   for side in [F32(1), F32(-1)] {
     path = [vec2(-36, -26) * side, vec2(36, -26) * side, vec2(36, 22) * side]
-    drag_over(tab, "Line", path.map(point => pixel_in(tab.bounding_box(css(".map")), plan, point)))
+    use_tool_in_pixels(
+      tab,
+      "Line",
+      path.map(point => pixel_in(tab.bounding_box(css(".map")), plan, point)),
+    )
     tools.apply(edit plan, :line, path)
   }
 

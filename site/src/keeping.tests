@@ -9,8 +9,8 @@ import ./rules/plan { Plan }
 import ./rules/samples { level_track }
 import ./rules/town
 import ./steps {
-  Figures, Gesture, map_in, kept_in, pixel_of, click_at, use_tool, figures, Keyboard, beside_lime,
-  by_faraday, drag_without_letting_go, draw, faraday_stop, on_lime, open_town, shows,
+  Figures, Gesture, mouse_drag, map_in, kept_in, pixel_of, click_at, use_tool, figures, Keyboard,
+  beside_lime, by_faraday, begin_mouse_drag, draw, faraday_stop, on_lime, open_town, shows,
   shows_flywheel,
 }
 import ./tools
@@ -38,8 +38,7 @@ fn build(tab: BrowserTab) {
   tab.set_gpu_drawing(false)
   for (tool, path) in changes {
     tab.click(tool)
-    drag_without_letting_go(tab, path)
-    tab.pointer_up()
+    mouse_drag(tab, path)
   }
 
   tab.type("Hold limit", "0")
@@ -60,7 +59,7 @@ test "a reload keeps each finished change and the limit, but not a drag in progr
   build(tab)
   (names, boxes) = (tab.texts(css(".name")), tab.bounding_boxes(css(".name")))
   expect not boxes.has(dynamo)
-  drag_without_letting_go(tab, [faraday_stop, vec2(-29, -16)])
+  begin_mouse_drag(tab, [faraday_stop, vec2(-29, -16)])
   expect tab.bounding_boxes(css(".name")) != boxes
 
   tab.reload()
@@ -75,7 +74,7 @@ test "a limit that's set during a drag is kept without the drag" {
   tab = open_town()
   tab.set_gpu_drawing(false)
   at_first = tab.bounding_boxes(css(".name"))
-  drag_without_letting_go(tab, [faraday_stop, vec2(-29, -16)])
+  begin_mouse_drag(tab, [faraday_stop, vec2(-29, -16)])
   tab.press_in("Hold limit", "right")
   expect tab.bounding_boxes(css(".name")) != at_first
   tab.reload()
@@ -133,7 +132,7 @@ test "Undo and Start over each take back a drag that's in progress" {
   click_at(tab, red_switch)
   thrown = map_in(tab)
   for (button, plan) in [("Start over", town.first_plan()), ("Undo", thrown)] {
-    drag_without_letting_go(tab, [faraday_stop, vec2(-29, -16)])
+    begin_mouse_drag(tab, [faraday_stop, vec2(-29, -16)])
     tab.press_in(button, "enter")
     tab.pointer_up()
     expect map_in(tab) == plan
@@ -155,7 +154,7 @@ test "a line that's erased in one tab goes from the other, which loses its Undo 
   (first, second) = open_two_towns()
   click_at(second, red_switch)
   expect second.is_enabled("Undo") and first.is_disabled("Undo")
-  drag_without_letting_go(second, [faraday_stop, vec2(-29, -16)])
+  begin_mouse_drag(second, [faraday_stop, vec2(-29, -16)])
   before = figures(second)
 
   first.click("Erase")
@@ -174,7 +173,7 @@ test "a line that's erased in one tab goes from the other, which loses its Undo 
 test "a limit that's set in one tab applies in the other, which keeps its Undo and its drag" {
   set_time_limit(240s)
   (first, second) = open_two_towns()
-  drag_without_letting_go(second, [faraday_stop])
+  begin_mouse_drag(second, [faraday_stop])
   expect second.count(css(".hold")) > 0
   first.type("Hold limit", "0")
   expect second.count(css(".hold")) == 0 and second.value("Hold limit") == "0"

@@ -3,14 +3,14 @@ import shading { Vec2, srgb, vec2 }
 import test_tabs { BrowserTab, css }
 import ./scene/tinting { Tint }
 import ./rules/town
-import ./steps { drag_over, draw, map_in, open_town }
+import ./steps { use_tool_in_pixels, draw, map_in, open_town }
 
 with test_tabs
 
 // Violet hides the bottom of the Lime ring.
 fn open_town_with_violet() -> BrowserTab {
   tab = open_town()
-  drag_over(tab, "Line", [(160.0, 440.0), (600.0, 440.0)])
+  use_tool_in_pixels(tab, "Line", [(160.0, 440.0), (600.0, 440.0)])
   tab
 }
 
@@ -20,7 +20,7 @@ test "where Azure passes over Rose, Erase takes Azure, by pointer or keyboard" {
   set_time_limit(240s)
   tab = open_town()
   if each(true, false) {
-    drag_over(tab, "Erase", [(360.0, 260.0)])
+    use_tool_in_pixels(tab, "Erase", [(360.0, 260.0)])
     tab.set_gpu_drawing(false)
   } else {
     tab.set_gpu_drawing(false)
@@ -42,7 +42,7 @@ test "Shift drags Gasworks, and not Amber Quay from under it" {
   var moved = map_in(tab)
   gasworks = moved.stops.find_where(stop => stop.name == "Gasworks") else panic("it's Violet's")
   moved.move_stop(gasworks, moved.stops[gasworks].place.post + 3)
-  drag_over(tab, "Shift", [(313.0, 440.0), (343.0, 440.0)])
+  use_tool_in_pixels(tab, "Shift", [(313.0, 440.0), (343.0, 440.0)])
   expect map_in(tab) == moved
 }
 
@@ -66,12 +66,12 @@ fn tints_of_violet(tab: BrowserTab) -> Set<Tint> {
 test "a line with no switch has one tint from end to end, though it lies over another" {
   set_time_limit(240s)
   tab = open_town_with_violet()
-  drag_over(tab, "Cable", [(160.0, 440.0), (120.0, 400.0)])
+  use_tool_in_pixels(tab, "Cable", [(160.0, 440.0), (120.0, 400.0)])
   by_volta = tint_at(tab, 55.0, 465.0)
   expect tints_of_violet(tab) == Set.of([by_volta])
   tab.reload()
   draw(tab)
   expect tints_of_violet(tab) == Set.of([by_volta])
-  drag_over(tab, "Shift", [(140.0, 420.0)])
+  use_tool_in_pixels(tab, "Shift", [(140.0, 420.0)])
   expect tints_of_violet(tab).size == 1 and not tints_of_violet(tab).has(tint_at(tab, 55.0, 465.0))
 }

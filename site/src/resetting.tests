@@ -2,8 +2,8 @@
 import shading { vec2 }
 import test_tabs { BrowserTab, css, open_tab, wait }
 import ./steps {
-  Figures, by_faraday, click_at, drag_without_letting_go, figures, on_lime, open_quick_town, play,
-  summary, Gesture, pixel_of, Keyboard,
+  Figures, by_faraday, click_at, mouse_drag, figures, on_lime, open_quick_town, play, summary,
+  Gesture, begin_finger_drag, Keyboard,
 }
 
 with test_tabs
@@ -76,8 +76,7 @@ test "a flywheel's earlier charge is in no figure, whether it's spent or moved" 
   expect figures(tab).stored > 0
   tab.click(reset)
   if each(true, false) {
-    drag_without_letting_go(tab, [by_faraday, on_lime])
-    tab.pointer_up()
+    mouse_drag(tab, [by_faraday, on_lime])
     expect figures(tab) == zeros
     tab.click("Undo")
   }
@@ -122,9 +121,7 @@ test "a key or a second finger resets the figures during a finger's drag, and do
   for gesture in [Gesture.shift_stop, :draw_line] {
     wait(200ms)
     tab.press_in(gesture.tool.label, "enter")
-    (from, to) = (pixel_of(gesture.from), pixel_of(gesture.to))
-    tab.finger_down(css("canvas"), from.0, from.1)
-    tab.finger_move(css("canvas"), to.0, to.1)
+    begin_finger_drag(tab, [gesture.from, gesture.to])
     if is_key {
       tab.press_in(reset, "enter")
     } else {

@@ -1,6 +1,6 @@
 // The hold limit's slider under a finger, on a phone whose panel scrolls.
 import test_tabs { BrowserTab, becomes_true, css, open_blank_tab }
-import ./steps { kept_in, open_town }
+import ./steps { begin_touch, kept_in, open_town }
 
 with test_tabs
 
@@ -17,10 +17,9 @@ fn open_phone() -> BrowserTab {
   tab
 }
 
-// Puts a finger on the slider, and takes it this far without lifting it.
-fn swipe(tab: BrowserTab, x: F64, right: F64, down: F64) {
-  tab.finger_down(slider, x, 10.0)
-  tab.finger_move(slider, x + right, 10.0 + down)
+// Puts a finger on a control, and takes it this far without lifting it.
+fn swipe(tab: BrowserTab, target: Str, x: F64, right: F64, down: F64) {
+  begin_touch(tab, target, [(x, 10.0), (x + right, 10.0 + down)])
 }
 
 fn expect_limit(tab: BrowserTab, limit: Int) {
@@ -34,7 +33,7 @@ test "a swipe up from the slider scrolls the panel and lets a trial finish, and 
   tab.press_in("Run a trial", "enter")
   tab.focus(css(".tools button", text: "Shift"))
   before = tab.bounding_box(slider)
-  swipe(tab, at_seven, 0.0, -128.0)
+  swipe(tab, slider, at_seven, 0.0, -128.0)
   tab.finger_up()
   expect tab.bounding_box(slider).y < before.y - 50.0
   expect_limit(tab, 3)
@@ -61,8 +60,7 @@ test "a touch that scrolls changes nothing else, wherever on the panel it begins
   before = tab.screen()
   for (target, x) in starts {
     for (right, down) in [(0.0, -128.0), (0.0, 60.0), (30.0, -40.0), (-10.0, -30.0)] {
-      tab.finger_down(target, x, 10.0)
-      tab.finger_move(target, x + right, 10.0 + down)
+      swipe(tab, target, x, right, down)
       expect tab.stored_keys(:local).is_empty()
       tab.finger_up()
       expect tab.screen() == before
@@ -74,7 +72,7 @@ test "a touch that scrolls or is interrupted releases no held train" {
   set_time_limit(240s)
   tab = open_town(width: 390, height: 800)
   tab.set_gpu_drawing(false)
-  swipe(tab, 5.0, 0.0, -128.0)
+  swipe(tab, slider, 5.0, 0.0, -128.0)
   tab.finger_up()
   tab.finger_down(slider, 5.0, 10.0)
   tab.cancel_touch()
@@ -89,12 +87,12 @@ test "a touch that scrolls or is interrupted releases no held train" {
 test "a finger or a mouse that drags sideways sets the limit as it goes, even after a scroll" {
   set_time_limit(240s)
   tab = open_phone()
-  swipe(tab, at_seven, 0.0, -40.0)
+  swipe(tab, slider, at_seven, 0.0, -40.0)
   tab.finger_up()
   tab.press_in(slider, "right")
   expect_limit(tab, 4)
 
-  swipe(tab, at_seven, -210.0, 20.0)
+  swipe(tab, slider, at_seven, -210.0, 20.0)
   expect_limit(tab, 2)
   tab.finger_up()
   expect kept_in(tab)?.limit == 2

@@ -49,23 +49,6 @@ pub fn shows_flywheel(tab: BrowserTab, point: Vec2) -> Bool {
   shows(tab, point, (r, _, b) => b > r + 80)
 }
 
-pub fn use_tool(tab: BrowserTab, tool: Str, path: [Vec2]) {
-  drag_over(tab, tool, path.map(pixel_of))
-}
-
-pub fn drag_over(tab: BrowserTab, tool: Str, pixels: [(F64, F64)]) {
-  tab.set_gpu_drawing(false)
-  tab.click(tool)
-  for index, pixel in pixels {
-    (x, y) = pixel
-    tab.point_at(css("canvas"), x, y)
-    if index == 0 { tab.pointer_down() }
-  }
-
-  tab.pointer_up()
-  draw(tab)
-}
-
 // Each step redraws the page, and a test's GPU is slow. So it draws only when there's something to
 // see.
 pub fn draw(tab: BrowserTab) {
@@ -73,18 +56,57 @@ pub fn draw(tab: BrowserTab) {
   wait(35ms)
 }
 
-pub fn drag_without_letting_go(tab: BrowserTab, path: [Vec2]) {
-  for index, point in path {
-    (x, y) = pixel_of(point)
+// ## The mouse
+
+pub fn begin_mouse_drag_in_pixels(tab: BrowserTab, pixels: [(F64, F64)]) {
+  for index, (x, y) in pixels {
     tab.point_at(css("canvas"), x, y)
     if index == 0 { tab.pointer_down() }
   }
 }
 
-pub fn click_at(tab: BrowserTab, point: Vec2) {
-  drag_without_letting_go(tab, [point])
+pub fn begin_mouse_drag(tab: BrowserTab, path: [Vec2]) {
+  begin_mouse_drag_in_pixels(tab, path.map(pixel_of))
+}
+
+pub fn mouse_drag(tab: BrowserTab, path: [Vec2]) {
+  begin_mouse_drag(tab, path)
   tab.pointer_up()
 }
+
+pub fn click_at(tab: BrowserTab, point: Vec2) { mouse_drag(tab, [point]) }
+
+// Chooses a tool, clicks or drags with it, and draws what came of that.
+pub fn use_tool(tab: BrowserTab, tool: Str, path: [Vec2]) {
+  use_tool_in_pixels(tab, tool, path.map(pixel_of))
+}
+
+pub fn use_tool_in_pixels(tab: BrowserTab, tool: Str, pixels: [(F64, F64)]) {
+  tab.set_gpu_drawing(false)
+  tab.click(tool)
+  begin_mouse_drag_in_pixels(tab, pixels)
+  tab.pointer_up()
+  draw(tab)
+}
+
+// ## Fingers
+
+// Puts a finger on any part of the page, and takes it through these pixels without lifting it.
+pub fn begin_touch(tab: BrowserTab, target: Str, pixels: [(F64, F64)], finger: Int = 1) {
+  tab.finger_down(target, pixels[0].0, pixels[0].1, finger: finger)
+  for (x, y) in pixels[1..] { tab.finger_move(target, x, y, finger: finger) }
+}
+
+pub fn begin_finger_drag(tab: BrowserTab, path: [Vec2], finger: Int = 1) {
+  begin_touch(tab, css("canvas"), path.map(pixel_of), finger: finger)
+}
+
+// Takes a finger that's already down on through these points.
+pub fn slide_finger(tab: BrowserTab, path: [Vec2], finger: Int = 1) {
+  for (x, y) in path.map(pixel_of) { tab.finger_move(css("canvas"), x, y, finger: finger) }
+}
+
+// ## The keyboard
 
 // A tab's keys. `cursor` follows the page's own, which starts in the middle of the town.
 pub data Keyboard { tab: BrowserTab, cursor: Vec2 = vec2(0, 0) }
@@ -124,6 +146,8 @@ pub fn Keyboard.make(edit self, gesture: Gesture) {
   @begin(gesture)
   @let_go()
 }
+
+// ## The panel
 
 // The ledger's four figures, in hundredths of a kilowatt-hour.
 pub data Figures { recovered: Int, used: Int, stored: Int, heat: Int }
