@@ -1,13 +1,21 @@
-import test_tabs { BoundingBox, BrowserTab, css, open_blank_tab, wait }
+import shading { Vec2, vec2 }
+import test_tabs { BoundingBox, BrowserTab, becomes_true, css, wait }
+import ./landmarks {
+  Gesture, below_town, beside_lime, beside_red_switch, by_faraday, copper_row, dynamo_stop,
+  faraday_stop, on_lime, park, past_dynamo, past_faraday, red_switch, watt_wharf,
+}
+import ./readings {
+  Figures, color_at, expect_ledger_adds_up, figures, shows, shows_closed, shows_flywheel,
+  shows_open, shows_white,
+}
 import ./rules/place { Place }
 import ./rules/plan { Plan }
 import ./rules/town
 import ./scene/movers
 import ./scene/painter
 import ./steps {
-  Figures, Gesture, map_in, beside_lime, by_faraday, mouse_drag, begin_finger_drag, slide_finger,
-  begin_mouse_drag_in_pixels, click_at, use_tool_in_pixels, begin_mouse_drag, draw, faraday_stop,
-  figures, on_lime, open_town, pixel_of, shows, shows_flywheel, Keyboard, use_tool,
+  Keyboard, begin_finger_drag, begin_mouse_drag, begin_mouse_drag_in_pixels, click_at, draw,
+  mouse_drag, open_town, save_and_read_map, slide_finger, use_tool, use_tool_in_pixels,
 }
 import ./tools
 import ./world { World }
@@ -18,9 +26,7 @@ test "the first screen shows each kind of thing where the world has it" {
   set_time_limit(120s)
   (tab, twin) = (open_town(), World(town.first_plan(), 3))
   plan = twin.railway.plan
-  expect plan.stops.any(
-    stop => shows(tab, plan.point_of(stop.place), (r, g, b) => min(r, min(g, b)) > 220)
-  )
+  expect plan.stops.any(stop => shows_white(tab, plan.point_of(stop.place)))
   expect shows(tab, movers.flywheel_center(plan, plan.flywheels[0]), (r, _, b) => b > r + 60)
   expect shows(tab, vec2(33.3, 6.3), (r, g, _) => r > g + 50)
 
@@ -45,19 +51,19 @@ test "the first screen shows each kind of thing where the world has it" {
 test "the tools build a line, and what goes on it" {
   set_time_limit(480s)
   tab = open_town()
-  use_tool(tab, "Line", [vec2(-14, 22), vec2(10, 22)])
+  use_tool(tab, "Line", below_town)
   use_tool(tab, "Stop", [vec2(2, 22)])
   expect tab.count(css(".name")) == 23
   use_tool(tab, "Shift", [vec2(2, 22), vec2(-2, 22)])
-  expect shows(tab, vec2(-2, 22), (r, g, _) => min(r, g) > 220)
+  expect shows_white(tab, vec2(-2, 22))
   use_tool(tab, "Switch", [vec2(3, 22)])
-  expect shows(tab, vec2(3.5, 22), (r, g, _) => r > g + 80)
+  expect shows_open(tab, vec2(3.5, 22))
   use_tool(tab, "Shift", [vec2(3.5, 22)])
-  expect shows(tab, vec2(3.5, 22), (r, g, _) => g > r + 60)
+  expect shows_closed(tab, vec2(3.5, 22))
   use_tool(tab, "Cable", [vec2(0, 22), vec2(0, 16)])
-  expect shows(tab, vec2(0, 19), (r, g, _) => g > r + 60)
+  expect shows_closed(tab, vec2(0, 19))
   use_tool(tab, "Flywheel", [vec2(6, 22)])
-  expect shows(tab, vec2(6, 24.7), (r, _, b) => b > r + 80)
+  expect shows_flywheel(tab, vec2(6, 24.7))
   use_tool(tab, "Erase", [vec2(-7, 22)])
   expect tab.count(css(".name")) == 20
   tab.click("Undo")
@@ -71,11 +77,10 @@ test "the ledger on the page adds up, and a limit of nothing ends all holds" {
   tab = open_town()
   tab.set_gpu_drawing(false)
   tab.set_frame_rate(10)
-  expect test_tabs.becomes_true(30s, () => tab.count(css(".hold")) > 0)
+  expect becomes_true(30s, () => tab.count(css(".hold")) > 0)
   tab.type("Hold limit", "0")
   expect tab.count(css(".hold")) == 0 and tab.has_text(css("label"), "for 0 s")
-  Figures { recovered, used, stored, heat } = figures(tab)
-  expect recovered > 0 and recovered == used + stored + heat
+  expect_ledger_adds_up(tab)
 }
 
 test "a thirteenth stop is refused and changes nothing, until one of the twelve is erased" {
@@ -92,7 +97,7 @@ test "a thirteenth stop is refused and changes nothing, until one of the twelve 
   tab.click("Stop")
   for point in midway[..4] { click_at(tab, point) }
   tab.set_frame_rate(10)
-  expect test_tabs.becomes_true(30s, () => tab.count(css(".hold")) > 0)
+  expect becomes_true(30s, () => tab.count(css(".hold")) > 0)
   holds = tab.texts(css(".hold"))
 
   click_at(tab, midway[4])
@@ -121,7 +126,7 @@ test "with only a keyboard, a switch can be thrown" {
   // The cursor begins in the middle of the town, and a step is a span.
   for key in ["tab", "right", "right", "up", "up", "enter"] { tab.press(key) }
   draw(tab)
-  expect shows(tab, vec2(2.3, -2), (r, g, _) => g > r + 60)
+  expect shows_closed(tab, red_switch)
 }
 
 // What use_tool does with a pointer, this does with keys. Enter both clicks and ends a drag.
@@ -137,15 +142,15 @@ test "every tool does with keys what it does with a pointer" {
   set_time_limit(480s)
   tab = open_town()
   var keys = Keyboard { tab }
-  use_keys(edit keys, "Line", [vec2(-14, 22), vec2(10, 22)])
+  use_keys(edit keys, "Line", below_town)
   use_keys(edit keys, "Stop", [vec2(2, 22)])
   expect tab.count(css(".name")) == 23
   use_keys(edit keys, "Shift", [vec2(2, 22), vec2(-2, 22)])
-  expect shows(tab, vec2(-2, 22), (r, g, _) => min(r, g) > 220)
+  expect shows_white(tab, vec2(-2, 22))
   use_keys(edit keys, "Switch", [vec2(3, 22)])
-  expect shows(tab, vec2(3.5, 22), (r, g, _) => r > g + 80)
+  expect shows_open(tab, vec2(3.5, 22))
   use_keys(edit keys, "Cable", [vec2(0, 22), vec2(0, 16)])
-  expect shows(tab, vec2(0, 19), (r, g, _) => g > r + 60)
+  expect shows_closed(tab, vec2(0, 19))
   use_keys(edit keys, "Flywheel", [vec2(6, 22)])
   expect shows_flywheel(tab, vec2(6, 24.7))
   use_keys(edit keys, "Shift", [vec2(6, 25), on_lime])
@@ -166,10 +171,10 @@ test "the cursor shows only for the keyboard, and Escape, Tab or a click takes b
   tab.set_gpu_drawing(false)
   (dynamo, at_first) = (css(".name", text: "Dynamo"), tab.bounding_boxes(css(".name")))
   var keys = Keyboard { tab }
-  keys.begin_drag([vec2(6, -2), vec2(9, -2)])
+  keys.begin_drag([dynamo_stop, past_dynamo])
   expect not at_first.has(tab.bounding_box(dynamo))
   match each("escape", "tab", "click") {
-    "click" => click_at(tab, vec2(-26.5, -8))
+    "click" => click_at(tab, park)
     key => tab.press(key)
   }
 
@@ -279,9 +284,9 @@ test "a flywheel that's let go on another's place stays where it was, and the pa
 test "a flywheel that's let go on a switch stands beside it, and doesn't throw it" {
   set_time_limit(120s)
   tab = open_town()
-  use_tool(tab, "Shift", [by_faraday, vec2(2.2, -2)])
-  expect shows(tab, vec2(2.3, -2), (r, g, _) => r > g + 80)
-  expect shows_flywheel(tab, vec2(1.8, 0.7)) and not shows_flywheel(tab, by_faraday)
+  use_tool(tab, "Shift", [by_faraday, red_switch])
+  expect shows_open(tab, red_switch)
+  expect shows_flywheel(tab, beside_red_switch) and not shows_flywheel(tab, by_faraday)
 }
 
 test "a flywheel's drag shows where it would land, and the view keeps still" {
@@ -306,11 +311,11 @@ test "a flywheel that's clicked, put back, dropped in the park or interrupted ch
   set_time_limit(120s)
   tab = open_charged_town()
   before = figures(tab)
-  (own_place, on_rose, park) = (vec2(-26, -16), vec2(-22, -16), vec2(-26.5, -8))
+  (own_place, along_rose) = (vec2(-26, -16), vec2(-22, -16))
   paths: List<List<Vec2>> = [
     [by_faraday],
     [by_faraday, on_lime, own_place],
-    [by_faraday, on_rose, by_faraday, park],
+    [by_faraday, along_rose, by_faraday, park],
   ]
   for path in paths {
     mouse_drag(tab, path)
@@ -337,14 +342,14 @@ test "a second finger doesn't take over a drag" {
   set_time_limit(120s)
   tab = open_charged_town()
   begin_finger_drag(tab, [by_faraday])
-  begin_finger_drag(tab, [vec2(-26, -8)], finger: 2)
-  slide_finger(tab, [vec2(2.2, -2)])
-  slide_finger(tab, [vec2(-26, -7)], finger: 2)
+  begin_finger_drag(tab, [park], finger: 2)
+  slide_finger(tab, [red_switch])
+  slide_finger(tab, [park + vec2(0, 1)], finger: 2)
   tab.finger_up(finger: 2)
   expect tab.is_disabled("Undo")
   tab.finger_up()
   draw(tab)
-  expect shows_flywheel(tab, vec2(1.8, 0.7)) and shows(tab, vec2(2.3, -2), (r, g, _) => r > g + 80)
+  expect shows_flywheel(tab, beside_red_switch) and shows_open(tab, red_switch)
 }
 
 test "choosing Erase while a flywheel is being dragged doesn't erase the line that it lands on" {
@@ -373,7 +378,12 @@ fn after_drag(
 
   slide_finger(tab, path[points..])
   tab.finger_up()
-  left = (tab.bounding_boxes(css(".name")), figures(tab), tab.is_disabled("Undo"), map_in(tab))
+  left = (
+    tab.bounding_boxes(css(".name")),
+    figures(tab),
+    tab.is_disabled("Undo"),
+    save_and_read_map(tab),
+  )
 
   // The next tab has to open on the town.
   tab.store(:local, "map", none, is_heard: false)
@@ -385,8 +395,8 @@ test "a drag of any kind ends the same, whenever another finger touches the map"
   set_time_limit(480s)
   drags: List<(Text, List<Vec2>)> = [
     ("Shift", [by_faraday, on_lime]),
-    ("Shift", [vec2(-32, -16), vec2(-29, -16)]),
-    ("Line", [vec2(-14, 22), vec2(10, 22)]),
+    ("Shift", [faraday_stop, past_faraday]),
+    ("Line", below_town),
   ]
   for (tool, path) in drags {
     alone = after_drag(tool, path, none)
@@ -408,7 +418,7 @@ test "a drag whose end the page never hears of leaves nothing that Undo can't ta
   set_time_limit(120s)
   tab = open_charged_town()
   at_first = tab.bounding_boxes(css(".name"))
-  begin_mouse_drag(tab, [faraday_stop, vec2(-29, -16)])
+  begin_mouse_drag(tab, [faraday_stop, past_faraday])
   expect tab.bounding_boxes(css(".name")) != at_first
   press_again(tab)
   expect tab.bounding_boxes(css(".name")) == at_first
@@ -424,7 +434,7 @@ test "a cable or a flywheel whose touch is interrupted isn't built, even after a
   }
 
   for _ in 0..2 {
-    plan = map_in(tab)
+    plan = save_and_read_map(tab)
     expect plan.network.cables.size == 1 and plan.flywheels.size == 1 and tab.is_disabled("Undo")
     tab.reload()
   }
@@ -461,7 +471,7 @@ fn try_out(
     none => tab.finger_up()
   }
 
-  left = (map_in(tab), tab.bounding_boxes(css(".name")), tab.is_enabled("Undo"))
+  left = (save_and_read_map(tab), tab.bounding_boxes(css(".name")), tab.is_enabled("Undo"))
   if left.2 { tab.press_in("Undo", "enter") }
   expect tab.is_disabled("Undo") and tab.count(css(".toast")) == 0
   left
@@ -539,7 +549,7 @@ test "in a window of any shape, every label is wholly inside the map and beside 
   for (width, height) in windows {
     tab.resize(width, height)
     wait(1s)
-    expect test_tabs.becomes_true(30s, () => tab.count(css(".hold")) > 0)
+    expect becomes_true(30s, () => tab.count(css(".hold")) > 0)
     map = tab.bounding_box(css(".map"))
     stops = plan.stops.map(stop => pixel_in(map, plan, plan.point_of(stop.place)))
     for hold in tab.bounding_boxes(css(".hold")) {
@@ -564,9 +574,7 @@ test "in a window of any shape, every label is wholly inside the map and beside 
 // How far apart the bands by Faraday and by Watt Wharf are, in their most different channel. The
 // glow of a train or a spark adds a little to it.
 fn tint_gap(tab: BrowserTab) -> Int {
-  (faraday, wharf) = (pixel_of(vec2(-34.7, -16)), pixel_of(vec2(-18.7, -2)))
-  a = tab.color_at(css("canvas"), faraday.0, faraday.1)
-  b = tab.color_at(css("canvas"), wharf.0, wharf.1)
+  (a, b) = (color_at(tab, vec2(-34.7, -16)), color_at(tab, vec2(-18.7, -2)))
   max((a.r - b.r).abs(), max((a.g - b.g).abs(), (a.b - b.b).abs()))
 }
 
@@ -574,7 +582,6 @@ test "Faraday and Watt Wharf share a tint only while a closed cable joins them" 
   set_time_limit(120s)
   tab = open_town()
   expect tint_gap(tab) > 50
-  (copper_row, watt_wharf) = (vec2(-19, -13), vec2(-17.6, -5.8))
   use_tool(tab, "Cable", [copper_row, watt_wharf])
   expect tint_gap(tab) < 25
   use_tool(tab, "Shift", [copper_row.mix(watt_wharf, 0.5)])

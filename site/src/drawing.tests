@@ -1,8 +1,8 @@
 // The lines that strokes make.
 import math { tau }
 import shading { Vec2, direction, vec2 }
+import ./landmarks { at_pixel }
 import ./rules/kept { Kept }
-import ./rules/place { Place }
 import ./rules/plan { Plan }
 import ./rules/sketch
 import ./rules/town
@@ -10,11 +10,6 @@ import ./rules/track { Track }
 import ./tools
 
 const along_itself = "A line can't run along itself."
-
-// The points are pixels, in a window of 1032 by 560.
-fn through(pixels: [(Int, Int)]) -> List<Vec2> {
-  pixels.map(((x, y)) => vec2(F32(x - 380), F32(y - 280)) / 10)
-}
 
 fn drawn(stroke: [Vec2]) -> Plan {
   var plan = Plan()
@@ -50,7 +45,7 @@ fn circle(radius: F32, degrees: Int, step: Int) -> List<Vec2> {
 }
 
 test "a V has two arms, and a stop that's dragged along one stays on it" {
-  plan = drawn(through([(180, 280), (480, 280), (180, 380)]))
+  plan = drawn([at_pixel(180, 280), at_pixel(480, 280), at_pixel(180, 380)])
   track = plan.network.track(:rose)
   expect not track.is_ring and least_gap(track) > 2
   for stop in plan.stops {
@@ -63,12 +58,12 @@ test "a V has two arms, and a stop that's dragged along one stays on it" {
 }
 
 test "a Z has its three strokes apart" {
-  plan = drawn(through([(60, 100), (300, 100), (60, 200), (300, 200)]))
+  plan = drawn([at_pixel(60, 100), at_pixel(300, 100), at_pixel(60, 200), at_pixel(300, 200)])
   expect least_gap(plan.network.track(:rose)) > 2
 }
 
 test "a stroke out and straight back is refused" {
-  expect refusal_of(through([(180, 480), (480, 480), (180, 480)])) == along_itself
+  expect refusal_of([at_pixel(180, 480), at_pixel(480, 480), at_pixel(180, 480)]) == along_itself
 }
 
 test "a circle that overshoots its start is a ring" {
@@ -76,15 +71,15 @@ test "a circle that overshoots its start is a ring" {
 }
 
 test "a line may cross itself and turn sharply" {
-  crossed = drawn(through([(400, 120), (640, 360), (640, 120), (400, 360)]))
+  crossed = drawn([at_pixel(400, 120), at_pixel(640, 360), at_pixel(640, 120), at_pixel(400, 360)])
   expect crossed.stop_posts(:rose) == [2, 16, 30, 44, 58, 72, 87]
-  bent = drawn(through([(60, 300), (300, 300), (300, 400), (60, 400)]))
+  bent = drawn([at_pixel(60, 300), at_pixel(300, 300), at_pixel(300, 400), at_pixel(60, 400)])
   expect bent.stop_posts(:rose) == [2, 15, 28, 41, 54]
 }
 
 test "a kept line that runs along itself is read back unchanged" {
   var plan = Plan()
-  corners = through([(180, 280), (480, 280), (180, 380)])
+  corners = [at_pixel(180, 280), at_pixel(480, 280), at_pixel(180, 380)]
   plan.add_line(sketch.track_through(corners, false) else panic("it's long enough"))
   expect least_gap(plan.network.track(:rose)) < 0.5
   expect plan.stop_posts(:rose) == [2, 16, 31, 45, 60]

@@ -1,7 +1,12 @@
 // What outlasts a reload, and what one tab sees of another.
 import clock { FakeRandom }
-import shading { Vec2, round, vec2 }
-import test_tabs { BrowserTab, css, open_tab, role, wait }
+import shading { Vec2, round }
+import test_tabs { BrowserTab, css, open_tab, wait }
+import ./landmarks {
+  Gesture, below_town, beside_lime, by_faraday, copper_row, dynamo_stop, faraday_stop, on_azure,
+  on_lime, on_rose, past_dynamo, past_faraday, pixel_of, red_switch, watt_wharf,
+}
+import ./readings { Figures, expect_ledger_adds_up, figures, kept_in, shows_closed, shows_flywheel }
 import ./rules/fleet { HoldLimit }
 import ./rules/kept { Kept }
 import ./rules/place { Line }
@@ -9,29 +14,20 @@ import ./rules/plan { Plan }
 import ./rules/samples { level_track }
 import ./rules/town
 import ./steps {
-  Figures, Gesture, mouse_drag, map_in, kept_in, pixel_of, click_at, use_tool, figures, Keyboard,
-  beside_lime, by_faraday, begin_mouse_drag, draw, faraday_stop, on_lime, open_town, shows,
-  shows_flywheel,
+  Keyboard, begin_mouse_drag, click_at, draw, mouse_drag, open_town, save_and_read_map, use_tool,
 }
 import ./tools
 import ./world { World }
 
 with test_tabs
 
-const on_azure = vec2(22, -18)
-const red_switch = vec2(2.3, -2)
-const copper_row = vec2(-19, -13)
-const watt_wharf = vec2(-17.6, -5.8)
-
-fn shows_closed(tab: BrowserTab, point: Vec2) -> Bool { shows(tab, point, (r, g, _) => g > r + 60) }
-
 // Closes a switch, shifts Dynamo, draws a line, lays a cable, moves the flywheel and ends all
 // holds.
 fn build(tab: BrowserTab) {
   changes: List<(Text, List<Vec2>)> = [
     ("Shift", [red_switch]),
-    ("Shift", [vec2(6, -2), vec2(9, -2)]),
-    ("Line", [vec2(-14, 22), vec2(10, 22)]),
+    ("Shift", [dynamo_stop, past_dynamo]),
+    ("Line", below_town),
     ("Cable", [copper_row, watt_wharf]),
     ("Shift", [by_faraday, on_lime]),
   ]
@@ -59,7 +55,7 @@ test "a reload keeps each finished change and the limit, but not a drag in progr
   build(tab)
   (names, boxes) = (tab.texts(css(".name")), tab.bounding_boxes(css(".name")))
   expect not boxes.has(dynamo)
-  begin_mouse_drag(tab, [faraday_stop, vec2(-29, -16)])
+  begin_mouse_drag(tab, [faraday_stop, past_faraday])
   expect tab.bounding_boxes(css(".name")) != boxes
 
   tab.reload()
@@ -74,7 +70,7 @@ test "a limit that's set during a drag is kept without the drag" {
   tab = open_town()
   tab.set_gpu_drawing(false)
   at_first = tab.bounding_boxes(css(".name"))
-  begin_mouse_drag(tab, [faraday_stop, vec2(-29, -16)])
+  begin_mouse_drag(tab, [faraday_stop, past_faraday])
   tab.press_in("Hold limit", "right")
   expect tab.bounding_boxes(css(".name")) != at_first
   tab.reload()
@@ -85,18 +81,13 @@ test "a limit that's set during a drag is kept without the drag" {
 test "a map with every line erased is kept too" {
   set_time_limit(240s)
   tab = open_town()
-  for point in [vec2(-24, -16), on_azure, on_lime] { use_tool(tab, "Erase", [point]) }
+  for point in [on_rose, on_azure, on_lime] { use_tool(tab, "Erase", [point]) }
   tab.reload()
   draw(tab)
   expect tab.count(css(".name")) == 0 and figures(tab).recovered == 0 and alerts(tab).is_empty()
 }
 
 // ## Starting over
-
-fn expect_ledger_adds_up(tab: BrowserTab) {
-  Figures { recovered, used, stored, heat } = figures(tab)
-  expect recovered > 0 and recovered == used + stored + heat
-}
 
 test "Start over brings back the town as one step of Undo, with the same limit and ledger" {
   set_time_limit(240s)
@@ -130,12 +121,12 @@ test "Undo and Start over each take back a drag that's in progress" {
   tab = open_town()
   tab.set_gpu_drawing(false)
   click_at(tab, red_switch)
-  thrown = map_in(tab)
+  thrown = save_and_read_map(tab)
   for (button, plan) in [("Start over", town.first_plan()), ("Undo", thrown)] {
-    begin_mouse_drag(tab, [faraday_stop, vec2(-29, -16)])
+    begin_mouse_drag(tab, [faraday_stop, past_faraday])
     tab.press_in(button, "enter")
     tab.pointer_up()
-    expect map_in(tab) == plan
+    expect save_and_read_map(tab) == plan
   }
 }
 
@@ -154,7 +145,7 @@ test "a line that's erased in one tab goes from the other, which loses its Undo 
   (first, second) = open_two_towns()
   click_at(second, red_switch)
   expect second.is_enabled("Undo") and first.is_disabled("Undo")
-  begin_mouse_drag(second, [faraday_stop, vec2(-29, -16)])
+  begin_mouse_drag(second, [faraday_stop, past_faraday])
   before = figures(second)
 
   first.click("Erase")
@@ -177,7 +168,7 @@ test "a limit that's set in one tab applies in the other, which keeps its Undo a
   expect second.count(css(".hold")) > 0
   first.type("Hold limit", "0")
   expect second.count(css(".hold")) == 0 and second.value("Hold limit") == "0"
-  (x, y) = pixel_of(vec2(-29, -16))
+  (x, y) = pixel_of(past_faraday)
   second.point_at(css("canvas"), x, y)
   second.pointer_up()
   first.type("Hold limit", "1")
@@ -283,7 +274,7 @@ test "one Undo brings back an unsaved map, after any number of another tab's cha
   mishap = each(Mishap.storage_full, :wiped, :wiped_unheard)
   first = open_town()
   first.set_storage_full(mishap == :storage_full)
-  use_tool(first, "Line", [vec2(-14, 22), vec2(10, 22)])
+  use_tool(first, "Line", below_town)
   first.set_gpu_drawing(false)
   first.set_storage_full(false)
   if mishap != :storage_full { first.store(:local, "map", none, is_heard: mishap == :wiped) }
@@ -568,7 +559,7 @@ test "a drag that's taken back by Escape or Tab leaves nothing, with any tool" {
     for key in ["escape", "tab"] {
       keys.begin(gesture)
       tab.press(key)
-      expect map_in(tab) == town.first_plan() and tab.is_disabled("Undo")
+      expect save_and_read_map(tab) == town.first_plan() and tab.is_disabled("Undo")
     }
   }
 }

@@ -1,10 +1,8 @@
 // The four figures, their line, and the button that resets them.
-import shading { vec2 }
 import test_tabs { BrowserTab, css, open_tab, wait }
-import ./steps {
-  Figures, by_faraday, click_at, mouse_drag, figures, on_lime, open_quick_town, play, summary,
-  Gesture, begin_finger_drag, Keyboard,
-}
+import ./landmarks { Gesture, by_faraday, on_azure, on_lime, on_rose }
+import ./readings { Figures, figures, summary }
+import ./steps { Keyboard, begin_finger_drag, click_at, mouse_drag, open_quick_town, play }
 
 with test_tabs
 
@@ -55,7 +53,7 @@ test "with no lines the time still runs, Start over doesn't reset it, and a relo
   set_time_limit(240s)
   tab = open_quick_town()
   tab.click("Erase")
-  for point in [vec2(-24, -16), vec2(22, -18), on_lime] { click_at(tab, point) }
+  for point in [on_rose, on_azure, on_lime] { click_at(tab, point) }
   expect tab.count(css(".name")) == 0
     and figures(tab) == Figures { ..at_first, stored: 0, heat: 4651 }
   tab.click(reset)

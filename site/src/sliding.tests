@@ -1,6 +1,7 @@
 // The hold limit's slider under a finger, on a phone whose panel scrolls.
 import test_tabs { BrowserTab, becomes_true, css, open_blank_tab }
-import ./steps { begin_touch, kept_in, open_town }
+import ./readings { kept_in }
+import ./steps { begin_touch, open_town }
 
 with test_tabs
 

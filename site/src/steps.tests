@@ -1,30 +1,12 @@
-// Ways for the page's tests to use the map, and to read what it shows.
+// What the page's tests do to it, by mouse, finger and keyboard.
 import shading { Vec2, round, vec2 }
 import test_tabs { BrowserTab, becomes_true, css, open_blank_tab, wait }
-import ./rules/kept { Kept }
+import ./landmarks { Gesture, pixel_of }
+import ./readings { kept_in, summary }
 import ./rules/plan { Plan }
-import ./tools { Tool }
 
-pub const faraday_stop = vec2(-32, -16)
-pub const by_faraday = vec2(-26, -13.3)
-pub const on_lime = vec2(1, 16)
-pub const beside_lime = vec2(1, 13.3)
+// ## Opening and playing
 
-// Each of these changes the town.
-pub table Gesture | tool: Tool | from: Vec2     | to: Vec2 {
-  shift_stop      | :hand      | faraday_stop   | vec2(-29, -16)
-  shift_flywheel  | :hand      | by_faraday     | on_lime
-  throw_switch    | :hand      | vec2(2.2, -2)  | vec2(2.2, -2)
-  throw_cable     | :hand      | vec2(-7, 0)    | vec2(-7, 0)
-  draw_line       | :line      | vec2(-14, 22)  | vec2(10, 22)
-  add_stop        | :stop      | on_lime        | on_lime
-  add_switch      | :switch    | on_lime        | on_lime
-  lay_cable       | :cable     | vec2(-19, -13) | vec2(-17.6, -5.8)
-  add_flywheel    | :flywheel  | on_lime        | on_lime
-  erase_line      | :erase     | on_lime        | on_lime
-}
-
-// At the usual size the canvas is 760 pixels by 560, so a span is ten pixels.
 pub fn open_town(width: Int = 1032, height: Int = 560) -> BrowserTab {
   tab = open_blank_tab()
   tab.add_gpu()
@@ -34,19 +16,19 @@ pub fn open_town(width: Int = 1032, height: Int = 560) -> BrowserTab {
   tab
 }
 
-pub fn pixel_of(point: Vec2) -> (F64, F64) {
-  (380.0 + F64(point.x) * 10.0, 280.0 + F64(point.y) * 10.0)
+// It has a frame for each beat, and draws nothing.
+pub fn open_quick_town() -> BrowserTab {
+  tab = open_town()
+  tab.set_gpu_drawing(false)
+  tab.set_frame_rate(10)
+  tab
 }
 
-pub fn shows(tab: BrowserTab, point: Vec2, is_right: fn(Int, Int, Int) -> Bool) -> Bool {
-  (x, y) = pixel_of(point)
-  color = tab.color_at(css("canvas"), x, y)
-  is_right(color.r, color.g, color.b)
-}
-
-// A flywheel's hub is a brighter blue than the ground or the river.
-pub fn shows_flywheel(tab: BrowserTab, point: Vec2) -> Bool {
-  shows(tab, point, (r, _, b) => b > r + 80)
+// Plays for about this long, and stops on the first beat at which the line shows this time.
+pub fn play(tab: BrowserTab, about: Duration, time: Str) {
+  wait(about - 500ms)
+  expect not summary(tab).ends_with(" in {time}")
+  expect becomes_true(1s, () => summary(tab).ends_with(" in {time}"))
 }
 
 // Each step redraws the page, and a test's GPU is slow. So it draws only when there's something to
@@ -149,39 +131,9 @@ pub fn Keyboard.make(edit self, gesture: Gesture) {
 
 // ## The panel
 
-// The ledger's four figures, in hundredths of a kilowatt-hour.
-pub data Figures { recovered: Int, used: Int, stored: Int, heat: Int }
-
-pub fn figures(tab: BrowserTab) -> Figures {
-  units =
-    tab.texts(css("dd")).filter_map(text => text.replace(".", "").replace(" kWh", "").to_int())
-  Figures { recovered: units[0], used: units[1], stored: units[2], heat: units[3] }
-}
-
-pub fn summary(tab: BrowserTab) -> Text { tab.texts(css(".meter p")).join("") }
-
-// It has a frame for each beat, and draws nothing.
-pub fn open_quick_town() -> BrowserTab {
-  tab = open_town()
-  tab.set_gpu_drawing(false)
-  tab.set_frame_rate(10)
-  tab
-}
-
-// Plays for about this long, and stops on the first beat at which the line shows this time.
-pub fn play(tab: BrowserTab, about: Duration, time: Str) {
-  wait(about - 500ms)
-  expect not summary(tab).ends_with(" in {time}")
-  expect becomes_true(1s, () => summary(tab).ends_with(" in {time}"))
-}
-
-pub fn kept_in(tab: BrowserTab) -> Kept? {
-  Kept.from_text(try tab.stored(:local, "map")) else panic("the page keeps only what it can read")
-}
-
-// The whole of the map that the page has. A new limit makes it save that, whether or not it has
-// saved it already.
-pub fn map_in(tab: BrowserTab) -> Plan {
+// Moves the limit up and back, which has the page save its whole map, even one that it wrongly
+// hadn't. That also takes the focus and cancels a trial. To look without touching, use `kept_in`.
+pub fn save_and_read_map(tab: BrowserTab) -> Plan {
   for key in ["right", "left"] { tab.press_in("Hold limit", key) }
   kept_in(tab)?.plan else panic("a new limit is kept")
 }

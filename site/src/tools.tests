@@ -1,4 +1,5 @@
 import shading { vec2 }
+import ./landmarks { at_pixel }
 import ./rules/place { Line }
 import ./rules/samples { azure, level_track, rose }
 import ./rules/town
@@ -172,40 +173,37 @@ test "of two things at one point, or a hair apart, Erase takes the one that's dr
   expect after(both, :erase, [middle + offset(aim) / 4]) == (under, none)
 }
 
-// In a window of 1032 by 560.
-fn pixel(x: Int, y: Int) -> Vec2 { vec2(F32(x - 380), F32(y - 280)) / 10 }
-
 // Violet hides the bottom of the Lime ring.
 fn town_with_violet() -> Plan {
-  after(town.first_plan(), :line, [pixel(160, 440), pixel(600, 440)]).0
+  after(town.first_plan(), :line, [at_pixel(160, 440), at_pixel(600, 440)]).0
 }
 
 test "all along a shared stretch, and beside it, Erase takes the line on top" {
   plan = town_with_violet()
   for x in 340..=415 {
     for y in [425, 433, 440, 447, 452] {
-      expect after(plan, :erase, [pixel(x, y)]) == (town.first_plan(), none)
+      expect after(plan, :erase, [at_pixel(x, y)]) == (town.first_plan(), none)
     }
   }
 }
 
 test "on a shared stretch, every tool builds on the line on top" {
-  (plan, at) = (town_with_violet(), pixel(382, 440))
+  (plan, at) = (town_with_violet(), at_pixel(382, 440))
   violet = Place { line: :violet, post: 22 }
   expect after(plan, :stop, [at]).0.stops.last()?.place == violet
   expect after(plan, :switch, [at]).0.network.switches.has(violet)
   expect after(plan, :flywheel, [at]).0.flywheels.last() == violet
   expect after(plan, :hand, [flywheel_center(plan, plan.flywheels[0]), at]).0.flywheels == [violet]
 
-  (with_mint, _) = after(plan, :line, [pixel(300, 500), pixel(480, 500)])
-  expect after(with_mint, :cable, [at, pixel(380, 500)]).0.network.cables.last()?.from == violet
-  expect after(with_mint, :cable, [pixel(380, 500), at]).0.network.cables.last()?.to == violet
+  (with_mint, _) = after(plan, :line, [at_pixel(300, 500), at_pixel(480, 500)])
+  expect after(with_mint, :cable, [at, at_pixel(380, 500)]).0.network.cables.last()?.from == violet
+  expect after(with_mint, :cable, [at_pixel(380, 500), at]).0.network.cables.last()?.to == violet
 }
 
 test "Erase takes the stop that shows, even if it's the hidden line's" {
   plan = town_with_violet()
   for (x, name) in [(313, "Gasworks"), (461, "Sprague")] {
-    expect after(plan, :erase, [pixel(x, 440)]).0.stops
+    expect after(plan, :erase, [at_pixel(x, 440)]).0.stops
       == plan.stops.filter(stop => stop.name != name)
   }
 }

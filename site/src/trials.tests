@@ -3,16 +3,18 @@ import shading { Vec2, direction, vec2 }
 import test_tabs {
   BoundingBox, BrowserTab, becomes_true, css, open_blank_tab, open_tab, role, wait,
 }
+import ./landmarks { Gesture, faraday_stop, on_rose }
+import ./readings {
+  Figures, color_at, figures, is_trial_running, kept_in, shows, shows_white, summary,
+}
 import ./rules/edits { built_backward }
 import ./rules/fleet { HoldLimit }
+import ./rules/kept { Kept }
 import ./rules/place { Line }
 import ./rules/plan { Plan }
 import ./rules/samples { azure, largest_plan, rose }
 import ./rules/town
-import ./steps {
-  Figures, Gesture, draw, faraday_stop, figures, kept_in, open_town, pixel_of, shows, Keyboard,
-  use_tool, open_quick_town, play, summary,
-}
+import ./steps { Keyboard, draw, open_quick_town, open_town, play, use_tool }
 import ./world { World }
 
 with test_tabs
@@ -29,11 +31,9 @@ fn open_map(plan: Plan, limit: HoldLimit = 0) -> BrowserTab {
   tab
 }
 
-fn is_running(tab: BrowserTab) -> Bool { tab.count(css("progress")) == 1 }
-
 fn finish_trial(tab: BrowserTab) {
-  expect is_running(tab)
-  expect becomes_true(5s, () => not is_running(tab))
+  expect is_trial_running(tab)
+  expect becomes_true(5s, () => not is_trial_running(tab))
 }
 
 fn run_trial(tab: BrowserTab) {
@@ -53,7 +53,7 @@ fn totals(tab: BrowserTab) -> List<Text> { tab.texts(css(".totals dd")) }
 test "a trial of the town shows its progress, and then its figures" {
   set_time_limit(240s)
   tab = open_tab("/")
-  expect not is_running(tab) and share(tab) == ""
+  expect not is_trial_running(tab) and share(tab) == ""
   tab.click(run_button)
   wait(505ms)
   expect tab.is_disabled(run_button) and tab.is_enabled("Cancel") and share(tab) == ""
@@ -96,7 +96,7 @@ test "Cancel ends a trial and leaves the last report, and another can start at o
   wait(100ms)
   tab.click("Cancel")
   wait(5s)
-  expect status(tab) == cancelled and totals(tab) == first and not is_running(tab)
+  expect status(tab) == cancelled and totals(tab) == first and not is_trial_running(tab)
 
   tab.click(run_button)
   expect status(tab) == "" and tab.attribute(css("progress"), "value") == "0"
@@ -122,9 +122,9 @@ test "any finished change cancels a trial, in this tab or another" {
 fn expect_cancels(tab: BrowserTab, change: fn()) {
   tab.click(run_button)
   wait(25ms)
-  expect is_running(tab)
+  expect is_trial_running(tab)
   change()
-  expect not is_running(tab) and status(tab) == changed
+  expect not is_trial_running(tab) and status(tab) == changed
   wait(2s)
   expect share(tab) == ""
 }
@@ -163,7 +163,7 @@ test "a stroke out and straight back is refused, and a trial goes on" {
   keys.begin_drag([vec2(-20, 20), vec2(10, 20), vec2(-20, 20)])
   keys.let_go()
   expect tab.is_visible("A line can't run along itself.")
-  expect tab.is_disabled("Undo") and kept_in(tab) is none and is_running(tab)
+  expect tab.is_disabled("Undo") and kept_in(tab) is none and is_trial_running(tab)
 }
 
 test "trials leave play's first ten minutes, its Undo and what's kept just as they'd have been" {
@@ -209,13 +209,13 @@ test "on the largest map, play and the tools go on during a trial, until another
   keys.begin_drag([vec2(2, 0), vec2(7, 0)])
   expect tab.bounding_boxes(css(".name")) != at_first
   tab.press("escape")
-  expect is_running(tab)
+  expect is_trial_running(tab)
 
   for line in Line.all {
     expect line == :rose or tab.is_enabled(run_button)
     plan.remove_line(line)
     tab.store(:local, "map", Kept { plan, limit: 8 }.to_text())
-    expect not is_running(tab) and status(tab) == changed
+    expect not is_trial_running(tab) and status(tab) == changed
   }
 
   wait(2s)
@@ -495,7 +495,7 @@ fn shows_rim(tab: BrowserTab, name: Str, spans: F32) -> Bool {
 }
 
 fn shows_ring(tab: BrowserTab, name: Str) -> Bool {
-  around(name, 3.15).all(point => shows(tab, point, (r, g, b) => min(r, min(g, b)) > 220))
+  around(name, 3.15).all(point => shows_white(tab, point))
 }
 
 fn point_of(name: Str) -> Vec2 {
@@ -562,11 +562,10 @@ test "a train looks the same on a disc as off it" {
       and glows.all(glow => (glow - plan.point_of(beat.place)).length() > 5)
   ) else panic("one is standing")
   car = plan.network.track(beat.place.line).beside(beat.along, F32(beat.direction) * 2.1)
-  (x, y) = pixel_of(car)
-  on_disc = tab.color_at(css("canvas"), x, y)
+  on_disc = color_at(tab, car)
   tab.click("Hide report")
   draw(tab)
-  expect max(on_disc.r, on_disc.g) > 190 and tab.color_at(css("canvas"), x, y) == on_disc
+  expect max(on_disc.r, on_disc.g) > 190 and color_at(tab, car) == on_disc
 }
 
 test "choosing a row picks out its stop, by pointer or keyboard, even once the stop has moved" {
@@ -588,7 +587,7 @@ test "choosing a row picks out its stop, by pointer or keyboard, even once the s
 
   tab.click(role(:button, "Faraday"))
   use_tool(tab, "Shift", [faraday_stop, faraday_stop + vec2(3, 0)])
-  expect shows(tab, faraday_stop + vec2(3, -3.15), (r, g, b) => min(r, min(g, b)) > 220)
+  expect shows_white(tab, faraday_stop + vec2(3, -3.15))
   tab.click("Undo")
   draw(tab)
   expect shows_ring(tab, "Faraday")
@@ -598,7 +597,7 @@ test "choosing a row picks out its stop, by pointer or keyboard, even once the s
 
   // A row whose stop has gone picks out nothing.
   tab.click("Show report")
-  use_tool(tab, "Erase", [vec2(-24, -16)])
+  use_tool(tab, "Erase", [on_rose])
   expect not shows_ring(tab, "Faraday") and rows(tab).size == 20
 }
 

@@ -135,7 +135,7 @@ test "the town's tints are honest, however its switches are thrown" (thrown: [Bo
 }
 
 // Six of the longest lines, with a switch wherever one fits.
-fn largest_plan() -> Plan {
+fn most_divided_plan() -> Plan {
   var plan = Plan()
   for number in 0..6 {
     way = shading.direction(F32(number) * 0.52)
@@ -147,7 +147,9 @@ fn largest_plan() -> Plan {
   plan
 }
 
-test "the largest map's tints are honest" { expect_honest_tints(largest_plan().network) }
+test "the tints are honest on the map with the most sections" {
+  expect_honest_tints(most_divided_plan().network)
+}
 
 test "the tint that shows beside a line's rails is its own, unless a later line is there too" (
   pile: Pile,
