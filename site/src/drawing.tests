@@ -1,12 +1,15 @@
 // The lines that strokes make.
 import math { tau }
 import shading { Vec2, direction, vec2 }
+import test_tabs { open_tab }
 import ./landmarks { at_pixel }
+import ./readings { is_trial_running, kept_in }
 import ./rules/kept { Kept }
 import ./rules/plan { Plan }
 import ./rules/sketch
 import ./rules/town
 import ./rules/track { Track }
+import ./steps { Keyboard }
 import ./tools
 
 const along_itself = "A line can't run along itself."
@@ -64,6 +67,18 @@ test "a Z has its three strokes apart" {
 
 test "a stroke out and straight back is refused" {
   expect refusal_of([at_pixel(180, 480), at_pixel(480, 480), at_pixel(180, 480)]) == along_itself
+}
+
+test "a stroke out and straight back is refused, and a trial goes on" with test_tabs {
+  set_time_limit(240s)
+  tab = open_tab("/")
+  var keys = Keyboard { tab }
+  tab.click("Run a trial")
+  keys.choose("Line")
+  keys.begin_drag([vec2(-20, 20), vec2(10, 20), vec2(-20, 20)])
+  keys.let_go()
+  expect tab.is_visible(along_itself)
+  expect tab.is_disabled("Undo") and kept_in(tab) is none and is_trial_running(tab)
 }
 
 test "a circle that overshoots its start is a ring" {

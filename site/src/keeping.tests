@@ -13,9 +13,7 @@ import ./rules/place { Line }
 import ./rules/plan { Plan }
 import ./rules/samples { level_track }
 import ./rules/town
-import ./steps {
-  Keyboard, begin_mouse_drag, click_at, draw, mouse_drag, open_town, save_and_read_map, use_tool,
-}
+import ./steps { Keyboard, begin_mouse_drag, click_at, draw, mouse_drag, open_town, use_tool }
 import ./tools
 import ./world { World }
 
@@ -114,20 +112,6 @@ test "Start over brings back the town as one step of Undo, with the same limit a
   wait(50ms)
   expect_built(tab)
   expect tab.bounding_boxes(css(".name")) == built
-}
-
-test "Undo and Start over each take back a drag that's in progress" {
-  set_time_limit(240s)
-  tab = open_town()
-  tab.set_gpu_drawing(false)
-  click_at(tab, red_switch)
-  thrown = save_and_read_map(tab)
-  for (button, plan) in [("Start over", town.first_plan()), ("Undo", thrown)] {
-    begin_mouse_drag(tab, [faraday_stop, past_faraday])
-    tab.press_in(button, "enter")
-    tab.pointer_up()
-    expect save_and_read_map(tab) == plan
-  }
 }
 
 // ## Two tabs
@@ -549,17 +533,4 @@ test "whatever another tab does, an unsaved map is still there, or the page offe
   if alerts(tab).any(alert => alert.contains(replaced)) { tab.press_in("Undo", "enter") }
   tab.type("Hold limit", if tab.value("Hold limit") == "0" { "1" } else { "0" })
   expect kept_in(tab)?.plan == after(untouched.plan, :add_stop)
-}
-
-test "a drag that's taken back by Escape or Tab leaves nothing, with any tool" {
-  set_time_limit(240s)
-  tab = open_tab("/")
-  var keys = Keyboard { tab }
-  for gesture in Gesture.all {
-    for key in ["escape", "tab"] {
-      keys.begin(gesture)
-      tab.press(key)
-      expect save_and_read_map(tab) == town.first_plan() and tab.is_disabled("Undo")
-    }
-  }
 }

@@ -53,6 +53,12 @@ pub fn expect_ledger_adds_up(tab: BrowserTab) {
   expect recovered > 0 and recovered == used + stored + heat
 }
 
+// This is for a tab that `open_charged_town` opened.
+pub fn expect_nothing_changed(tab: BrowserTab, before: Figures) {
+  expect figures(tab) == before and tab.count(css(".hold")) == 3
+  expect tab.is_disabled("Undo") and tab.count(css(".toast")) == 0
+}
+
 pub fn is_trial_running(tab: BrowserTab) -> Bool { tab.count(css("progress")) == 1 }
 
 // ## The storage

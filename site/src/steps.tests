@@ -2,7 +2,7 @@
 import shading { Vec2, round, vec2 }
 import test_tabs { BrowserTab, becomes_true, css, open_blank_tab, wait }
 import ./landmarks { Gesture, pixel_of }
-import ./readings { kept_in, summary }
+import ./readings { figures, kept_in, summary }
 import ./rules/plan { Plan }
 
 // ## Opening and playing
@@ -13,6 +13,14 @@ pub fn open_town(width: Int = 1032, height: Int = 560) -> BrowserTab {
   tab.resize(width, height)
   tab.visit("/")
   wait(50ms)
+  tab
+}
+
+// The clock moves only in a wait, so no train adds to the ledger while the figures are compared.
+pub fn open_charged_town() -> BrowserTab {
+  tab = open_town()
+  tab.set_gpu_drawing(false)
+  expect figures(tab).stored > 0 and tab.count(css(".hold")) == 3
   tab
 }
 
@@ -36,6 +44,11 @@ pub fn play(tab: BrowserTab, about: Duration, time: Str) {
 pub fn draw(tab: BrowserTab) {
   tab.set_gpu_drawing(true)
   wait(35ms)
+}
+
+pub fn resize(tab: BrowserTab, width: Int, height: Int) {
+  tab.resize(width, height)
+  draw(tab)
 }
 
 // ## The mouse

@@ -154,18 +154,6 @@ test "a refused edit, or a drag that's in progress or taken back, makes no diffe
   expect totals(tab) == undisturbed and status(tab) == ""
 }
 
-test "a stroke out and straight back is refused, and a trial goes on" {
-  set_time_limit(240s)
-  tab = open_tab("/")
-  var keys = Keyboard { tab }
-  tab.click(run_button)
-  keys.choose("Line")
-  keys.begin_drag([vec2(-20, 20), vec2(10, 20), vec2(-20, 20)])
-  keys.let_go()
-  expect tab.is_visible("A line can't run along itself.")
-  expect tab.is_disabled("Undo") and kept_in(tab) is none and is_trial_running(tab)
-}
-
 test "trials leave play's first ten minutes, its Undo and what's kept just as they'd have been" {
   set_time_limit(900s)
   tab = open_quick_town()
