@@ -1,10 +1,11 @@
-// The page as a whole: its first screen, and play.
+// The page as a whole: its first screen, and play with a good GPU, a slow one or none.
 import shading { vec2 }
-import test_tabs { becomes_true, css }
-import ./readings { expect_ledger_adds_up, shows, shows_white }
+import test_tabs { becomes_true, css, open_tab, wait }
+import ./landmarks { red_switch }
+import ./readings { expect_ledger_adds_up, figures, shows, shows_closed, shows_white, summary }
 import ./rules/town
 import ./scene/movers
-import ./steps { open_town }
+import ./steps { click_at, draw, open_quick_town, open_town }
 import ./world { World }
 
 with test_tabs
@@ -44,4 +45,41 @@ test "the ledger on the page adds up, and a limit of nothing ends all holds" {
   tab.type("Hold limit", "0")
   expect tab.count(css(".hold")) == 0 and tab.has_text(css("label"), "for 0 s")
   expect_ledger_adds_up(tab)
+}
+
+test "at two frames a second, each frame plays just one beat" {
+  set_time_limit(120s)
+  tab = open_quick_town()
+  tab.set_frame_rate(2)
+  tab.click("Reset figures")
+  wait(10s)
+  expect summary(tab).ends_with(" in 0:02")
+}
+
+const needs_gpu = "This page needs WebGPU."
+
+test "play waits while the GPU is lost, and then goes on from where it was" {
+  set_time_limit(240s)
+  tab = open_quick_town()
+  click_at(tab, red_switch)
+  before = (figures(tab), summary(tab))
+  tab.lose_gpu(missing_for: 5s)
+  wait(4s)
+  expect tab.is_visible(needs_gpu) and (figures(tab), summary(tab)) == before
+
+  // The page asks for a GPU every two seconds, so it has played for just the last two.
+  wait(4s)
+  expect not tab.is_visible(needs_gpu) and summary(tab).ends_with(" in 0:08")
+  expect figures(tab).recovered > before.0.recovered
+  tab.set_frame_rate(60)
+  wait(100ms)
+  draw(tab)
+  expect tab.count(css(".name")) == 20 and shows_closed(tab, red_switch) and tab.is_enabled("Undo")
+}
+
+test "a browser that never has a GPU says so, shows no names and plays nothing" {
+  tab = open_tab("/")
+  wait(10s)
+  expect tab.is_visible(needs_gpu) and tab.count(css(".name")) == 0
+  expect summary(tab) == "48.4% saved in 0:06"
 }

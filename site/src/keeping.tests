@@ -4,7 +4,7 @@ import shading { Vec2, round }
 import test_tabs { BrowserTab, css, open_tab, wait }
 import ./landmarks {
   Gesture, below_town, beside_lime, by_faraday, copper_row, dynamo_stop, faraday_stop, on_azure,
-  on_lime, on_rose, past_dynamo, past_faraday, pixel_of, red_switch, watt_wharf,
+  on_lime, on_rose, past_dynamo, past_faraday, red_switch, watt_wharf,
 }
 import ./readings { Figures, expect_ledger_adds_up, figures, kept_in, shows_closed, shows_flywheel }
 import ./rules/fleet { HoldLimit }
@@ -13,7 +13,9 @@ import ./rules/place { Line }
 import ./rules/plan { Plan }
 import ./rules/samples { level_track }
 import ./rules/town
-import ./steps { Keyboard, begin_mouse_drag, click_at, draw, mouse_drag, open_town, use_tool }
+import ./steps {
+  Keyboard, begin_mouse_drag, click_at, draw, mouse_drag, move_mouse, open_town, use_tool,
+}
 import ./tools
 import ./world { World }
 
@@ -152,8 +154,7 @@ test "a limit that's set in one tab applies in the other, which keeps its Undo a
   expect second.count(css(".hold")) > 0
   first.type("Hold limit", "0")
   expect second.count(css(".hold")) == 0 and second.value("Hold limit") == "0"
-  (x, y) = pixel_of(past_faraday)
-  second.point_at(css("canvas"), x, y)
+  move_mouse(second, past_faraday)
   second.pointer_up()
   first.type("Hold limit", "1")
   expect second.is_enabled("Undo")

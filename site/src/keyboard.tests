@@ -2,11 +2,12 @@
 import shading { Vec2, vec2 }
 import test_tabs { css, open_tab }
 import ./landmarks {
-  Gesture, below_town, beside_lime, dynamo_stop, on_lime, park, past_dynamo, red_switch,
+  Gesture, below_town, beside_lime, dynamo_stop, joined_town, on_lime, park, past_dynamo,
+  red_switch,
 }
-import ./readings { shows, shows_closed, shows_flywheel, shows_open, shows_white }
+import ./readings { kept_in, shows, shows_closed, shows_flywheel, shows_open, shows_white }
 import ./rules/town
-import ./steps { Keyboard, click_at, draw, open_town, save_and_read_map }
+import ./steps { Keyboard, click_at, draw, open_quick_town, open_town, save_and_read_map }
 
 with test_tabs
 
@@ -19,6 +20,34 @@ test "with only a keyboard, a switch can be thrown" {
   for key in ["tab", "right", "right", "up", "up", "enter"] { tab.press(key) }
   draw(tab)
   expect shows_closed(tab, red_switch)
+}
+
+test "the map ignores a key with Ctrl or Alt, and Enter clicks once however long it's held" {
+  set_time_limit(120s)
+  tab = open_quick_town()
+  tab.focus(css("canvas"))
+  for key in ["right", "right", "ctrl+right", "alt+down", "up", "up", "ctrl+enter"] {
+    tab.press(key)
+  }
+
+  expect tab.is_disabled("Undo")
+
+  tab.key_down("enter")
+  for _ in 0..3 { tab.key_repeat("enter") }
+  tab.key_up("enter")
+  expect kept_in(tab)?.plan == joined_town()
+  tab.click("Undo")
+  expect kept_in(tab)?.plan == town.first_plan() and tab.is_disabled("Undo")
+}
+
+test "the cursor stops at the map's edge" {
+  set_time_limit(120s)
+  tab = open_quick_town()
+  tab.focus(css("canvas"))
+  for _ in 0..10 { tab.press("shift+right") }
+  for _ in 0..7 { tab.press("shift+left") }
+  for key in ["left", "up", "up", "enter"] { tab.press(key) }
+  expect kept_in(tab)?.plan == joined_town()
 }
 
 // What use_tool does with a pointer, this does with keys. Enter both clicks and ends a drag.

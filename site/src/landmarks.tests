@@ -1,5 +1,8 @@
 // Places in the town, and gestures on it, for the tests to name. Points are in spans.
 import shading { Vec2, vec2 }
+import ./rules/plan { Plan }
+import ./rules/samples { rose }
+import ./rules/town
 import ./tools { Tool }
 
 pub const faraday_stop = vec2(-32, -16)
@@ -11,6 +14,13 @@ pub const watt_wharf = vec2(-17.6, -5.8)
 
 // This is Rose's, between Joule Park and Dynamo. It's open at first.
 pub const red_switch = vec2(2.2, -2)
+
+// The town once that switch is closed.
+pub fn joined_town() -> Plan {
+  var plan = town.first_plan()
+  plan.throw_switch(rose(41))
+  plan
+}
 
 // These are bare track.
 pub const on_rose = vec2(-24, -16)

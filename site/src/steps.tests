@@ -53,6 +53,11 @@ pub fn resize(tab: BrowserTab, width: Int, height: Int) {
 
 // ## The mouse
 
+pub fn move_mouse(tab: BrowserTab, point: Vec2) {
+  (x, y) = pixel_of(point)
+  tab.point_at(css("canvas"), x, y)
+}
+
 pub fn begin_mouse_drag_in_pixels(tab: BrowserTab, pixels: [(F64, F64)]) {
   for index, (x, y) in pixels {
     tab.point_at(css("canvas"), x, y)

@@ -3,7 +3,7 @@ import shading { Vec2, direction, vec2 }
 import test_tabs {
   BoundingBox, BrowserTab, becomes_true, css, open_blank_tab, open_tab, role, wait,
 }
-import ./landmarks { Gesture, faraday_stop, on_rose }
+import ./landmarks { Gesture, faraday_stop, joined_town, on_rose }
 import ./readings {
   Figures, color_at, figures, is_trial_running, kept_in, shows, shows_white, summary,
 }
@@ -12,7 +12,7 @@ import ./rules/fleet { HoldLimit }
 import ./rules/kept { Kept }
 import ./rules/place { Line }
 import ./rules/plan { Plan }
-import ./rules/samples { azure, largest_plan, rose }
+import ./rules/samples { azure, largest_plan }
 import ./rules/town
 import ./steps { Keyboard, draw, open_quick_town, open_town, play, use_tool }
 import ./world { World }
@@ -273,8 +273,7 @@ fn row_of(tab: BrowserTab, name: Str) -> Text {
 test "each report is compared with the first, and Back to baseline brings back its map and limit" {
   set_time_limit(480s)
   tab = open_tab("/")
-  var keys = Keyboard { tab }, joined = town.first_plan()
-  joined.throw_switch(rose(41))
+  var keys = Keyboard { tab }
   run_trial(tab)
   expect tab.is_disabled(use_button) and tab.is_disabled(back_button)
   first = totals(tab)
@@ -312,7 +311,7 @@ test "each report is compared with the first, and Back to baseline brings back i
 
   tab.click("Undo")
   tab.reload()
-  expect kept_in(tab) == Kept { plan: joined, limit: 3 } and tab.value("Hold limit") == "3"
+  expect kept_in(tab) == Kept { plan: joined_town(), limit: 3 } and tab.value("Hold limit") == "3"
   expect share(tab) == ""
 }
 
