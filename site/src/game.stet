@@ -15,13 +15,10 @@ import ./world { World }
 // `tool` and `before` are as they were at the press, and `stop` is the stop that's being shifted.
 pub data Drag { pointer: Int, tool: Tool, path: List<Vec2>, before: Plan, stop: Size? = none }
 
-pub var world = World(keeper.kept.plan, keeper.kept.limit)
+pub var world = World(keeper.state.known.plan, keeper.state.known.limit)
 pub var tool = Tool.hand
 pub var drag: Drag? = none
 pub var history = undo.History<Plan>.new(max_steps: 100)
-
-// Whether Undo's one step is to an unsaved map that another tab's has replaced.
-pub var is_replaced = false
 
 live the_town = town.first_plan()
 pub live is_town = @world.railway.plan.is_same_map_as(@the_town)
@@ -33,7 +30,7 @@ pub live finished = Kept {
 }
 
 // No event changes the map or the limit without keeping them, or else saying that it couldn't.
-tested claim keeper.trouble is some(:unsaved) or @finished == keeper.kept
+tested claim keeper.state.status.trouble is some(:unsaved) or @finished == keeper.state.known
 
 live other_tabs = storage.watch(keeper.key, on.outside_change: catch_up())
 
@@ -50,9 +47,8 @@ pub fn set_hold_limit(limit: HoldLimit) {
 }
 
 fn finish(plan: Plan) {
-  @is_replaced = false
   @world.replace_plan(plan)
-  keeper.keep(@finished)
+  keeper.keep_edit(@finished)
 }
 
 pub fn press(pointer: Int, point: Vec2) {
@@ -99,33 +95,35 @@ pub fn cancel(pointer: Int) {
   if @drag.take() is some(ended) and ended.stop is not none { @world.replan(ended.before) }
 }
 
-fn cancel_any_drag() {
+// A button that changes the whole map begins here, so that it acts on the finished one.
+fn settle() {
+  catch_up()
   if @drag?.pointer is some(pointer) { cancel(pointer) }
 }
 
 pub fn take_back() {
-  catch_up()
-  cancel_any_drag()
+  settle()
   var plan = copy @world.railway.plan
   if @history.undo(edit plan) { finish(plan) }
 }
 
 pub fn start_over() {
-  catch_up()
-  cancel_any_drag()
-  if @is_town { return }
-  @history.record(@world.railway.plan)
-  finish(@the_town)
+  settle()
+  _ = bring_back(@the_town)
 }
 
-// Brings back a map, as one step of Undo unless it's here already, and a limit.
 pub fn restore(wanted: Kept) {
-  catch_up()
-  cancel_any_drag()
+  settle()
   @world.set_hold_limit(wanted.limit)
-  if @world.railway.plan.is_same_map_as(wanted.plan) { return keeper.keep(@finished) }
+  if not bring_back(wanted.plan) { keeper.keep(@finished) }
+}
+
+// Changes to a map, as one step of Undo. Returns false, and keeps nothing, if it's here already.
+fn bring_back(plan: Plan) -> Bool {
+  if @world.railway.plan.is_same_map_as(plan) { return false }
   @history.record(@world.railway.plan)
-  finish(wanted.plan)
+  finish(plan)
+  true
 }
 
 // Takes in what another tab has kept. A tab that was frozen isn't told of that, so each change here
@@ -134,12 +132,8 @@ fn catch_up() {
   news = keeper.read_news(@finished)
   if news.limit is some(limit) { @world.set_hold_limit(limit) }
   plan = news.plan else return
-  if not @is_replaced {
-    @history.clear()
-    @is_replaced = not news.was_saved and not @finished.plan.is_same_map_as(plan)
-    if @is_replaced { @history.record(@finished.plan) }
-  }
-
+  if news.undo != :left_alone { @history.clear() }
+  if news.undo == :only_own_map { @history.record(@finished.plan) }
   @drag = none
   @world.replace_plan(plan)
 }

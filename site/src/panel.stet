@@ -9,13 +9,8 @@ import ./trial_panel { TrialPanel }
 pub view Panel() {
   <aside class="stack">
     <h1>"One Train Brakes, Another Starts"</h1>
-    if game.is_replaced or keeper.trouble is not none {
-      <p class="alert warning" role="alert">
-        if game.is_replaced {
-          "Undo brings back your unsaved map, replaced by another tab. "
-        }
-        if keeper.trouble is some(trouble) { "{trouble.message}" }
-      </p>
+    if keeper.state.warning() is some(warning) {
+      <p class="alert warning" role="alert">{warning}</p>
     }
     <p class="score">
       <strong>"{game.world.percent_saved()}%"</strong>"of braking energy saved lately"

@@ -41,9 +41,9 @@ pub action run() {
 
   claim never uses Storage
 
-  kept = copy game.finished
-  (@tried, @percent_played, @ending) = (kept, 0, none)
-  var trial = await worker.keep(() => Trial(kept)) else {
+  finished = copy game.finished
+  (@tried, @percent_played, @ending) = (finished, 0, none)
+  var trial = await worker.keep(() => Trial(finished)) else {
     @ending = :unloaded
     return
   }
@@ -66,7 +66,7 @@ pub fn cancel(why: Ending) {
 }
 
 task cancel_on_change {
-  run while run.running and @tried is some(kept) and not kept.is_same_as(game.finished)
+  run while run.running and @tried is some(tried) and not tried.is_same_as(game.finished)
 
   cancel(:changed)
 }
