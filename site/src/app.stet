@@ -4,6 +4,7 @@ import gpu
 import graphics
 import shading { Vec2, vec2, white }
 import widgets/toasts
+import ./aim
 import ./cursor
 import ./game
 import ./labels { Labels }
@@ -13,7 +14,6 @@ import ./scene/discs { discs_for }
 import ./scene/fixtures
 import ./scene/movers
 import ./scene/painter { Extent, camera_for }
-import ./tools
 import ./trials
 
 var screen: HTMLCanvasElement? = none
@@ -78,8 +78,8 @@ fn pointer_trail() -> List<Stroke> {
   (plan, path) = (drag.before, drag.path)
   (first, last) = (path[0], path[path.size - 1])
   match drag.tool {
-    :hand if tools.target_at(plan, first) is some(:flywheel(_)) =>
-      movers.dragged_flywheel(plan, last, tools.landing(plan, first, last))
+    :hand if aim.handle_at(plan, first) is some(:flywheel(_)) =>
+      movers.dragged_flywheel(plan, last, aim.flywheel_landing(plan, first, last))
     :line =>
       List.filled_by(path.size - 1, index => stroke(path[index], path[index + 1], 0.2, white))
     :cable => [stroke(first, last, 0.12, white)]

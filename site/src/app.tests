@@ -4,6 +4,7 @@ import test_tabs { becomes_true, css, open_tab, wait }
 import ./landmarks { red_switch }
 import ./readings { expect_ledger_adds_up, figures, shows, shows_closed, shows_white, summary }
 import ./rules/town
+import ./scene/layout
 import ./scene/movers
 import ./steps { click_at, draw, open_quick_town, open_town }
 import ./world { World }
@@ -15,7 +16,7 @@ test "the first screen shows each kind of thing where the world has it" {
   (tab, twin) = (open_town(), World(town.first_plan(), 3))
   plan = twin.railway.plan
   expect plan.stops.any(stop => shows_white(tab, plan.point_of(stop.place)))
-  expect shows(tab, movers.flywheel_center(plan, plan.flywheels[0]), (r, _, b) => b > r + 60)
+  expect shows(tab, layout.flywheel_center(plan, plan.flywheels[0]), (r, _, b) => b > r + 60)
   expect shows(tab, vec2(33.3, 6.3), (r, g, _) => r > g + 50)
 
   // This spark is clear of both its trains. The page is two frames ahead of its twin.

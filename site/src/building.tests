@@ -1,5 +1,5 @@
 // Building on the page with a pointer, and taking that back with Undo.
-import shading { Vec2, vec2 }
+import shading { vec2 }
 import test_tabs { becomes_true, css }
 import ./landmarks { at_pixel, below_town, joined_town, on_lime, red_switch }
 import ./readings { kept_in, shows_closed, shows_flywheel, shows_open, shows_white }

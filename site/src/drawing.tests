@@ -7,7 +7,6 @@ import ./readings { is_trial_running, kept_in }
 import ./rules/kept { Kept }
 import ./rules/plan { Plan }
 import ./rules/sketch
-import ./rules/town
 import ./rules/track { Track }
 import ./steps { Keyboard }
 import ./tools
@@ -55,7 +54,7 @@ test "a V has two arms, and a stop that's dragged along one stays on it" {
     for spans in [-2, 2] {
       along = F32(stop.place.post)
       pointer = track.point_at(along) + track.heading_at(along) * F32(spans)
-      expect town.nearest(plan, :rose, pointer).post == stop.place.post + spans
+      expect plan.network.nearest_on(:rose, pointer).post == stop.place.post + spans
     }
   }
 }

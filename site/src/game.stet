@@ -13,7 +13,7 @@ import ./world { World }
 
 // A drag belongs to the `pointer` that began it, and other fingers are ignored until it ends.
 // `tool` and `before` are as they were at the press, and `stop` is the stop that's being shifted.
-pub data Drag { pointer: Int, tool: Tool, path: List<Vec2>, before: Plan, stop: Size? = none }
+pub data Drag { pointer: Int, tool: Tool, path: List<Vec2>, before: Plan, stop: Size? }
 
 pub var world = World(keeper.state.known.plan, keeper.state.known.limit)
 pub var tool = Tool.hand
@@ -55,25 +55,16 @@ pub fn press(pointer: Int, point: Vec2) {
   // A browser may not report a release, as when a menu opens.
   cancel(pointer)
   if @drag is not none { return }
-  var begun = Drag { pointer, tool: @tool, path: [point], before: @world.railway.plan }
-  if @tool == :hand and tools.target_at(begun.before, point) is some(:stop(index)) {
-    begun.stop = index
-  }
-
-  @drag = begun
+  before = @world.railway.plan
+  stop = tools.stop_held(before, @tool, point)
+  @drag = Drag { pointer, tool: @tool, path: [point], before, stop }
 }
 
 pub fn move(pointer: Int, point: Vec2) {
   if @drag?.pointer != pointer { return }
   if edit @drag is some(drag) { drag.path.push(point) }
-  index = @drag?.stop else return
-  var plan = copy @world.railway.plan
-  place = town.nearest(plan, plan.stops[index].place.line, point)
-  if place == plan.stops[index].place { return }
-
-  // Where a stop has no room, it stays behind until the pointer finds some.
-  plan.move_stop(index, place.post) catch _ { return }
-  @world.replan(plan)
+  stop = @drag?.stop else return
+  if tools.with_stop_dragged(@world.railway.plan, stop, point) is some(plan) { @world.replan(plan) }
 }
 
 pub fn lift(pointer: Int) {

@@ -2,6 +2,7 @@
 import clock { FakeRandom }
 import shading { Vec2, round }
 import test_tabs { BrowserTab, css, open_tab, wait }
+import ./aim
 import ./landmarks {
   Gesture, below_town, beside_lime, by_faraday, copper_row, dynamo_stop, faraday_stop, on_azure,
   on_lime, on_rose, past_dynamo, past_faraday, red_switch, watt_wharf,
@@ -365,9 +366,9 @@ type Action =
 fn after(plan: Plan, gesture: Gesture) -> Plan {
   (from, to) = (gesture.from.map(round), gesture.to.map(round))
   var changed = copy plan
-  _ = match tools.target_at(plan, from) {
+  _ = match aim.handle_at(plan, from) {
     some(:stop(index)) if gesture.tool == :hand =>
-      changed.move_stop(index, town.nearest(plan, plan.stops[index].place.line, to).post)
+      changed.move_stop(index, plan.network.nearest_on(plan.stops[index].place.line, to).post)
     else => tools.apply(edit changed, gesture.tool, [from, to])
   } catch _ {
     return plan

@@ -1,9 +1,11 @@
 import shading { vec2 }
+import ./aim { Target }
 import ./landmarks { at_pixel }
-import ./rules/place { Line }
+import ./rules/place { Line, Place }
 import ./rules/samples { azure, level_track, rose }
 import ./rules/town
 import ./scene/fixtures
+import ./scene/layout { flywheel_center }
 import ./scene/pictures { Pile, strokes_at }
 import ./scene/shapes { Stroke }
 
@@ -39,14 +41,14 @@ test "dragging a flywheel to any track is just like erasing it and placing it th
 
 test "a click on any part of a flywheel changes nothing, even with an unsteady hand" (
   number: u16,
-  aim: (Tenths, Tenths),
+  miss: (Tenths, Tenths),
   shake: (Tenths, Tenths),
 ) {
   var plan = town.first_plan()
   plan.remove_flywheel(0)
   plan.add_flywheel(any_place(plan, number))
-  grip = flywheel_center(plan, plan.flywheels[0]) + offset(aim)
-  if target_at(plan, grip) is not some(:flywheel(_)) { return }
+  grip = flywheel_center(plan, plan.flywheels[0]) + offset(miss)
+  if handle_at(plan, grip) is not some(:flywheel(_)) { return }
   expect after(plan, :hand, [grip]) == (plan, none)
   expect after(plan, :hand, [grip, grip + offset(shake) / 4]) == (plan, none)
 }
@@ -72,6 +74,16 @@ test "letting go on a flywheel itself is letting go on its place" {
   toward_track = vec2(0.7, -1)
   expect after(plan, :hand, [own, other, own + toward_track]) == (plan, none)
   expect after(plan, :hand, [own, other - toward_track]) == (plan, some(Refusal.no_room))
+}
+
+// ## Dragging a stop
+
+test "a dragged stop follows a pointer that's out of reach, and breaks a tie the other way" {
+  (plan, halfway) = (lines_apart(8), vec2(20.5, 0))
+  expect with_stop_dragged(plan, 1, vec2(20, -30))?.stops[1].place == rose(20)
+  expect place_at(plan, vec2(20, -30)) is none
+  expect with_stop_dragged(plan, 1, halfway)?.stops[1].place == rose(20)
+  expect place_at(plan, halfway) == rose(21)
 }
 
 // ## Erasing
@@ -147,7 +159,7 @@ type Hair = Int where -5 <= it <= 5
 test "of two things at one point, or a hair apart, Erase takes the one that's drawn on top" (
   thing: Thing?,
   hair: Hair,
-  aim: (Tenths, Tenths),
+  miss: (Tenths, Tenths),
 ) {
   // The third line is for cables to go to.
   var under = lines_apart(F32(hair) / 1000)
@@ -170,7 +182,7 @@ test "of two things at one point, or a hair apart, Erase takes the one that's dr
     else => vec2(22, 0)
   }
 
-  expect after(both, :erase, [middle + offset(aim) / 4]) == (under, none)
+  expect after(both, :erase, [middle + offset(miss) / 4]) == (under, none)
 }
 
 // Violet hides the bottom of the Lime ring.
@@ -240,9 +252,9 @@ test "wherever a track shows, the tools build on that line, and Erase takes no o
 ) {
   plan = pile.plan()
   if plan.stops.is_empty() { return }
-  for (number, aim) in aims {
+  for (number, miss) in aims {
     place = any_place(plan, number)
-    point = plan.point_of(place) + offset(aim) * 0.47
+    point = plan.point_of(place) + offset(miss) * 0.47
     shown = line_in_picture(plan, point) else continue
     expect place_at(plan, point)?.line == shown
 
@@ -261,17 +273,17 @@ test "wherever a track shows, the tools build on that line, and Erase takes no o
   }
 }
 
-test "Erase never takes a line from under a cable" (slant: Slant, aim: (Tenths, Tenths)) {
+test "Erase never takes a line from under a cable" (slant: Slant, miss: (Tenths, Tenths)) {
   var plan = lines_apart(7)
   plan.add_line(level_track(60, 1))
   plan.add_cable(rose(22), azure(22 + slant))
-  point = vec2(22 + F32(slant) / 7, 1) + offset(aim) / 14
+  point = vec2(22 + F32(slant) / 7, 1) + offset(miss) / 14
   expect after(plan, :erase, [point]).0.network.tracks == plan.network.tracks
 }
 
 test "where one stop covers another, Shift and Erase take the one that shows" (
   pile: Pile,
-  aim: (Tenths, Tenths),
+  miss: (Tenths, Tenths),
 ) {
   var plan = pile.plan()
   for _ in 0..plan.flywheels.size { plan.remove_flywheel(0) }
@@ -280,10 +292,10 @@ test "where one stop covers another, Shift and Erase take the one that shows" (
   picture = fixtures.strokes(plan)
   stops = picture[picture.size - 2 * plan.stops.size..].chunks(2)
   for stop in plan.stops {
-    point = plan.point_of(stop.place) + offset(aim) * 0.37
+    point = plan.point_of(stop.place) + offset(miss) * 0.37
     is_there = stops.map(strokes => not strokes_at(strokes, point).is_empty())
     if is_there.count(it => it) < 2 { continue }
     top = is_there.find_last_where(it => it) else panic("there are two")
-    expect target_at(plan, point) == some(Target.stop(top))
+    expect handle_at(plan, point) == some(Target.stop(top))
   }
 }

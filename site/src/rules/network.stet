@@ -86,3 +86,11 @@ pub fn Network.track(self, line: Line) -> read Track {
 }
 
 pub fn Network.point_of(self, place: Place) -> Vec2 { @track(place.line).point_at(F32(place.post)) }
+
+// The place on a line that's nearest to a point, however far off that is. Distances count in whole
+// hundredths of a span, and a tie goes to the lower-numbered post.
+pub fn Network.nearest_on(self, line: Line, point: Vec2) -> Place {
+  places = @places().filter(place => place.line == line)
+  places.min_by(place => ((@point_of(place) - point).length() * 100).to_int_clamped())
+    else panic("a line has posts")
+}

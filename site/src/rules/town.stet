@@ -1,6 +1,6 @@
 // The network that the page opens with. Its sections are mostly separate, so there's much to save.
 import shading { Vec2, vec2 }
-import ./place { Line, Place }
+import ./place { Place }
 import ./plan { Plan }
 import ./sketch
 
@@ -18,20 +18,16 @@ fn build() -> Plan {
   for post in [22, 41, 53] { plan.add_switch(Place { line: :rose, post }) }
   for post in [24, 54] { plan.add_switch(Place { line: :azure, post }) }
   for post in [8, 36, 65, 93] { plan.add_switch(Place { line: :lime, post }) }
-  plan.add_cable(nearest(plan, :rose, vec2(-7, -2)), nearest(plan, :azure, vec2(-7, 3)))
+  plan.add_cable(
+    plan.network.nearest_on(:rose, vec2(-7, -2)),
+    plan.network.nearest_on(:azure, vec2(-7, 3)),
+  )
   plan.throw_cable(0)
-  plan.add_flywheel(nearest(plan, :rose, vec2(-26, -16)))
+  plan.add_flywheel(plan.network.nearest_on(:rose, vec2(-26, -16)))
   plan
 }
 
 fn draw(edit plan: Plan, corners: [Vec2]) {
   is_ring = corners.first() == corners.last()
   plan.add_line(sketch.track_through(corners, is_ring) else panic("the town's lines fit"))
-}
-
-// The place on a line that's nearest to a point.
-pub fn nearest(plan: Plan, line: Line, point: Vec2) -> Place {
-  places = plan.network.places().filter(place => place.line == line)
-  places.min_by(place => ((plan.point_of(place) - point).length() * 100).to_int_clamped())
-    else panic("a line has posts")
 }

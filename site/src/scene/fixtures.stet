@@ -4,6 +4,7 @@ import ../rules/network { Cable, Contact, Network }
 import ../rules/place { Line, Place }
 import ../rules/plan { Plan, Stop }
 import ../rules/track { Track }
+import ./layout
 import ./shapes { Stroke, disc, stroke }
 import ./tinting
 
@@ -29,15 +30,17 @@ pub fn strokes(plan: Plan) -> List<Stroke> {
 pub fn switches_and_stops(plan: Plan, is_wanted: fn(Vec2) -> Bool) -> List<Stroke> {
   var all = List<Stroke>()
   for cable in plan.network.cables {
-    (from, to) = (plan.point_of(cable.from), plan.point_of(cable.to))
-    if not is_wanted(from.mix(to, 0.5)) { continue }
-    add_switch(edit all, from.mix(to, 0.5), (to - from).normalize_or_zero(), cable.contact)
+    at = layout.cable_switch_center(plan, cable)
+    if not is_wanted(at) { continue }
+    heading = (plan.point_of(cable.to) - plan.point_of(cable.from)).normalize_or_zero()
+    add_switch(edit all, at, heading, cable.contact)
   }
 
   for span, contact in plan.network.switches {
-    (track, along) = (plan.network.track(span.line), F32(span.post) + 0.5)
-    if not is_wanted(track.point_at(along)) { continue }
-    add_switch(edit all, track.point_at(along), track.heading_at(along), contact)
+    at = layout.switch_center(plan, span)
+    if is_wanted(at) {
+      add_switch(edit all, at, layout.switch_heading(plan, span), contact)
+    }
   }
 
   for stop in plan.stops {

@@ -7,6 +7,7 @@ import ../rules/place { Place }
 import ../rules/plan { Plan }
 import ../world { Scorch, Spark, World }
 import ./fixtures { ink }
+import ./layout { flywheel_center }
 import ./shapes { Stroke, disc, stroke }
 
 const gold = rgb(9, 5, 0.9)
@@ -25,11 +26,6 @@ pub fn Movers.of(world: World) -> Movers {
   }
 
   movers
-}
-
-// A flywheel stands beside its track.
-pub fn flywheel_center(plan: Plan, place: Place) -> Vec2 {
-  plan.network.track(place.line).beside(F32(place.post), 9)
 }
 
 fn Movers.add_flywheel(edit self, world: World, place: Place) {

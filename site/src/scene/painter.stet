@@ -7,6 +7,7 @@ import ../rules/plan { Plan }
 import ../world { World }
 import ./city
 import ./discs { Disc }
+import ./layout
 import ./movers { Movers }
 import ./shapes { Stroke }
 
@@ -76,7 +77,7 @@ pub type Extent { least: Vec2, most: Vec2 }
 pub fn Extent.of(plan: Plan) -> Extent {
   var extent = Extent { least: town_size * -0.5, most: town_size * 0.5 }
   for place in plan.network.places() {
-    for point in [plan.point_of(place), movers.flywheel_center(plan, place)] {
+    for point in [plan.point_of(place), layout.flywheel_center(plan, place)] {
       extent.least = extent.least.min(point - margin)
       extent.most = extent.most.max(point + margin)
     }

@@ -21,7 +21,7 @@ fn point_in(camera: Camera2d, across: (u8, u8)) -> Vec2 {
 // This has a flywheel at every place, since one may be dragged to any of them.
 fn all_that_is_built(plan: Plan) -> List<Stroke> {
   fixtures.strokes(plan)
-    + plan.network.places().map(place => disc(movers.flywheel_center(plan, place), 1.6, black))
+    + plan.network.places().map(place => disc(layout.flywheel_center(plan, place), 1.6, black))
 }
 
 fn is_in_view(camera: Camera2d, point: Vec2, radius: F32) -> Bool {
