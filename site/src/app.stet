@@ -2,18 +2,17 @@
 import browser
 import gpu
 import graphics
-import shading { Vec2, vec2, white }
+import shading { Vec2, vec2 }
 import widgets/toasts
-import ./aim
 import ./cursor
 import ./game
 import ./labels { Labels }
 import ./panel { Panel }
-import ./scene/shapes { Stroke, stroke }
 import ./scene/discs { discs_for }
 import ./scene/fixtures
-import ./scene/movers
+import ./scene/guides
 import ./scene/painter { Extent, camera_for }
+import ./scene/shapes { Stroke }
 import ./trials
 
 var screen: HTMLCanvasElement? = none
@@ -54,37 +53,21 @@ task play {
 
     graphics.resize_to_display(canvas)
     @camera = camera_for(extent, F64(canvas.width), F64(canvas.height))
-    ring = if cursor.is_shown { movers.cursor_ring(cursor.at) } else { [] }
-    painter.paint(
-      canvas,
-      @camera,
-      game.world,
-      strokes,
-      @discs,
-      picking_ring(),
-      pointer_trail() + ring,
-    )
+    picked = if trials.picked_out is some(stop) {
+      guides.picking_ring(game.world.railway.plan, stop.place)
+    } else {
+      []
+    }
+
+    painter.paint(canvas, @camera, game.world, strokes, @discs, picked, pointer_guides())
   }
 }
 
-fn picking_ring() -> List<Stroke> {
-  stop = trials.picked_out else return []
-  movers.picking_ring(game.world.railway.plan, stop.place)
-}
-
-// Shows the line or the cable that's being drawn, or the flywheel that's being dragged.
-fn pointer_trail() -> List<Stroke> {
-  drag = game.drag else return []
-  (plan, path) = (drag.before, drag.path)
-  (first, last) = (path[0], path[path.size - 1])
-  match drag.tool {
-    :hand if aim.handle_at(plan, first) is some(:flywheel(_)) =>
-      movers.dragged_flywheel(plan, last, aim.flywheel_landing(plan, first, last))
-    :line =>
-      List.filled_by(path.size - 1, index => stroke(path[index], path[index + 1], 0.2, white))
-    :cable => [stroke(first, last, 0.12, white)]
-    else => []
-  }
+fn pointer_guides() -> List<Stroke> {
+  var all = List<Stroke>()
+  if game.drag is some(drag) { all = guides.drag_trail(drag.before, drag.tool, drag.path) }
+  if cursor.is_shown { all += guides.cursor_ring(cursor.at) }
+  all
 }
 
 fn map_point(event: PointerEvent) -> Vec2 {

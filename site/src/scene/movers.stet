@@ -1,6 +1,6 @@
 // The parts of the picture that move: trains, flywheels, sparks and embers.
 import math { tau }
-import shading { Rgb, Vec2, direction, fract, random, rgb, srgb, white }
+import shading { Vec2, direction, fract, random, rgb, srgb }
 import ../rules/fleet { Train }
 import ../rules/ledger { flywheel_capacity }
 import ../rules/place { Place }
@@ -8,11 +8,14 @@ import ../rules/plan { Plan }
 import ../world { Scorch, Spark, World }
 import ./fixtures { ink }
 import ./layout { flywheel_center }
-import ./shapes { Stroke, disc, stroke }
+import ./shapes { Stroke, add_arc, disc, stroke }
 
 const gold = rgb(9, 5, 0.9)
-const ice = rgb(0.8, 5, 9)
+pub const ice = rgb(0.8, 5, 9)
 const fire = rgb(7, 0.9, 0.1)
+
+// The dial round a flywheel shows its charge.
+pub const dial_radius: F32 = 1.35
 
 pub data Movers { solids: List<Stroke> = [], glows: List<Stroke> = [] }
 
@@ -38,48 +41,9 @@ fn Movers.add_flywheel(edit self, world: World, place: Place) {
     @solids.push(stroke(at, at + direction(turn + F32(spoke) * tau / 3) * 0.85, 0.14, ice * 0.12))
   }
 
-  @add_dial(at, 1.35, 1, ice * 0.01)
-  @add_dial(at, 1.35, charge, ice * 0.3)
+  add_arc(edit @solids, at, dial_radius, 1, ice * 0.01)
+  add_arc(edit @solids, at, dial_radius, charge, ice * 0.3)
   @glows.push(disc(at, 5, ice * (charge * 0.5)))
-}
-
-// A flywheel that's being dragged is a ring at the pointer, and an outline where it would land.
-pub fn dragged_flywheel(plan: Plan, pointer: Vec2, landing: Place?) -> List<Stroke> {
-  var ghost = Movers {}
-  ghost.add_dial(pointer, 0.85, 1, ice * 0.3)
-  if landing is some(place) and not plan.flywheels.has(place) {
-    at = flywheel_center(plan, place)
-    ghost.solids.push(stroke(plan.point_of(place), at, 0.1, white))
-    ghost.add_dial(at, 1.35, 1, white)
-  }
-
-  ghost.solids
-}
-
-// The keyboard's cursor is a ring as wide as a pointer's reach.
-pub fn cursor_ring(at: Vec2) -> List<Stroke> {
-  var ring = Movers {}
-  ring.add_dial(at, 2, 1, white)
-  ring.solids
-}
-
-// The stop of a report's chosen row has a thick ring, wider than the cursor or a hold's dial. The
-// switches and stops that it reaches are drawn again, over it.
-pub fn picking_ring(plan: Plan, place: Place) -> List<Stroke> {
-  at = plan.point_of(place)
-  var ring = Movers {}
-  for radius in [F32(3), 3.15, 3.3] { ring.add_dial(at, radius, 1, white * 2) }
-  ring.solids + fixtures.switches_and_stops(plan, point => 1.55 < (point - at).length() < 4.75)
-}
-
-// An arc that runs clockwise from the top, for this share of a circle.
-fn Movers.add_dial(edit self, at: Vec2, radius: F32, share: F32, color: Rgb) {
-  for piece in 0..(share * 36).ceil().to_int_clamped(0, 36) {
-    angle = F32(piece - 9) * tau / 36
-    @solids.push(
-      stroke(at + direction(angle) * radius, at + direction(angle + tau / 36) * radius, 0.11, color)
-    )
-  }
 }
 
 // A train's roof shines gold as it brakes, and white as it pulls away.
@@ -100,7 +64,13 @@ fn Movers.add_train(edit self, world: World, train: Train) {
   @glows.push(disc(track.beside(middle + side * 1.8, side * 1.4), 1.8, rgb(3, 3, 2.4)))
   @glows.push(disc(track.beside(middle, side), 5, shine * 0.7))
   if train.hold is some(hold) {
-    @add_dial(track.point_at(middle), 2.3, 1 - F32(train.waited) / F32(hold.beats), gold * 0.18)
+    add_arc(
+      edit @solids,
+      track.point_at(middle),
+      2.3,
+      1 - F32(train.waited) / F32(hold.beats),
+      gold * 0.18,
+    )
   }
 }
 

@@ -1,6 +1,11 @@
 // Nearly everything on the map is a stroke with round ends, painted solid or as a glow.
-import shading { Quad, Rgb, Rgba, Vec2, saturate }
+import math { tau }
+import shading { Quad, Rgb, Rgba, Vec2, direction, saturate }
 import ../rules/sketch { nearest_on_segment }
+
+// An arc is a thin line, with this many straight pieces to a whole circle.
+const arc_half_width: F32 = 0.11
+const arc_pieces = 36
 
 pub data Stroke { from: Vec2, to: Vec2, radius: F32, color: Rgb }
 
@@ -9,6 +14,21 @@ pub fn stroke(from: Vec2, to: Vec2, radius: F32, color: Rgb) -> Stroke {
 }
 
 pub fn disc(at: Vec2, radius: F32, color: Rgb) -> Stroke { stroke(at, at, radius, color) }
+
+// An arc runs clockwise from the top, for this share of a circle.
+pub fn add_arc(edit all: List<Stroke>, at: Vec2, radius: F32, share: F32, color: Rgb) {
+  for piece in 0..(share * arc_pieces).ceil().to_int_clamped(0, arc_pieces) {
+    angle = F32(piece - arc_pieces / 4) * tau / arc_pieces
+    (from, to) = (direction(angle), direction(angle + tau / arc_pieces))
+    all.push(stroke(at + from * radius, at + to * radius, arc_half_width, color))
+  }
+}
+
+pub fn ring(at: Vec2, radius: F32, color: Rgb) -> List<Stroke> {
+  var all = List<Stroke>()
+  add_arc(edit all, at, radius, 1, color)
+  all
+}
 
 pub fn Stroke.quad(self, margin: F32) -> Quad {
   Quad.square(@from.mix(@to, 0.5), (@to - @from).length() / 2 + @radius + margin)
