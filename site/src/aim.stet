@@ -1,8 +1,8 @@
 // What's under the pointer. tools.stet says what's then done with it.
 import shading { Vec2 }
+import ./rules/geometry { nearest_on_segment }
 import ./rules/place { Place }
 import ./rules/plan { Plan }
-import ./rules/sketch
 import ./scene/fixtures
 import ./scene/layout
 
@@ -102,7 +102,7 @@ fn posts(plan: Plan) -> List<Spot<Target>> {
 fn cables_by(plan: Plan, point: Vec2) -> List<Spot<Target>> {
   var spots = List<Spot<Target>>()
   for index, cable in plan.network.cables {
-    at = sketch.nearest_on_segment(point, plan.point_of(cable.from), plan.point_of(cable.to))
+    at = nearest_on_segment(point, plan.point_of(cable.from), plan.point_of(cable.to))
     spots.push(Spot { thing: :cable(index), at })
   }
 

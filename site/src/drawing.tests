@@ -4,6 +4,7 @@ import shading { Vec2, direction, vec2 }
 import test_tabs { open_tab }
 import ./landmarks { at_pixel }
 import ./readings { is_trial_running, kept_in }
+import ./rules/geometry { distance_to_segment }
 import ./rules/kept { Kept }
 import ./rules/plan { Plan }
 import ./rules/sketch
@@ -130,8 +131,7 @@ fn lies_on(stretch: [Vec2], other: [Vec2]) -> Bool {
 }
 
 fn is_on(stretch: [Vec2], point: Vec2) -> Bool {
-  runs_of(2, stretch)
-    .any(span => (sketch.nearest_on_segment(point, span[0], span[1]) - point).length() < 0.3)
+  runs_of(2, stretch).any(span => distance_to_segment(point, span[0], span[1]) < 0.3)
 }
 
 // Strokes in so small a patch often come back to where they've been.

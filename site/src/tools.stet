@@ -1,7 +1,7 @@
 // What each tool does to a plan, given where the pointer went.
 import shading { Vec2 }
 import ./aim { flywheel_landing, handle_at, place_at }
-import ./rules/plan { Plan, Refusal }
+import ./rules/plan { Plan }
 import ./rules/sketch
 
 pub table Tool | label: Str | hint: Str {
@@ -25,7 +25,7 @@ pub fn apply(edit plan: Plan, tool: Tool, path: [Vec2]) {
       (_, some(:cable(index))) => plan.throw_cable(index)
       else => return
     }
-    :line => draw(edit plan, path)
+    :line => _ = plan.add_line(sketch.track_from(path))
     :stop => plan.add_stop(place_at(plan, last) else return)
     :switch => plan.add_switch(place_at(plan, last) else return)
     :cable => plan.add_cable(place_at(plan, first) else return, place_at(plan, last) else return)
@@ -47,14 +47,6 @@ pub fn with_stop_dragged(plan: Plan, stop: Size, to: Vec2) -> Plan? {
   var moved = copy plan
   moved.move_stop(stop, place.post) catch _ { return none }
   moved
-}
-
-// A track that couldn't be read back after a reload isn't drawn.
-fn draw(edit plan: Plan, path: [Vec2]) {
-  track = sketch.track_from(path) else fail Refusal.bad_length
-  if not track.is_unbroken() { fail Refusal.bad_length }
-  if sketch.doubled_spans(track) > 0 { fail Refusal.along_itself }
-  plan.add_line(track)
 }
 
 fn erase(edit plan: Plan, point: Vec2) {

@@ -2,6 +2,7 @@ import shading { vec2 }
 import ./aim { Target }
 import ./landmarks { at_pixel }
 import ./rules/place { Line, Place }
+import ./rules/plan { Refusal }
 import ./rules/samples { azure, level_track, rose }
 import ./rules/town
 import ./scene/fixtures

@@ -1,9 +1,9 @@
 import ./rules/dispatch { Outcome }
 import ./rules/edits { Edit, busy_plan, edited }
+import ./rules/geometry { distance_to_segment }
 import ./rules/ledger { Ledger }
 import ./rules/network { Network }
 import ./rules/samples { azure, level_track, rose }
-import ./rules/sketch
 import ./rules/town
 import ./scene/movers
 
@@ -124,7 +124,7 @@ test "through any edits and Undo, sparks keep to connected sections, and only cu
       hop = spark.hops.floor().to_int_clamped()
       (from, to) = (plan.point_of(spark.route[hop]), plan.point_of(spark.route[hop + 1]))
       head = movers.spark_point(plan, spark, spark.hops)
-      expect (head - sketch.nearest_on_segment(head, from, to)).length() < 0.01
+      expect distance_to_segment(head, from, to) < 0.01
     }
   }
 }

@@ -42,7 +42,7 @@ test "so does a map with nothing on it, and a new line or ring of any length" {
 test "so does any scribble, even far from the town" (points: List<(u8, u8)>, away: i16) {
   stroke = points.map(((x, y)) => vec2(F32(x), F32(y)) / 8 + F32(away))
   var plan = Plan()
-  plan.add_line(sketch.track_from(stroke) else return)
+  plan.add_line(sketch.unchecked_track(stroke) else return)
   expect_reads_back(plan)
 }
 

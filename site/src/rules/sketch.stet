@@ -1,6 +1,9 @@
 // Turns a freehand stroke into a track in the style of a transit map: straight runs in eight
 // directions, with rounded corners.
-import shading { Vec2, round, saturate, sign, vec2 }
+import shading { Vec2, round, sign, vec2 }
+import ./doubling { doubled_spans }
+import ./geometry { distance_to_segment }
+import ./plan { Refusal }
 import ./track { Track, max_posts, min_posts }
 
 // Corners snap to a grid of this size.
@@ -12,12 +15,6 @@ const wobble: F32 = 1.8
 // A stroke that ends this near its start makes a ring.
 const closing_distance: F32 = 3.5
 
-// Two spans lie along each other if they're within this gap, at less than 25 degrees. That's let
-// pass if they're near neighbors along the line, as they are in the tip of a sharp turn.
-const along_gap: F32 = 0.5
-const cosine_of_25_degrees: F32 = 0.9063
-const tip_spans = 3
-
 // From one corner to the next is a level or upright run and a diagonal one. The diagonal may come
 // last, first or at both ends, and this is the share of it that comes first.
 table Bend | lead: F32 {
@@ -26,38 +23,27 @@ table Bend | lead: F32 {
   both     | 0.5
 }
 
-// Returns none if the stroke is too short or too long for a line. The track may still run along
-// itself, if no way was found to part it.
-pub fn track_from(stroke: [Vec2]) -> Track? {
+// The best that could be made of a stroke, and how much of it still lies along itself.
+data Attempt { track: Track, doubled: Int }
+
+// This gives only a track that's fit for a new line, and that could be read back after a reload.
+pub fn track_from(stroke: [Vec2]) -> Track {
+  Attempt { track, doubled } = best_attempt(stroke) else fail Refusal.bad_length
+  if not track.is_unbroken() { fail Refusal.bad_length }
+  if doubled > 0 { fail Refusal.along_itself }
+  track
+}
+
+// Returns none if the stroke is too short or too long for a line.
+fn best_attempt(stroke: [Vec2]) -> Attempt? {
   if stroke.size < 2 { return none }
-  if ring_corners(stroke) is some(corners) { return parted_track(corners, true) }
-  parted_track(corners_of(stroke), false)
+  if ring_corners(stroke) is some(corners) { return parted(corners, true) }
+  parted(corners_of(stroke), false)
 }
 
 // Every leg bends late. A ring's last corner has to be the same as its first.
 pub fn track_through(corners: [Vec2], is_ring: Bool) -> Track? {
   rounded(with_elbows(corners, List.filled(corners.size, Bend.late)), is_ring)
-}
-
-// How many times one span of a track lies along another. It runs along itself unless this is 0.
-pub fn doubled_spans(track: Track) -> Int {
-  spans = List.filled_by(
-    track.span_count(),
-    span => (track.posts[span], track.posts[(span + 1) % track.posts.size]),
-  )
-  var count = 0
-  for index, (from, to) in spans {
-    (middle, heading) = (from.mix(to, 0.5), (to - from).normalize_or_zero())
-    for other, (start, end) in spans {
-      if track.spans_between(index, other) > tip_spans
-          and distance_to_segment(middle, start, end) < along_gap
-          and heading.dot((end - start).normalize_or_zero()).abs() > cosine_of_25_degrees {
-        count += 1
-      }
-    }
-  }
-
-  count
 }
 
 fn corners_of(stroke: [Vec2]) -> List<Vec2> { simplified(stroke).map(on_grid) }
@@ -97,7 +83,7 @@ fn passes(path: [Vec2], point: Vec2) -> Bool {
 }
 
 // Each leg bends late, unless bending it another way leaves less of the track along itself.
-fn parted_track(corners: [Vec2], is_ring: Bool) -> Track? {
+fn parted(corners: [Vec2], is_ring: Bool) -> Attempt? {
   var bends = List.filled(corners.size, Bend.late), best = try track_through(corners, is_ring)
   var least = doubled_spans(best)
   while least > 0 {
@@ -116,7 +102,7 @@ fn parted_track(corners: [Vec2], is_ring: Bool) -> Track? {
     if least == before { break }
   }
 
-  best
+  Attempt { track: best, doubled: least }
 }
 
 fn rounded(angular: [Vec2], is_ring: Bool) -> Track? {
@@ -132,16 +118,6 @@ fn rounded(angular: [Vec2], is_ring: Bool) -> Track? {
   var posts = evenly_spaced(path, spans)
   if is_ring { posts.truncate(spans) }
   Track { posts, is_ring }
-}
-
-// The point of a straight segment that's nearest to `point`.
-pub fn nearest_on_segment(point: Vec2, from: Vec2, to: Vec2) -> Vec2 {
-  run = to - from
-  from + run * saturate((point - from).dot(run) / max(run.length_squared(), 1e-6))
-}
-
-fn distance_to_segment(point: Vec2, from: Vec2, to: Vec2) -> F32 {
-  (point - nearest_on_segment(point, from, to)).length()
 }
 
 // Keeps only the points at which a stroke really turns, by the method of Douglas and Peucker.

@@ -1,7 +1,7 @@
 // Nearly everything on the map is a stroke with round ends, painted solid or as a glow.
 import math { tau }
 import shading { Quad, Rgb, Rgba, Vec2, direction, saturate }
-import ../rules/sketch { nearest_on_segment }
+import ../rules/geometry { distance_to_segment }
 
 // An arc is a thin line, with this many straight pieces to a whole circle.
 const arc_half_width: F32 = 0.11
@@ -34,17 +34,13 @@ pub fn Stroke.quad(self, margin: F32) -> Quad {
   Quad.square(@from.mix(@to, 0.5), (@to - @from).length() / 2 + @radius + margin)
 }
 
-fn Stroke.distance(self, point: Vec2) -> F32 {
-  (point - nearest_on_segment(point, @from, @to)).length()
-}
-
-pub fn Stroke.covers(self, point: Vec2) -> Bool { @distance(point) < @radius }
+pub fn Stroke.covers(self, point: Vec2) -> Bool { distance_to_segment(point, @from, @to) < @radius }
 
 pub fn Stroke.solid_at(self, point: Vec2, pixel_size: F32) -> Rgba {
-  @color.with_alpha(saturate((@radius - @distance(point)) / pixel_size + 0.5))
+  @color.with_alpha(saturate((@radius - distance_to_segment(point, @from, @to)) / pixel_size + 0.5))
 }
 
 pub fn Stroke.glow_at(self, point: Vec2) -> Rgba {
-  nearness = saturate(1 - @distance(point) / @radius)
+  nearness = saturate(1 - distance_to_segment(point, @from, @to) / @radius)
   @color.with_alpha(nearness.powi(3) * 0.05 + nearness.powi(18) * 0.95)
 }
