@@ -12,7 +12,7 @@ import ./scene/discs { discs_for }
 import ./scene/fixtures
 import ./scene/guides
 import ./scene/painter { Extent, camera_for }
-import ./scene/shapes { Stroke }
+import ./scene/shapes { Shape }
 import ./trials
 
 var screen: HTMLCanvasElement? = none
@@ -37,7 +37,7 @@ task play {
   run while @has_gpu == true and @screen is some(canvas)
 
   var drawn_plan = copy game.world.railway.plan
-  var strokes = gpu.Buffer.of(fixtures.strokes(drawn_plan))
+  var built = gpu.Buffer.of(fixtures.shapes_of(drawn_plan))
   var extent = Extent.of(drawn_plan)
   var last_frame = await Window.next_frame()
   loop {
@@ -47,7 +47,7 @@ task play {
     last_frame = now
     if drawn_plan != game.world.railway.plan {
       drawn_plan = game.world.railway.plan
-      strokes = gpu.Buffer.of(fixtures.strokes(drawn_plan))
+      built = gpu.Buffer.of(fixtures.shapes_of(drawn_plan))
       extent = Extent.of(drawn_plan)
     }
 
@@ -59,12 +59,12 @@ task play {
       []
     }
 
-    painter.paint(canvas, @camera, game.world, strokes, @discs, picked, pointer_guides())
+    painter.paint(canvas, @camera, game.world, built, @discs, picked, pointer_guides())
   }
 }
 
-fn pointer_guides() -> List<Stroke> {
-  var all = List<Stroke>()
+fn pointer_guides() -> List<Shape> {
+  var all = List<Shape>()
   if game.drag is some(drag) { all = guides.drag_trail(drag.before, drag.tool, drag.path) }
   if cursor.is_shown { all += guides.cursor_ring(cursor.at) }
   all

@@ -7,8 +7,8 @@ import ./rules/samples { azure, level_track, rose }
 import ./rules/town
 import ./scene/fixtures
 import ./scene/layout { flywheel_center }
-import ./scene/pictures { Pile, strokes_at }
-import ./scene/shapes { Stroke }
+import ./scene/pictures { Pile, shapes_at }
+import ./scene/shapes { Shape }
 
 // An offset is up to two spans each way.
 type Tenths = Int where -20 <= it <= 20
@@ -106,15 +106,14 @@ type Thing = stop | switch | cable | flywheel
 type Gap = Int where 2 <= it <= 9
 type Slant = Int where -4 <= it <= 4
 
-// Points along the middle of every stroke that's drawn for one plan and not for the other.
+// Points along the middle of every shape that's drawn for one plan and not for the other.
 fn drawn_only_in(plan: Plan, other: Plan) -> List<Vec2> {
-  others = fixtures.strokes(other).map(stroke => (stroke.from, stroke.to))
-  fixtures.strokes(plan)
+  others = fixtures.shapes_of(other).map(shape => (shape.from, shape.to))
+  fixtures.shapes_of(plan)
     .filter(
-      stroke => not others.has((stroke.from, stroke.to))
-        and not others.has((stroke.to, stroke.from))
+      shape => not others.has((shape.from, shape.to)) and not others.has((shape.to, shape.from))
     )
-    .flat_map(stroke => List.filled_by(21, step => stroke.from.mix(stroke.to, F32(step) / 20)))
+    .flat_map(shape => List.filled_by(21, step => shape.from.mix(shape.to, F32(step) / 20)))
 }
 
 test "a click on any part of a thing erases just that, and a click on bare track erases its line" (
@@ -223,21 +222,21 @@ test "Erase takes the stop that shows, even if it's the hidden line's" {
 
 // ## Against the picture
 
-fn shape_of(stroke: Stroke) -> (Vec2, Vec2, F32) { (stroke.from, stroke.to, stroke.radius) }
+fn outline_of(shape: Shape) -> (Vec2, Vec2, F32) { (shape.from, shape.to, shape.radius) }
 
 // What's drawn for these lines' tracks, with nothing standing on them.
-fn bare_tracks(plan: Plan, lines: [Line]) -> List<Stroke> {
+fn bare_tracks(plan: Plan, lines: [Line]) -> List<Shape> {
   var bare = Plan()
   for line in lines { bare.add_line(plan.network.track(line)) }
-  all = fixtures.strokes(bare)
+  all = fixtures.shapes_of(bare)
   all[..all.size - fixtures.switches_and_stops(bare, _ => true).size]
 }
 
-// The line that has the uppermost stroke of track at a point.
+// The line that has the uppermost part of track at a point.
 fn line_in_picture(plan: Plan, point: Vec2) -> Line? {
   lines = plan.network.tracks.keys()
-  top = try strokes_at(bare_tracks(plan, lines), point).last()
-  lines.last_where(line => bare_tracks(plan, [line]).map(shape_of).has(shape_of(top)))
+  top = try shapes_at(bare_tracks(plan, lines), point).last()
+  lines.last_where(line => bare_tracks(plan, [line]).map(outline_of).has(outline_of(top)))
 }
 
 fn places_of_things(plan: Plan) -> List<Place> {
@@ -289,12 +288,12 @@ test "where one stop covers another, Shift and Erase take the one that shows" (
   var plan = pile.plan()
   for _ in 0..plan.flywheels.size { plan.remove_flywheel(0) }
 
-  // The stops are drawn last, with two strokes each.
-  picture = fixtures.strokes(plan)
+  // The stops are drawn last, with two shapes each.
+  picture = fixtures.shapes_of(plan)
   stops = picture[picture.size - 2 * plan.stops.size..].chunks(2)
   for stop in plan.stops {
     point = plan.point_of(stop.place) + offset(miss) * 0.37
-    is_there = stops.map(strokes => not strokes_at(strokes, point).is_empty())
+    is_there = stops.map(parts => not shapes_at(parts, point).is_empty())
     if is_there.count(it => it) < 2 { continue }
     top = is_there.find_last_where(it => it) else panic("there are two")
     expect handle_at(plan, point) == some(Target.stop(top))

@@ -176,8 +176,8 @@ test "whatever damage gets past the checks, the map can be run, drawn and kept" 
   expect_reads_back(kept.plan)
   world = World(kept.plan, kept.limit)
   camera = camera_for(Extent.of(kept.plan), 760.0, 560.0)
-  for stroke in fixtures.strokes(kept.plan) + Movers.of(world).solids {
-    across = (stroke.from - camera.top_left) / camera.size
+  for shape in fixtures.shapes_of(kept.plan) + Movers.of(world).solids {
+    across = (shape.from - camera.top_left) / camera.size
     expect -0.1 < across.x < 1.1 and -0.1 < across.y < 1.1
   }
 }

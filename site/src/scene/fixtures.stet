@@ -5,7 +5,7 @@ import ../rules/place { Line, Place }
 import ../rules/plan { Plan, Stop }
 import ../rules/track { Track }
 import ./layout
-import ./shapes { Stroke, disc, stroke }
+import ./shapes { Shape, bar, disc }
 import ./tinting
 
 pub const ink = rgb(0.004, 0.005, 0.01)
@@ -15,20 +15,20 @@ const copper = rgb(0.8, 0.3, 0.1)
 pub const band_radius: F32 = 0.9
 const bed_radius: F32 = 0.52
 
-pub fn strokes(plan: Plan) -> List<Stroke> {
+pub fn shapes_of(plan: Plan) -> List<Shape> {
   var all = section_bands(plan.network)
   add_rails(edit all, plan.network)
   for cable in plan.network.cables {
     outline = cable_outline(plan, cable)
-    all.extend([outline, Stroke { ..outline, radius: 0.09, color: copper }])
+    all.extend([outline, Shape { ..outline, radius: 0.09, color: copper }])
   }
 
   all + switches_and_stops(plan, _ => true)
 }
 
 // `is_wanted` is asked about the middle of each.
-pub fn switches_and_stops(plan: Plan, is_wanted: fn(Vec2) -> Bool) -> List<Stroke> {
-  var all = List<Stroke>()
+pub fn switches_and_stops(plan: Plan, is_wanted: fn(Vec2) -> Bool) -> List<Shape> {
+  var all = List<Shape>()
   for cable in plan.network.cables {
     at = layout.cable_switch_center(plan, cable)
     if not is_wanted(at) { continue }
@@ -46,19 +46,19 @@ pub fn switches_and_stops(plan: Plan, is_wanted: fn(Vec2) -> Bool) -> List<Strok
   for stop in plan.stops {
     if not is_wanted(plan.point_of(stop.place)) { continue }
     outline = stop_outline(plan, stop)
-    all.extend([outline, Stroke { ..outline, radius: 0.5, color: rgb(1.3, 1.3, 1.3) }])
+    all.extend([outline, Shape { ..outline, radius: 0.5, color: rgb(1.3, 1.3, 1.3) }])
   }
 
   all
 }
 
-pub fn cable_outline(plan: Plan, cable: Cable) -> Stroke {
-  stroke(plan.point_of(cable.from), plan.point_of(cable.to), 0.22, ink)
+pub fn cable_outline(plan: Plan, cable: Cable) -> Shape {
+  bar(plan.point_of(cable.from), plan.point_of(cable.to), 0.22, ink)
 }
 
-pub fn stop_outline(plan: Plan, stop: Stop) -> Stroke {
+pub fn stop_outline(plan: Plan, stop: Stop) -> Shape {
   (track, along) = (plan.network.track(stop.place.line), F32(stop.place.post))
-  stroke(track.beside(along, -2), track.beside(along, 2), 0.68, ink)
+  bar(track.beside(along, -2), track.beside(along, 2), 0.68, ink)
 }
 
 // The line whose track is uppermost at a point. Every bed lies over every band.
@@ -80,7 +80,7 @@ pub fn line_shown_at(network: Network, point: Vec2) -> Line? {
 
 // Each closed cable and uncut span has a band in its section's tint. The cables' lie lowest, and
 // the lines' are in the order of their rails, so the tint that shows is the top line's.
-fn section_bands(network: Network) -> List<Stroke> {
+fn section_bands(network: Network) -> List<Shape> {
   var joins =
     network.cables.filter(cable => cable.contact == :closed).map(cable => (cable.from, cable.to))
   for place in network.places() {
@@ -93,11 +93,11 @@ fn section_bands(network: Network) -> List<Stroke> {
   joins.map(((from, to)) => band(network, from, to, srgb(tints[from].hex)))
 }
 
-fn band(network: Network, from: Place, to: Place, color: Rgb) -> Stroke {
-  stroke(network.point_of(from), network.point_of(to), band_radius, color)
+fn band(network: Network, from: Place, to: Place, color: Rgb) -> Shape {
+  bar(network.point_of(from), network.point_of(to), band_radius, color)
 }
 
-fn add_rails(edit all: List<Stroke>, network: Network) {
+fn add_rails(edit all: List<Shape>, network: Network) {
   for line, track in network.tracks {
     layers: List<(F32, F32, Rgb)> = [
       (0, bed_radius, ink),
@@ -111,19 +111,19 @@ fn add_rails(edit all: List<Stroke>, network: Network) {
 }
 
 // Rails and their beds are drawn half a span at a time.
-fn rail(track: Track, half: Int, side: F32, radius: F32, color: Rgb) -> Stroke {
+fn rail(track: Track, half: Int, side: F32, radius: F32, color: Rgb) -> Shape {
   along = F32(half) / 2
-  stroke(track.beside(along, side), track.beside(along + 0.5, side), radius, color)
+  bar(track.beside(along, side), track.beside(along + 0.5, side), radius, color)
 }
 
 // A closed switch's blade is green and lies along the conductor. An open one's is red and across
 // it.
-fn add_switch(edit all: List<Stroke>, at: Vec2, heading: Vec2, contact: Contact) {
+fn add_switch(edit all: List<Shape>, at: Vec2, heading: Vec2, contact: Contact) {
   (blade, color) = match contact {
     :closed => (heading * 0.42, rgb(0.1, 1.3, 0.3))
     :open => (heading.perpendicular() * 0.42, rgb(1.6, 0.07, 0.05))
   }
 
   all.extend([disc(at, 1.05, ink), disc(at, 0.85, color * 0.6), disc(at, 0.74, ink)])
-  all.push(stroke(at - blade, at + blade, 0.17, color))
+  all.push(bar(at - blade, at + blade, 0.17, color))
 }

@@ -4,7 +4,7 @@ import vectors
 import ../rules/sketch
 import ../rules/town
 import ../rules/track { Track, max_posts }
-import ./pictures { Pile, strokes_at }
+import ./pictures { Pile, shapes_at }
 import ./tinting { Tint }
 
 // How different two colors look, by their distance in Oklab. About 0.02 is just noticeable.
@@ -47,9 +47,9 @@ fn joined_groups(network: Network) -> Map<Place, Int> {
   }
 }
 
-fn do_cross(a: Stroke, b: Stroke) -> Bool { straddles(a, b) and straddles(b, a) }
+fn do_cross(a: Shape, b: Shape) -> Bool { straddles(a, b) and straddles(b, a) }
 
-fn straddles(a: Stroke, b: Stroke) -> Bool {
+fn straddles(a: Shape, b: Shape) -> Bool {
   (a.to - a.from).cross(b.from - a.from) * (a.to - a.from).cross(b.to - a.from) < 0
 }
 
@@ -155,7 +155,7 @@ test "the tint that shows beside a line's rails is its own, unless a later line 
   pile: Pile,
 ) {
   plan = pile.plan()
-  (picture, tints) = (strokes(plan), tinting.tints_of(plan.network))
+  (picture, tints) = (shapes_of(plan), tinting.tints_of(plan.network))
   places = plan.network.places()
   for index, place in places {
     track = plan.network.track(place.line)
@@ -164,7 +164,7 @@ test "the tint that shows beside a line's rails is its own, unless a later line 
     for side in [F32(-2.4), 2.4] {
       point = track.beside(F32(place.post) + 0.5, side)
       if above.any(other => (plan.point_of(other) - point).length() < 1.1) { continue }
-      shown = strokes_at(picture, point).last() else panic("a track has a band")
+      shown = shapes_at(picture, point).last() else panic("a track has a band")
       is_band = Tint.all.any(tint => srgb(tint.hex) == shown.color)
       if is_band { expect shown.color == srgb(tints[place].hex) }
     }

@@ -6,7 +6,7 @@ test "a switch or a stop that isn't drawn again is clear of the picking ring" {
     drawn = picking_ring(plan, place)
     rings = drawn.filter(part => part.color == white * 2)
     for part in fixtures.switches_and_stops(plan, _ => true).filter(part => not drawn.has(part)) {
-      wider = Stroke { ..part, radius: part.radius + rings[0].radius }
+      wider = Shape { ..part, radius: part.radius + rings[0].radius }
       expect not rings.any(piece => wider.covers(piece.from))
     }
   }

@@ -8,7 +8,7 @@ import ../rules/plan { Plan }
 import ../world { Scorch, Spark, World }
 import ./fixtures { ink }
 import ./layout { flywheel_center }
-import ./shapes { Stroke, add_arc, disc, stroke }
+import ./shapes { Shape, add_arc, bar, disc }
 
 const gold = rgb(9, 5, 0.9)
 pub const ice = rgb(0.8, 5, 9)
@@ -17,7 +17,7 @@ const fire = rgb(7, 0.9, 0.1)
 // The dial round a flywheel shows its charge.
 pub const dial_radius: F32 = 1.35
 
-pub data Movers { solids: List<Stroke> = [], glows: List<Stroke> = [] }
+pub data Movers { solids: List<Shape> = [], glows: List<Shape> = [] }
 
 pub fn Movers.of(world: World) -> Movers {
   var movers = Movers {}
@@ -34,11 +34,11 @@ pub fn Movers.of(world: World) -> Movers {
 fn Movers.add_flywheel(edit self, world: World, place: Place) {
   at = flywheel_center(world.railway.plan, place)
   charge = F32(world.railway.ledger.charge(place)) / flywheel_capacity
-  @solids.push(stroke(world.railway.plan.point_of(place), at, 0.1, ice * 0.1))
+  @solids.push(bar(world.railway.plan.point_of(place), at, 0.1, ice * 0.1))
   @solids.extend([disc(at, 1.6, ink), disc(at, 1.05, ice * 0.06), disc(at, 0.85, ink)])
   turn = if charge > 0 { world.time * 7 } else { 0 }
   for spoke in 0..3 {
-    @solids.push(stroke(at, at + direction(turn + F32(spoke) * tau / 3) * 0.85, 0.14, ice * 0.12))
+    @solids.push(bar(at, at + direction(turn + F32(spoke) * tau / 3) * 0.85, 0.14, ice * 0.12))
   }
 
   add_arc(edit @solids, at, dial_radius, 1, ice * 0.01)
@@ -56,9 +56,9 @@ fn Movers.add_train(edit self, world: World, train: Train) {
   for car in -1..=1 {
     along = middle + F32(car) * 1.15
     (back, front) = (track.beside(along - 0.25, side * 1.4), track.beside(along + 0.25, side * 1.4))
-    @solids.push(stroke(back, front, 0.5, ink))
-    @solids.push(stroke(back, front, 0.39, srgb(beat.place.line.hex) * 1.4))
-    @solids.push(stroke(back, front, 0.13, ink + shine))
+    @solids.push(bar(back, front, 0.5, ink))
+    @solids.push(bar(back, front, 0.39, srgb(beat.place.line.hex) * 1.4))
+    @solids.push(bar(back, front, 0.13, ink + shine))
   }
 
   @glows.push(disc(track.beside(middle + side * 1.8, side * 1.4), 1.8, rgb(3, 3, 2.4)))
@@ -83,7 +83,7 @@ fn Movers.add_spark(edit self, plan: Plan, spark: Spark) {
   color = (if spark.is_for_flywheel { ice } else { gold }) * (F32(spark.units) / 24)
   head = spark_point(plan, spark, spark.hops)
   @glows.push(disc(head, 2.2, color))
-  @glows.push(stroke(spark_point(plan, spark, max(spark.hops - 1.2, 0)), head, 0.9, color * 0.5))
+  @glows.push(bar(spark_point(plan, spark, max(spark.hops - 1.2, 0)), head, 0.9, color * 0.5))
 }
 
 // Unclaimed sparks spray out from the rails, and fade as they fly.
@@ -92,7 +92,7 @@ fn Movers.add_embers(edit self, scorch: Scorch, seed: Int, time: F32) {
     age = fract(time * 1.4 + random(ember))
     flight = direction(random(ember + 5000) * tau) * (0.5 + age * (2 - age) * 2.8)
     @glows.push(
-      stroke(scorch.at + flight * 0.88, scorch.at + flight, 0.8, fire * (scorch.ember * (1 - age)))
+      bar(scorch.at + flight * 0.88, scorch.at + flight, 0.8, fire * (scorch.ember * (1 - age)))
     )
   }
 }

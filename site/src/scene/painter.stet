@@ -9,7 +9,7 @@ import ./city
 import ./discs { Disc }
 import ./layout
 import ./movers { Movers }
-import ./shapes { Stroke }
+import ./shapes { Shape }
 
 const town_size = vec2(76, 46)
 
@@ -20,10 +20,10 @@ pub fn paint(
   canvas: HTMLCanvasElement,
   camera: Camera2d,
   world: World,
-  fixtures: gpu.Buffer<Stroke>,
+  fixtures: gpu.Buffer<Shape>,
   discs: [Disc],
-  picking_ring: List<Stroke>,
-  overlay: List<Stroke>,
+  picking_ring: List<Shape>,
+  overlay: List<Shape>,
 ) {
   var frame = Frame.new(canvas)
   (movers, time) = (Movers.of(world), world.time)
@@ -60,12 +60,12 @@ pub fn paint(
   )
 }
 
-fn paint_solids(edit pass: RenderPass, strokes: gpu.Buffer<Stroke>, pixel_size: F32) {
+fn paint_solids(edit pass: RenderPass, solids: gpu.Buffer<Shape>, pixel_size: F32) {
   pass.draw_quads(
-    strokes,
+    solids,
     :alpha,
-    stroke => stroke.quad(pixel_size),
-    (pixel, stroke) => stroke.solid_at(pixel.position_2d(), pixel_size),
+    shape => shape.quad(pixel_size),
+    (pixel, shape) => shape.solid_at(pixel.position_2d(), pixel_size),
   )
 }
 

@@ -19,8 +19,8 @@ fn point_in(camera: Camera2d, across: (u8, u8)) -> Vec2 {
 }
 
 // This has a flywheel at every place, since one may be dragged to any of them.
-fn all_that_is_built(plan: Plan) -> List<Stroke> {
-  fixtures.strokes(plan)
+fn all_that_is_built(plan: Plan) -> List<Shape> {
+  fixtures.shapes_of(plan)
     + plan.network.places().map(place => disc(layout.flywheel_center(plan, place), 1.6, black))
 }
 
@@ -45,9 +45,9 @@ test "whatever is built in any windows is all in view in any other, and isn't st
 
   camera = view_of(plan, width, height)
   expect (camera.size.x / F32(width) / (camera.size.y / F32(height)) - 1).abs() < 0.001
-  for stroke in all_that_is_built(plan) {
-    expect is_in_view(camera, stroke.from, stroke.radius)
-    expect is_in_view(camera, stroke.to, stroke.radius)
+  for shape in all_that_is_built(plan) {
+    expect is_in_view(camera, shape.from, shape.radius)
+    expect is_in_view(camera, shape.to, shape.radius)
   }
 }
 

@@ -3,7 +3,7 @@ import shading { Vec2, vec2 }
 import ../rules/edits { Edit, built_backward, edited }
 import ../rules/plan { Plan }
 import ../rules/sketch
-import ./shapes { Stroke }
+import ./shapes { Shape }
 
 // There are so few places for a line's ends that most lines cross or share a stretch.
 pub type Few = Int where 0 <= it <= 3
@@ -22,7 +22,7 @@ pub fn Pile.plan(self) -> Plan {
   if @is_backward { built_backward(plan) } else { plan }
 }
 
-// The strokes that cover a point, from the ground up.
-pub fn strokes_at(strokes: [Stroke], point: Vec2) -> List<Stroke> {
-  strokes.filter(stroke => stroke.solid_at(point, 0.001).a > 0.5)
+// The shapes that cover a point, from the ground up.
+pub fn shapes_at(picture: [Shape], point: Vec2) -> List<Shape> {
+  picture.filter(shape => shape.solid_at(point, 0.001).a > 0.5)
 }
