@@ -2,6 +2,7 @@
 import shading { Camera2d, Vec2 }
 import ./figures { Unit }
 import ./game
+import ./rules/timetable { beats_per_second }
 
 pub view Labels(camera: Camera2d) {
   live names = game.world.railway.plan.stops.map(
@@ -15,7 +16,7 @@ pub view Labels(camera: Camera2d) {
     hold = train.hold else continue
     at = game.world.railway.plan.point_of(game.world.railway.beat_of(train).place)
     <Label camera={camera} at={at} class="hold">
-      "Held {hold.beats / 10} s to save {Unit.energy.text(hold.saving)}"
+      "Held {hold.beats / beats_per_second} s to save {Unit.energy.text(hold.saving)}"
     </Label>
   }
 }

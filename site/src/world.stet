@@ -12,6 +12,7 @@ import ./rules/timetable { beats_per_second }
 import ./rules/wiring { is_route }
 
 const spark_hops_per_second = 24
+const head_start_beats = 6 * beats_per_second
 const remembered_beats = 30 * beats_per_second
 
 // `hops` is how far it has come along its route.
@@ -20,8 +21,11 @@ pub data Spark { route: List<Place>, hops: F32 = 0, units: Int, is_for_flywheel:
 // Soot lasts for a minute or so, and embers for a second.
 pub data Scorch { at: Vec2, soot: F32 = 0, ember: F32 = 0 }
 
-// `fraction` is how much of the current beat has passed. `history` has the energy recovered and
-// the heat, as they stood at each recent beat. `meter` has the panel's figures.
+// Two of the ledger's figures, as they stood at one beat.
+data Reading { recovered: Int, heat: Int }
+
+// `fraction` is how much of the current beat has passed. `readings` has one for each recent beat,
+// oldest first, for the big score. `meter` has the panel's figures.
 pub type World {
   pub readonly railway: Railway,
   pub readonly meter: Meter,
@@ -29,7 +33,7 @@ pub type World {
   pub readonly scorches: Map<Place, Scorch> = Map(),
   pub readonly fraction: F32 = 0,
   pub readonly time: F32 = 0,
-  history: List<(Int, Int)> = [],
+  readings: List<Reading> = [],
 }
   // Every spark is on a route that's unbroken in the plan as it stands, from end to end.
   claim every spark in @sparks {
@@ -55,7 +59,7 @@ pub fn World.new(take plan: Plan, limit: HoldLimit) -> World {
 
   railway = Railway(plan, limit)
   var world = World { meter: Meter(railway.ledger), railway }
-  for _ in 0..60 { world.pass(0.1) }
+  for _ in 0..head_start_beats { world.pass(F32(1) / beats_per_second) }
   world
 }
 
@@ -154,8 +158,8 @@ fn World.beat(edit self) {
   // What the railway does next depends on the railway alone, so no reset can change it.
   claim stepped(old @railway) is some(next) and identical(@railway, next.0)
 
-  @history.push((@railway.ledger.recovered, @railway.ledger.heat()))
-  if @history.size > remembered_beats { _ = @history.remove(0) }
+  @readings.push(Reading { recovered: @railway.ledger.recovered, heat: @railway.ledger.heat() })
+  if @readings.size > remembered_beats { _ = @readings.remove(0) }
 
   outcome = @railway.step()
   @meter.count_beat(outcome, @railway.plan.flywheels)
@@ -189,8 +193,8 @@ fn World.add_sparks(edit self, flows: [Flow], is_for_flywheel: Bool) {
 // The share of the last half minute's energy that didn't become heat. It stops at 0, since a
 // flywheel that's taken away can shed more heat than was recovered in that time.
 pub fn World.percent_saved(self) -> Int {
-  (recovered_before, heat_before) = @history.first() else return 0
-  recovered = @railway.ledger.recovered - recovered_before
+  oldest = @readings.first() else return 0
+  recovered = @railway.ledger.recovered - oldest.recovered
   if recovered == 0 { return 0 }
-  max(recovered - (@railway.ledger.heat() - heat_before), 0) * 100 / recovered
+  max(recovered - (@railway.ledger.heat() - oldest.heat), 0) * 100 / recovered
 }

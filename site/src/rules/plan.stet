@@ -9,13 +9,14 @@ import ./network { Cable, Contact, Network }
 import ./place { Line, Place }
 import ./track { Track }
 
-pub const max_cables = 6
-pub const max_flywheels = 3
+const max_cables = 6
+const max_flywheels = 3
 const max_stops = 12  // This is for each line, and is what the longest is drawn with.
 
 // These are all in spans.
-pub const longest_cable: F32 = 9
+const longest_cable: F32 = 9
 const least_stop_gap = 5
+const least_switch_gap = 3
 const usual_stop_gap = 13
 const room_at_ends = 2
 
@@ -160,7 +161,8 @@ fn has_room(track: Track, others: [Int], post: Int) -> Bool {
 pub fn Plan.add_switch(edit self, span: Place) {
   track = @network.track(span.line)
   is_crowded = @network.switches.any(
-    (other, _) => other.line == span.line and track.spans_between(other.post, span.post) < 3
+    (other, _) => other.line == span.line
+      and track.spans_between(other.post, span.post) < least_switch_gap
   )
   if is_crowded or span.post >= track.span_count() { fail Refusal.no_room }
   @network.switches[span] = :open
