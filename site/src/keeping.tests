@@ -10,9 +10,8 @@ import ./landmarks {
 import ./readings { Figures, expect_ledger_adds_up, figures, kept_in, shows_closed, shows_flywheel }
 import ./rules/fleet { HoldLimit }
 import ./rules/kept { Kept }
-import ./rules/place { Line }
 import ./rules/plan { Plan }
-import ./rules/samples { level_track }
+import ./rules/samples { level_track, town_without }
 import ./rules/town
 import ./steps {
   Keyboard, begin_mouse_drag, click_at, draw, mouse_drag, move_mouse, open_town, use_tool,
@@ -279,12 +278,6 @@ test "one Undo brings back an unsaved map, after any number of another tab's cha
   wait(50ms)
   expect first.count(css(".name")) == 22 and first.value("Hold limit") == "4"
   expect kept_in(first) == Kept { plan: after(town.first_plan(), :draw_line), limit: 4 }
-}
-
-fn town_without(line: Line) -> Kept {
-  var plan = town.first_plan()
-  plan.remove_line(line)
-  Kept { plan, limit: 3 }
 }
 
 test "an unsaved map is still offered after a new limit or a second wipe, but not after an edit" {

@@ -1,8 +1,10 @@
 // Networks for the other tests.
 import shading { vec2 }
+import ./kept { Kept }
 import ./network { Network }
 import ./place { Line, Place }
 import ./plan { Plan }
+import ./town
 import ./track { Track }
 
 pub fn rose(post: Int) -> Place { Place { line: :rose, post } }
@@ -41,4 +43,10 @@ pub fn largest_plan() -> Plan {
   }
 
   plan
+}
+
+pub fn town_without(line: Line) -> Kept {
+  var plan = town.first_plan()
+  plan.remove_line(line)
+  Kept { plan, limit: 3 }
 }

@@ -1,10 +1,4 @@
-import ./place { Line }
-
-fn town_without(line: Line) -> Kept {
-  var plan = town.first_plan()
-  plan.remove_line(line)
-  Kept { plan, limit: 3 }
-}
+import ./samples { town_without }
 
 fn holding(own: Kept, mark: Text = "first") -> Stored { Stored { text: own.to_text(), mark } }
 
